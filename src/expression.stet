@@ -1,0 +1,127 @@
+// A decision's yes-or-no expression: how it's written, and what it means.
+import scan
+
+// An input is known by its position in `Expression.inputs`.
+pub type Term = input(Size) | negated(Term) | joined(Operator, Term, Term)
+
+pub type Operator = both | either | exactly_one
+
+pub table Operator.apply(self, left: Bool, right: Bool) -> Bool {
+  :both        | true  | true  => true
+  :both        | _     | _     => false
+  :either      | false | false => false
+  :either      | _     | _     => true
+  :exactly_one | true  | false => true
+  :exactly_one | false | true  => true
+  :exactly_one | _     | _     => false
+}
+
+pub type Expression {
+  pub readonly text: Text,
+  pub readonly inputs: List<Text>,  // each name once, in order of first appearance
+  pub readonly root: Term,
+}
+
+// Spacing, the spelling of operators and parentheses that change nothing don't make a difference.
+pub fn Expression.is_same_as(self, other: Expression) -> Bool {
+  @inputs == other.inputs and @root == other.root
+}
+
+// What the claims mean by the outcome that an expression gives.
+pub spec fn meaning(term: Term, values: [Bool]) -> Bool {
+  match term {
+    :input(at) => at < values.size and values[at]
+    :negated(inner) => not meaning(inner, values)
+    :joined(:both, left, right) => meaning(left, values) and meaning(right, values)
+    :joined(:either, left, right) => meaning(left, values) or meaning(right, values)
+    :joined(:exactly_one, left, right) => meaning(left, values) != meaning(right, values)
+  }
+}
+
+pub fn Term.evaluate(self, values: [Bool]) -> Bool {
+  claim result == meaning(self, values)
+
+  match self {
+    :input(at) => values[at]
+    :negated(inner) => not inner.evaluate(values)
+    :joined(operator, left, right) => operator.apply(left.evaluate(values), right.evaluate(values))
+  }
+}
+
+const name_bytes = ascii_set_where(c => c is 'a'..='z' | 'A'..='Z' | '0'..='9' | '_' | '.')
+const reserved_words: List<Text> = ["and", "or", "xor", "not", "true", "false"]
+
+pub fn is_name(word: Str) -> Bool {
+  first = word.get(0) else return false
+  (first.is_letter() or first == '_')
+    and word.bytes.all(byte => name_bytes.has(byte))
+    and not reserved_words.has(word.lower_ascii())
+}
+
+// `offset` counts the bytes of the expression that come before the mistake.
+pub data SyntaxError { offset: Size, message: Text }
+
+// The precedence is that of IEC 61131-3: `not` binds tightest, and then `and`, `xor` and `or`.
+pub fn parse(text: Str) -> Expression {
+  var parser = Parser { scanner: scan.new(text) }
+  root = parser.disjunction() catch TooDeep(_) { fail parser.error("this is nested too deeply") }
+  if parser.scanner.skip_to_token() is not none {
+    fail parser.error("expected `and`, `or`, `xor` or the end of the line")
+  }
+
+  Expression { text: text.trim(), inputs: parser.positions.keys(), root }
+}
+
+type Parser { scanner: scan.Scanner, positions: Map<Text, Size> = Map() }
+
+fn Parser.error(self, message: Str) -> SyntaxError {
+  SyntaxError { offset: @scanner.offset(), message }
+}
+
+fn Parser.eat_keyword(edit self, keyword: Str) -> Bool {
+  var ahead = @scanner
+  if not ahead.eat_word(name_bytes).equals_no_case_ascii(keyword) { return false }
+  @scanner = ahead
+  true
+}
+
+fn Parser.disjunction(edit self) -> Term {
+  var term = @exclusion()
+  while @eat_keyword("or") or @scanner.eat_token("||") {
+    term = :joined(:either, term, @exclusion())
+  }
+
+  term
+}
+
+fn Parser.exclusion(edit self) -> Term {
+  var term = @conjunction()
+  while @eat_keyword("xor") { term = :joined(:exactly_one, term, @conjunction()) }
+  term
+}
+
+fn Parser.conjunction(edit self) -> Term {
+  var term = @operand()
+  while @eat_keyword("and") or @scanner.eat_token("&&") { term = :joined(:both, term, @operand()) }
+  term
+}
+
+fn Parser.operand(edit self) -> Term {
+  max_depth 1000  // Deeper input is refused before it can overflow the stack.
+
+  if @eat_keyword("not") or @scanner.eat_token("!") { return :negated(@operand()) }
+  if @scanner.eat_token("(") {
+    inner = @disjunction()
+    if not @scanner.eat_token(")") { fail @error("expected `and`, `or`, `xor` or `)`") }
+    return inner
+  }
+
+  offset = @scanner.offset()
+  name = @scanner.eat_word(name_bytes)
+  if not is_name(name) {
+    fail SyntaxError { offset, message: "expected the name of an input" }
+  }
+
+  next_position = @positions.size
+  :input(@positions.get_or_insert(name, next_position))
+}

@@ -1,0 +1,41 @@
+// What the tests of several modules share.
+
+// Reads "101" as [true, false, true].
+pub fn bits(digits: Str) -> List<Bool> { digits.bytes.map(digit => digit == '1') }
+
+// Every combination of `count` values, counting up in binary.
+pub fn all_values(count: Size) -> List<List<Bool>> {
+  List.filled_by(1 << count, n => bits(n.to_radix(2, count)))
+}
+
+// An expression for tests to generate. It has few names, so that they often repeat, and it works
+// out its outcome without any of the program's code.
+pub type Name = a | b | c | d | e
+
+pub type Formula =
+  | name(Name)
+  | opposite(Formula)
+  | all_of(Formula, Formula)
+  | any_of(Formula, Formula)
+  | one_of(Formula, Formula)
+
+pub fn Formula.written(self) -> Text {
+  match self {
+    :name(name) => name.name
+    :opposite(inner) => "not {inner.written()}"
+    :all_of(left, right) => "({left.written()} and {right.written()})"
+    :any_of(left, right) => "({left.written()} or {right.written()})"
+    :one_of(left, right) => "({left.written()} xor {right.written()})"
+  }
+}
+
+// `values` has the value of each of `names`.
+pub fn Formula.holds(self, names: [Text], values: [Bool]) -> Bool {
+  match self {
+    :name(name) => values[names.find_where(each => each == name.name) else panic("no such name")]
+    :opposite(inner) => not inner.holds(names, values)
+    :all_of(left, right) => left.holds(names, values) and right.holds(names, values)
+    :any_of(left, right) => left.holds(names, values) or right.holds(names, values)
+    :one_of(left, right) => left.holds(names, values) != right.holds(names, values)
+  }
+}
