@@ -1,0 +1,78 @@
+import ./decisions
+import ./helpers { bits }
+
+const two_decisions = "x = a and b\ny = b or c"
+
+fn added(text: Str) -> (Ledger, Summary) {
+  defined = decisions.parse(two_decisions)
+  var ledger = Ledger.new()
+  _ = ledger.define(defined)
+  summary = add_records(edit ledger, defined, 7, text)
+  (ledger, summary)
+}
+
+fn lines(first: Size, last: Size) -> LineRange { LineRange { first, last } }
+
+test "columns are found by name, and each row is a record for each decision" {
+  (ledger, summary) = added("time,y, c ,x,b,a\n0.1,0,0,0,0,1\n0.2,1,1,0,0,1\n")
+  expect summary == Summary { counted: 4, new_cases: 3 }
+  expect ledger.evidence["x"].cases.keys() == [bits("10")]
+  expect ledger.evidence["y"].cases.keys() == [bits("00"), bits("01")]
+}
+
+test "a record's line is the one that an editor shows" {
+  (ledger, _) = added("\u{feff}note,a,b,x\r\n\r\n\"two\r\nlines\",1,1,1\r\n,0,1,0")
+  expect ledger.evidence["x"].cases.values().map(record => record.source)
+    == [Source { session: 7, line: 3 }, Source { session: 7, line: 5 }]
+}
+
+test "a value is 1, 0, true, false, t or f, and nothing else" {
+  expect parse_value(each("1", " 1 ", "TRUE", "true", "T", "t")) == true
+  expect parse_value(each("0", "False", "F", "f")) == false
+  expect parse_value(each("", "2", "-1", "0.5", "NaN", "tr")) is none
+}
+
+test "a blank outcome isn't a record" { expect added("a,b,x\n1,1,\n,, \n").1 == Summary {} }
+
+test "every contradiction is reported, and none is counted" {
+  (ledger, summary) = added("a,b,x\n0,1,1\n0,1,1\n1,1,0\n0,1,1\n")
+  expect ledger.evidence["x"].cases.is_empty() and summary.counted == 0
+  expect summary.rejected.into_list() == [
+    (:contradiction("x", bits("01"), true), [lines(2, 3), lines(5, 5)]),
+    (:contradiction("x", bits("11"), false), [lines(4, 4)]),
+  ]
+}
+
+test "a value that can't be read costs only the records that need it" {
+  (ledger, summary) = added("a,b,c,x,y\n,1,1,0,1\n1,1,0,1,?\n1,0\n0,0,0,0,0,0\n")
+  expect ledger.evidence["x"].cases.keys() == [bits("11")]
+  expect ledger.evidence["y"].cases.keys() == [bits("11")]
+  expect summary.rejected.into_list() == [
+    (:bad_value("x", "a"), [lines(2, 2)]),
+    (:bad_value("y", "y"), [lines(3, 3)]),
+    (:wrong_cell_count, [lines(4, 5)]),
+  ]
+}
+
+test "an input that wasn't recorded is never assumed" {
+  (_, summary) = added("a,x\n0,0\n")
+  expect summary.counted == 0 and summary.rejected.keys() == [:missing_column("x", "b")]
+}
+
+test "a column that's needed can't be repeated, and others can" {
+  expect added("a,b,a,x\n") fails RepeatedColumn { name: "a" }
+  expect added("note,note,a,b,x\n,,1,1,1\n").1.counted == 1
+}
+
+test "a file with no decision's outcome can be told from a session" {
+  defined = decisions.parse(two_decisions)
+  expect has_outcome_column("b,c,y\n", defined)
+  expect not has_outcome_column(each("", "a,b,c\n1,1,1\n", "a;b;x\n"), defined)
+}
+
+test "a damaged session is read or refused, without a panic" (position: u16, new_byte: u8?) {
+  var bytes = copy "a,b,c,x,y,note\r\n1,1,0,1,1,\"p,q\"\r\n0,T,f,false,,\r\n".bytes
+  at = Int(position) % bytes.size
+  if new_byte is some(byte) { bytes[at] = byte } else { bytes.truncate(at) }
+  _ = added(bytes.utf8_lossy()) catch _ { return }
+}
