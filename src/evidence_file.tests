@@ -1,0 +1,49 @@
+import ./decisions
+import ./helpers { Formula }
+
+// Later versions have to go on reading this.
+const sample = `{"sessions":[{"name":"mon.csv","sha256":"aa"}],"decisions":[{"name":"x",`
+  + `"expression":"a and b","cases":[{"values":"10","outcome":false,"session":1,"line":2}],`
+  + `"contradictions":[{"values":"01","outcome":true,"session":1,"line":3}]}]}`
+
+test "a saved file is read, and written the same way" {
+  ledger = decode(sample)
+  expect ledger.evidence["x"].cases.keys() == [[true, false]]
+  expect ledger.evidence["x"].contradictions.keys() == [[false, true]]
+  expect encode(ledger) == json.pretty(sample) + "\n"
+}
+
+test "a ledger reads back, and cites the same pairs" (
+  formula: Formula,
+  rows: List<([Bool; 5], Bool)>,
+  name: Text,
+) {
+  var ledger = Ledger.new()
+  _ = ledger.define(decisions.parse("x = {formula.written()}"))
+  session = ledger.add_session(Session { name, sha256: "aa" })
+  input_count = ledger.evidence["x"].expression.inputs.size
+  for line, (values, outcome) in rows {
+    source = Source { session, line }
+    _ = ledger.add_record("x", Record { values: values[..input_count], outcome, source })
+  }
+
+  restored = decode(encode(ledger))
+  expect restored == ledger
+  expect restored.evidence["x"].pairs() == ledger.evidence["x"].pairs()
+}
+
+test "a file that isn't whole, or doesn't add up, is refused" {
+  expect decode(each("", `{}`, "a,b,x\n", sample[..100])) fails Damaged { .. }
+  (from, to) = each(
+    (`"outcome":false`, `"outcome":true`),
+    (`"outcome":true`, `"outcome":false`),
+    ("a and b", "a or b"),
+    ("a and b", "a and"),
+    (`"10"`, `"100"`),
+    (`"10"`, `"1x"`),
+    (`"session":1`, `"session":0`),
+    (`"session":1`, `"session":2`),
+    (`"line":2`, `"line":2,"from_a_newer_version":1`),
+  )
+  expect decode(sample.replace(from, to)) fails Damaged { .. }
+}
