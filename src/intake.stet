@@ -1,0 +1,50 @@
+// What one run does to the ledger, and what it has to tell the tester.
+import codec
+import sha256
+import ./decisions { Decisions }
+import ./ledger { Discarded, Ledger, Session }
+import ./recording { Summary }
+
+pub type Event = added(session: Size, Summary) | already_added(name: Text, session: Size)
+
+pub type Intake {
+  pub readonly decisions: Decisions,
+  pub readonly ledger: Ledger,
+  pub readonly discarded: List<Discarded>,
+  pub readonly events: List<Event> = [],
+  pub readonly covered_before: Set<(Text, Size)>,  // a decision's name, and an input's position
+}
+
+pub fn Intake.new(take ledger: Ledger, take decisions: Decisions) -> Intake {
+  discarded = ledger.define(decisions)
+  var covered_before = Set<(Text, Size)>()
+  for name, _ in decisions {
+    for input, pair in ledger.evidence[name].pairs() {
+      if pair is not none { covered_before.add((name, input)) }
+    }
+  }
+
+  Intake { decisions, ledger, discarded, covered_before }
+}
+
+pub data NoOutcomeColumn {}
+
+// A session that's been added is never read again, or it would become evidence for an expression
+// that was written after it was recorded. If this fails, the ledger mustn't be saved.
+pub fn Intake.add_session(edit self, name: Str, contents: [u8]) {
+  digest = codec.hex(sha256.sha256(contents))
+  if @ledger.session_number(digest) is some(known) {
+    return @events.push(:already_added(name, known))
+  }
+
+  // A rig may write a unit such as °C in Latin-1, but only in a column that no decision can name.
+  text = contents.utf8_lossy()
+  if not recording.has_outcome_column(text, @decisions) { fail NoOutcomeColumn {} }
+
+  session = @ledger.add_session(Session { name, sha256: digest })
+  @events.push(:added(session, recording.add_records(edit @ledger, @decisions, session, text)))
+}
+
+pub fn Intake.has_rejections(self) -> Bool {
+  @events.any(event => event is :added(_, summary) and not summary.rejected.is_empty())
+}

@@ -1,0 +1,139 @@
+// The text that the commands print.
+import printf
+import ./evidence { Pair, Record, Source }
+import ./intake { Event, Intake }
+import ./ledger { Ledger }
+import ./recording { LineRange, Rejection }
+
+pub fn after_adding(intake: Intake) -> Text {
+  var changes = discard_lines(intake)
+  for event in intake.events { changes.append(event_lines(intake.ledger, event)) }
+
+  conditions = conditions_of(intake)
+  newly_covered = conditions.filter(each => {
+    each.pair is not none and not intake.covered_before.has((each.decision, each.input))
+  })
+
+  paragraphs([
+    changes,
+    section("Newly covered:", condition_lines(intake.ledger, newly_covered)),
+    missing_section(intake.ledger, conditions),
+    [total_line(conditions)],
+  ])
+}
+
+// Leaves out the empty ones. A file's name can hold anything, so control characters are replaced.
+fn paragraphs(parts: [List<Text>]) -> Text {
+  parts
+    .filter(lines => not lines.is_empty())
+    .map(lines => lines.map(line => printf.replace_control_chars(line) + "\n").join(""))
+    .join("\n")
+}
+
+fn section(title: Str, lines: [Text]) -> List<Text> {
+  if lines.is_empty() { [] } else { headed(title, lines) }
+}
+
+fn headed(heading: Str, lines: [Text]) -> List<Text> {
+  var all: List<Text> = [heading]
+  for line in lines { all.push("  {line}") }
+  all
+}
+
+fn digit(value: Bool) -> Str {
+  if value { "1" } else { "0" }
+}
+
+fn case_text(inputs: [Text], values: [Bool], outcome: Bool) -> Text {
+  var text = ""
+  for at, input in inputs { text.add("{input}={digit(values[at])} ") }
+  text + "-> {digit(outcome)}"
+}
+
+fn citation(ledger: Ledger, source: Source) -> Text {
+  "session {source.session}, {ledger.session(source.session).name}:{source.line}"
+}
+
+fn record_line(ledger: Ledger, inputs: [Text], record: Record) -> Text {
+  "{case_text(inputs, record.values, record.outcome)}  ({citation(ledger, record.source)})"
+}
+
+fn discard_lines(intake: Intake) -> List<Text> {
+  intake.discarded.map(each => {
+    "{each.decision} has changed, which discards its {each.case_count.with_noun("case")}."
+  })
+}
+
+fn event_lines(ledger: Ledger, event: Event) -> List<Text> {
+  match event {
+    :already_added(name, session) => [
+      "{name} is skipped, since it's the same as session {session}.",
+    ]
+    :added(session, summary) => headed(
+      "Session {session}, {ledger.session(session).name}: "
+        + "{summary.counted.with_noun("record")} counted, {summary.new_cases.with_noun("new case")}.",
+      summary.rejected.map((rejection, ranges) => {
+        "Not counted, {ranges_text(ranges)}: {rejection_text(ledger, rejection)}"
+      }),
+    )
+  }
+}
+
+fn ranges_text(ranges: [LineRange]) -> Text {
+  if ranges is [only] and only.first == only.last { return "line {only.first}" }
+  "lines "
+    + ranges
+      .map(range => {
+        if range.first == range.last { "{range.first}" } else { "{range.first}-{range.last}" }
+      })
+      .join(", ")
+}
+
+fn rejection_text(ledger: Ledger, rejection: Rejection) -> Text {
+  match rejection {
+    :wrong_cell_count => "the row and the header have different numbers of cells"
+    :missing_column(decision, column) => "{decision} needs a column named {column}"
+    :bad_value(decision, column) => "{decision} needs 0, 1, true or false in the column {column}"
+    :contradiction(decision, values, outcome) => {
+      inputs = ledger.evidence[decision].expression.inputs
+      "{decision} contradicts its expression: {case_text(inputs, values, outcome)}"
+    }
+  }
+}
+
+type Condition { decision: Text, input: Size, pair: Pair? }
+
+fn conditions_of(intake: Intake) -> List<Condition> {
+  var conditions = List<Condition>()
+  for decision, _ in intake.decisions {
+    for input, pair in intake.ledger.evidence[decision].pairs() {
+      conditions.push(Condition { decision, input, pair })
+    }
+  }
+
+  conditions
+}
+
+fn condition_lines(ledger: Ledger, conditions: [Condition]) -> List<Text> {
+  conditions.flat_map(condition => {
+    inputs = ledger.evidence[condition.decision].expression.inputs
+    details: List<Text> = match condition.pair {
+      some(pair) => [
+        record_line(ledger, inputs, pair.earlier),
+        record_line(ledger, inputs, pair.later),
+      ]
+      none => []
+    }
+
+    headed("{condition.decision}: {inputs[condition.input]}", details)
+  })
+}
+
+fn missing_section(ledger: Ledger, conditions: [Condition]) -> List<Text> {
+  section("Not covered:", condition_lines(ledger, conditions.filter(each => each.pair is none)))
+}
+
+fn total_line(conditions: [Condition]) -> Text {
+  covered = conditions.count(each => each.pair is not none)
+  "Covered {covered.with_commas()} of {conditions.size.with_noun("condition")}."
+}
