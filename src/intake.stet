@@ -48,3 +48,7 @@ pub fn Intake.add_session(edit self, name: Str, contents: [u8]) {
 pub fn Intake.has_rejections(self) -> Bool {
   @events.any(event => event is :added(_, summary) and not summary.rejected.is_empty())
 }
+
+pub fn Intake.is_fully_covered(self) -> Bool {
+  @decisions.all((name, _) => @ledger.evidence[name].pairs().all(pair => pair is not none))
+}

@@ -18,6 +18,7 @@ data Options {
 
 type Command =
   | add(decisions: cli.File, sessions: List<cli.File>)  // add sessions, and say what they cover
+  | report(decisions: cli.File)  // print all of the evidence, and change nothing
 
 Options is cli.Cli { evidence as "-e --evidence FILE", command as "COMMAND" }
 
@@ -37,6 +38,11 @@ fn decode_ledger(contents: [u8]?) -> Ledger {
   evidence_file.decode(contents else return Ledger.new()) catch e {
     fail Failure { message: "the evidence file can't be used: {e.reason}" }
   }
+}
+
+fn read_ledger(path: Path) -> Ledger {
+  contents = io.read(path) catch io.Error { reason: :missing, .. } { return Ledger.new() }
+  decode_ledger(contents)
 }
 
 fn add_session(edit intake: Intake, file: cli.File) {
@@ -68,10 +74,19 @@ fn add(evidence_path: Path, decisions_file: cli.File, sessions: [cli.File]) -> O
   Output { text: report.after_adding(saved), needs_attention: saved.has_rejections() }
 }
 
+fn show_report(evidence_path: Path, decisions_file: cli.File) -> Output {
+  claim never uses files except [files.read]
+
+  defined = read_decisions(decisions_file)
+  intake = Intake.new(read_ledger(evidence_path), defined)
+  Output { text: report.in_full(intake), needs_attention: not intake.is_fully_covered() }
+}
+
 fn run(options: Options) -> Output {
   evidence_path: Path = if options.evidence is some(file) { file.path() } else { "evidence.json" }
   match options.command {
     :add(decisions_file, sessions) => add(evidence_path, decisions_file, sessions)
+    :report(decisions_file) => show_report(evidence_path, decisions_file)
   }
 }
 

@@ -103,3 +103,62 @@ test "a file that isn't evidence is never overwritten" with scenarios {
     expect read_file("tue.csv") == before
   })
 }
+
+test "the report cites each pair, and still shows the contradictions" with scenarios {
+  with_tool(() => {
+    _ = run_command("add decisions mon.csv bad.csv")
+    expect run_command("report decisions") == CommandResult {
+      exit_code: 1,
+      stdout: """
+        Sessions:
+          1  mon.csv  sha256:8be024b0e2f8164cedc4fde0665d70ee97d8b0e384b73edb75ad0f70d007a75a
+          2  bad.csv  sha256:61da7fdbba23d29967e7eb7902a5105930079aec3bd413ed377d059c6e9315f3
+
+        Decisions:
+          cut = fire or overspeed
+          light = armed and not fire
+
+        Covered:
+          light: armed
+            armed=1 fire=0 -> 1  (session 1, mon.csv:2)
+            armed=0 fire=0 -> 0  (session 1, mon.csv:4)
+
+        Contradictions, which aren't counted:
+          cut: fire=0 overspeed=1 -> 0  (session 2, bad.csv:2)
+
+        Not covered:
+          cut: fire
+          cut: overspeed
+          light: fire
+
+        Covered 1 of 4 conditions.
+
+        """,
+    }
+  })
+}
+
+test "the report exits with 0 only when all of the file's conditions are covered" with scenarios {
+  with_tool(() => {
+    write_file("one", "cut = fire or overspeed\n")
+    write_file("wed.csv", "fire,overspeed,cut\n0,1,1\n")
+    before = run_command("report one")
+    expect before.exit_code == 1 and before.stdout.starts_with("No sessions have been added.\n")
+
+    _ = run_command("add decisions mon.csv tue.csv wed.csv")
+    expect run_command("report decisions").exit_code == 1
+    after = run_command("report one")
+    expect after.exit_code == 0
+    expect after.stdout.contains("Kept, but not in the decisions file:\n  light\n")
+  })
+}
+
+test "the report leaves out a changed decision's cases, but doesn't discard them" with scenarios {
+  with_tool(() => {
+    _ = run_command("add decisions mon.csv tue.csv")
+    changed = run_command("report changed").stdout
+    expect changed.starts_with("cut has changed, so this report leaves out its 2 cases.\n")
+    expect changed.ends_with("Covered 1 of 4 conditions.\n")
+    expect run_command("report decisions").stdout.ends_with("Covered 2 of 4 conditions.\n")
+  })
+}

@@ -6,7 +6,7 @@ import ./ledger { Ledger }
 import ./recording { LineRange, Rejection }
 
 pub fn after_adding(intake: Intake) -> Text {
-  var changes = discard_lines(intake)
+  var changes = change_lines(intake, "which discards")
   for event in intake.events { changes.append(event_lines(intake.ledger, event)) }
 
   conditions = conditions_of(intake)
@@ -18,6 +18,26 @@ pub fn after_adding(intake: Intake) -> Text {
     changes,
     section("Newly covered:", condition_lines(intake.ledger, newly_covered)),
     missing_section(intake.ledger, conditions),
+    [total_line(conditions)],
+  ])
+}
+
+pub fn in_full(intake: Intake) -> Text {
+  ledger = intake.ledger
+  conditions = conditions_of(intake)
+  absent = ledger.evidence.keys().filter(name => not intake.decisions.has(name))
+  paragraphs([
+    change_lines(intake, "so this report leaves out"),
+    if ledger.sessions.is_empty() {
+      ["No sessions have been added."]
+    } else {
+      session_section(ledger)
+    },
+    section("Decisions:", intake.decisions.map((name, expression) => "{name} = {expression.text}")),
+    section("Kept, but not in the decisions file:", absent),
+    section("Covered:", condition_lines(ledger, conditions.filter(each => each.pair is not none))),
+    section("Contradictions, which aren't counted:", contradiction_lines(intake)),
+    missing_section(ledger, conditions),
     [total_line(conditions)],
   ])
 }
@@ -58,9 +78,9 @@ fn record_line(ledger: Ledger, inputs: [Text], record: Record) -> Text {
   "{case_text(inputs, record.values, record.outcome)}  ({citation(ledger, record.source)})"
 }
 
-fn discard_lines(intake: Intake) -> List<Text> {
+fn change_lines(intake: Intake, consequence: Str) -> List<Text> {
   intake.discarded.map(each => {
-    "{each.decision} has changed, which discards its {each.case_count.with_noun("case")}."
+    "{each.decision} has changed, {consequence} its {each.case_count.with_noun("case")}."
   })
 }
 
@@ -99,6 +119,26 @@ fn rejection_text(ledger: Ledger, rejection: Rejection) -> Text {
       "{decision} contradicts its expression: {case_text(inputs, values, outcome)}"
     }
   }
+}
+
+fn session_section(ledger: Ledger) -> List<Text> {
+  var lines = List<Text>()
+  for at, session in ledger.sessions {
+    lines.push("{at + 1}  {session.name}  sha256:{session.sha256}")
+  }
+
+  headed("Sessions:", lines)
+}
+
+fn contradiction_lines(intake: Intake) -> List<Text> {
+  var lines = List<Text>()
+  for decision, expression in intake.decisions {
+    for _, record in intake.ledger.evidence[decision].contradictions {
+      lines.push("{decision}: {record_line(intake.ledger, expression.inputs, record)}")
+    }
+  }
+
+  lines
 }
 
 type Condition { decision: Text, input: Size, pair: Pair? }
