@@ -1,5 +1,7 @@
 // These tests run the real main on a simulated machine.
-import server/scenarios { CommandResult, read_file, run_command, write_file }
+import server/scenarios {
+  CommandResult, check_all_or_nothing, check_concurrent, read_file, run_command, write_file,
+}
 
 fn with_tool(scene: fn()) {
   files: [(Str, [u8])] = [
@@ -161,4 +163,27 @@ test "the report leaves out a changed decision's cases, but doesn't discard them
     expect changed.ends_with("Covered 1 of 4 conditions.\n")
     expect run_command("report decisions").stdout.ends_with("Covered 2 of 4 conditions.\n")
   })
+}
+
+test "whatever fails, the evidence is the old or the new" with scenarios {
+  with_tool(() => {
+    if each(false, true) { _ = run_command("add decisions mon.csv") }
+    check_all_or_nothing("add changed tue.csv mon.csv", reads: [
+      "report decisions", "report changed",
+    ])
+  })
+}
+
+table Concurrent | arguments: Str {
+  add_monday     | "add decisions mon.csv"
+  add_tuesday    | "add decisions tue.csv"
+  change         | "add changed"
+  read           | "report decisions"
+}
+
+test "two commands at once act as if one ran after the other" (
+  first: Concurrent,
+  second: Concurrent,
+) with scenarios {
+  with_tool(() => check_concurrent(first.arguments, second.arguments))
 }
