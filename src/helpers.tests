@@ -39,3 +39,19 @@ pub fn Formula.holds(self, names: [Text], values: [Bool]) -> Bool {
     :one_of(left, right) => left.holds(names, values) != right.holds(names, values)
   }
 }
+
+// The number of places where two lists of values differ.
+pub fn changes(first: [Bool], second: [Bool]) -> Int {
+  var count = 0
+  for at, value in first { if value != second[at] { count += 1 } }
+  count
+}
+
+// Every combination of values at which flipping `input` changes the outcome.
+pub fn Formula.deciding_values(self, names: [Text], input: Size) -> List<List<Bool>> {
+  all_values(names.size).filter(values => {
+    var other = copy values
+    other[input] = not other[input]
+    @holds(names, values) != @holds(names, other)
+  })
+}

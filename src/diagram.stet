@@ -1,0 +1,141 @@
+// The values at which one input decides an outcome, as a binary decision diagram. Trying each
+// combination would take too long for a decision with dozens of inputs.
+import ./expression { Operator, Term }
+
+// A node is known by its position, and comes after its children. It tests a later input than they
+// do, which makes a chain such as `a and b and c` one step for each input.
+type Node { input: Int, if_false: Size, if_true: Size }
+
+const no = 0
+const yes = 1
+
+const leaves: List<Node> = [
+  Node { input: -1, if_false: no, if_true: no },
+  Node { input: -1, if_false: yes, if_true: yes },
+]
+
+fn leaf(value: Bool) -> Size {
+  if value { yes } else { no }
+}
+
+// Some expressions that repeat many inputs have diagrams too large for any machine.
+pub data TooComplex {}
+
+type Builder {
+  max_steps: Size,
+  nodes: List<Node> = leaves,
+  positions: Map<Node, Size> = Map(),
+  combined: Map<(Operator, Size, Size), Size> = Map(),
+}
+
+fn Builder.node(edit self, node: Node) -> Size {
+  if node.if_false == node.if_true { return node.if_false }
+  @positions.get_or_insert_by(node, () => {
+    @nodes.push(node)
+    @nodes.size - 1
+  })
+}
+
+// The child that node `at` leads to when `input` has `value`, or itself if it doesn't test that.
+fn Builder.branch(self, at: Size, input: Int, value: Bool) -> Size {
+  node = @nodes[at]
+  if node.input != input { at } else if value { node.if_true } else { node.if_false }
+}
+
+fn Builder.combine(edit self, operator: Operator, left: Size, right: Size) -> Size {
+  // Every operator is symmetric, so only `right` has to be tested for being a leaf.
+  if left < right { return @combine(operator, right, left) }
+  if left <= yes { return leaf(operator.apply(left == yes, right == yes)) }
+  if right <= yes {
+    (if_false, if_true) = (operator.apply(false, right == yes), operator.apply(true, right == yes))
+    if if_false == if_true { return leaf(if_true) }
+    if if_true { return left }
+  }
+
+  if @combined.get((operator, left, right)) is some(known) { return known }
+  if @combined.size >= @max_steps { fail TooComplex {} }
+
+  input = max(@nodes[left].input, @nodes[right].input)
+  if_false = @combine(operator, @branch(left, input, false), @branch(right, input, false))
+  if_true = @combine(operator, @branch(left, input, true), @branch(right, input, true))
+  made = @node(Node { input, if_false, if_true })
+  @combined[(operator, left, right)] = made
+  made
+}
+
+// The diagram of `term` when the input `fixed` has `value`.
+fn Builder.build(edit self, term: Term, fixed: Size, value: Bool) -> Size {
+  match term {
+    :input(input) if input == fixed => leaf(value)
+    :input(input) => @node(Node { input, if_false: no, if_true: yes })
+    :negated(inner) => @combine(:exactly_one, @build(inner, fixed, value), yes)
+    :joined(operator, left, right) => {
+      @combine(operator, @build(left, fixed, value), @build(right, fixed, value))
+    }
+  }
+}
+
+// Copies node `at` of another diagram, and all below it. `copies` has those that are done.
+fn Builder.copy_from(edit self, other: [Node], at: Size, edit copies: Map<Size, Size>) -> Size {
+  if at <= yes { return at }
+  if copies.get(at) is some(known) { return known }
+  if_false = @copy_from(other, other[at].if_false, edit copies)
+  if_true = @copy_from(other, other[at].if_true, edit copies)
+  made = @node(Node { input: other[at].input, if_false, if_true })
+  copies[at] = made
+  made
+}
+
+// A set of combinations of values, which is never empty.
+pub type Diagram { nodes: List<Node>, root: Size }
+
+// The values at which flipping `input` changes the outcome, or none if it never does.
+pub fn where_input_decides(term: Term, input: Size, max_steps: Size = 1_000_000) -> Diagram? {
+  var builder = Builder { max_steps }
+  (when_false, when_true) = (builder.build(term, input, false), builder.build(term, input, true))
+  difference = builder.combine(:exactly_one, when_false, when_true)
+  if difference == no { return none }
+
+  // A search visits every node, so the ones that were only needed along the way are left behind.
+  var compact = Builder { max_steps }, copies = Map<Size, Size>()
+  root = compact.copy_from(builder.nodes, difference, edit copies)
+  Diagram { nodes: compact.nodes, root }
+}
+
+// The child that agrees with `values`, and then the other.
+fn Node.children(self, values: [Bool]) -> (Size, Size) {
+  if values[@input] { (@if_true, @if_false) } else { (@if_false, @if_true) }
+}
+
+// For each node, the fewest of `values` that have to be flipped to get from there to `yes`.
+fn Diagram.distances(self, values: [Bool]) -> List<Int> {
+  var distances = List.filled(@nodes.size, 0)
+  distances[no] = values.size + 1  // Further than any real path.
+  for at in leaves.size..@nodes.size {
+    (kept, flipped) = @nodes[at].children(values)
+    distances[at] = min(distances[kept], distances[flipped] + 1)
+  }
+
+  distances
+}
+
+// The fewest of `values` that have to be flipped to get into the set.
+pub fn Diagram.distance(self, values: [Bool]) -> Int { @distances(values)[@root] }
+
+// A member of the set that differs from `values` in the fewest places.
+pub fn Diagram.nearest(self, values: [Bool]) -> List<Bool> {
+  distances = @distances(values)
+  var nearest = copy values, at = @root
+  while at != yes {
+    node = @nodes[at]
+    (kept, flipped) = node.children(values)
+    if distances[kept] == distances[at] {
+      at = kept
+    } else {
+      nearest[node.input] = not values[node.input]
+      at = flipped
+    }
+  }
+
+  nearest
+}
