@@ -124,6 +124,8 @@ pub fn Diagram.distance(self, values: [Bool]) -> Int { @distances(values)[@root]
 
 // A member of the set that differs from `values` in the fewest places.
 pub fn Diagram.nearest(self, values: [Bool]) -> List<Bool> {
+  claim result.size == values.size
+
   distances = @distances(values)
   var nearest = copy values, at = @root
   while at != yes {

@@ -43,7 +43,10 @@ pub fn Formula.holds(self, names: [Text], values: [Bool]) -> Bool {
 // The number of places where two lists of values differ.
 pub fn changes(first: [Bool], second: [Bool]) -> Int {
   var count = 0
-  for at, value in first { if value != second[at] { count += 1 } }
+  for at, value in first {
+    if value != second[at] { count += 1 }
+  }
+
   count
 }
 

@@ -28,12 +28,29 @@ test "a session completes a pair with an earlier one, and only that is new" with
 
         Not covered:
           cut: overspeed
+            run fire=0 overspeed=1 -> 1  (as session 1, mon.csv:2, but overspeed=1)
           light: fire
+            run armed=1 fire=1 -> 0  (as session 1, mon.csv:2, but fire=1)
 
         Covered 2 of 4 conditions.
 
         """,
     }
+  })
+}
+
+test "a condition gets two cases if one won't do, and none if it never matters" with scenarios {
+  with_tool(() => {
+    write_file("odd", "cut = fire and (overspeed or overspeed and armed)\n")
+    write_file("x.csv", "fire,overspeed,armed,cut\n0,0,1,0\n")
+    stdout = run_command("add odd x.csv").stdout
+    expect stdout.contains("""
+      Not covered:
+        cut: fire
+          run fire=0 overspeed=1 armed=1 -> 0  (as session 1, x.csv:2, but overspeed=1)
+          run fire=1 overspeed=1 armed=1 -> 1  (as session 1, x.csv:2, but fire=1 overspeed=1)
+      """)
+    expect stdout.contains("cut: armed\n    no test can cover it")
   })
 }
 
@@ -130,8 +147,11 @@ test "the report cites each pair, and still shows the contradictions" with scena
 
         Not covered:
           cut: fire
+            run fire=1 overspeed=0 -> 1  (as session 1, mon.csv:2, but fire=1)
           cut: overspeed
+            run fire=0 overspeed=1 -> 1  (as session 1, mon.csv:2, but overspeed=1)
           light: fire
+            run armed=1 fire=1 -> 0  (as session 1, mon.csv:2, but fire=1)
 
         Covered 1 of 4 conditions.
 

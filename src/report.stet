@@ -4,6 +4,7 @@ import ./evidence { Pair, Record, Source }
 import ./intake { Event, Intake }
 import ./ledger { Ledger }
 import ./recording { LineRange, Rejection }
+import ./suggestions { Case }
 
 pub fn after_adding(intake: Intake) -> Text {
   var changes = change_lines(intake, "which discards")
@@ -162,11 +163,35 @@ fn condition_lines(ledger: Ledger, conditions: [Condition]) -> List<Text> {
         record_line(ledger, inputs, pair.earlier),
         record_line(ledger, inputs, pair.later),
       ]
-      none => []
+      none => suggestion_lines(ledger, condition)
     }
 
     headed("{condition.decision}: {inputs[condition.input]}", details)
   })
+}
+
+fn suggestion_lines(ledger: Ledger, condition: Condition) -> List<Text> {
+  held = ledger.evidence[condition.decision]
+  inputs = held.expression.inputs
+  match suggestions.suggest(held, condition.input) {
+    :one_case(partner, case) => [run_line(ledger, inputs, case, partner)]
+    :two_cases(near, first, second) =>
+      [first, second].map(case => run_line(ledger, inputs, case, near))
+    :never_decides => ["no test can cover it, since it never changes the expression's outcome"]
+    :too_complex => ["no suggestion, since the expression is too complex to search"]
+  }
+}
+
+fn run_line(ledger: Ledger, inputs: [Text], case: Case, near: Record?) -> Text {
+  line = "run {case_text(inputs, case.values, case.outcome)}"
+  record = near else return line
+
+  var changes = List<Text>()
+  for at, value in case.values {
+    if value != record.values[at] { changes.push("{inputs[at]}={digit(value)}") }
+  }
+
+  "{line}  (as {citation(ledger, record.source)}, but {changes.join(" ")})"
 }
 
 fn missing_section(ledger: Ledger, conditions: [Condition]) -> List<Text> {

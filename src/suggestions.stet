@@ -1,0 +1,85 @@
+// What to run next for a condition that isn't covered.
+import ./diagram { Diagram, TooComplex }
+import ./evidence { Evidence, Record, differ_only_in, flipped }
+import ./expression { Expression, meaning }
+
+// Values to run, and the outcome that the expression gives for them.
+pub data Case { values: List<Bool>, outcome: Bool }
+
+pub type Suggestion =
+  | one_case(partner: Record, Case)
+  | two_cases(near: Record?, Case, Case)  // `near` is none if there are no cases yet
+  | never_decides
+  | too_complex
+
+// Whether running both would give two records that count, and that cover `input`.
+spec fn would_cover(expression: Expression, first: Case, second: Case, input: Size) -> Bool {
+  differ_only_in(first.values, second.values, input)
+    and first.values.size == expression.inputs.size
+    and first.outcome == meaning(expression.root, first.values)
+    and second.outcome == meaning(expression.root, second.values)
+    and first.outcome != second.outcome
+}
+
+fn case_at(expression: Expression, take values: List<Bool>) -> Case {
+  Case { outcome: expression.root.evaluate(values), values }
+}
+
+pub fn suggest(held: Evidence, input: Size) -> Suggestion {
+  require input < held.expression.inputs.size
+  claim if result is :one_case(partner, case) {
+    held.cases.get(partner.values) == partner
+      and would_cover(
+        held.expression,
+        Case { values: partner.values, outcome: partner.outcome },
+        case,
+        input,
+      )
+  }
+
+  claim if result is :two_cases(_, first, second) {
+    would_cover(held.expression, first, second, input)
+  }
+
+  for _, partner in held.cases {
+    case = case_at(held.expression, flipped(partner.values, input))
+    if case.outcome != partner.outcome { return :one_case(partner, case) }
+  }
+
+  found = diagram.where_input_decides(held.expression.root, input) catch TooComplex(_) {
+    return :too_complex
+  }
+
+  deciding = found else return :never_decides
+  near = nearest_record(held, deciding)
+  start = if near is some(record) {
+    record.values
+  } else {
+    List.filled(held.expression.inputs.size, false)
+  }
+
+  first = case_at(held.expression, deciding.nearest(start))
+  second = case_at(held.expression, flipped(first.values, input))
+  if first.outcome == second.outcome {
+    panic("the diagram has values where the input doesn't decide")
+  }
+
+  :two_cases(near, first, second)
+}
+
+// Of the records that are equally near, returns the earliest. None is in `deciding`, or one case
+// would have been enough, so a distance of 1 can't be beaten.
+fn nearest_record(held: Evidence, deciding: Diagram) -> Record? {
+  claim if result is some(record) { held.cases.get(record.values) == record }
+
+  var nearest: Record? = none, shortest = Int.max_value()
+  for values, record in held.cases {
+    invariant if nearest is some(best) { held.cases.get(best.values) == best }
+
+    distance = deciding.distance(values)
+    if distance < shortest { (nearest, shortest) = (record, distance) }
+    if shortest == 1 { break }
+  }
+
+  nearest
+}

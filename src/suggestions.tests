@@ -1,0 +1,69 @@
+import ./evidence { Source }
+import ./expression
+import ./helpers { Formula, bits, changes }
+
+fn run(edit held: Evidence, case: Case) -> evidence.Verdict {
+  source = Source { session: 1, line: held.cases.size + 2 }
+  held.add(Record { values: case.values, outcome: case.outcome, source })
+}
+
+fn after_running(text: Str, rows: [Str]) -> Evidence {
+  var held = Evidence.new(expression.parse(text))
+  for row in rows { _ = run(edit held, case_at(held.expression, bits(row))) }
+  held
+}
+
+fn case(digits: Str, outcome: Bool) -> Case { Case { values: bits(digits), outcome } }
+
+test "one case is enough if it pairs with one that's been run" {
+  held = after_running("a and b and c", ["000", "011"])
+  expect suggest(held, 0) == :one_case(held.cases[bits("011")], case("111", true))
+}
+
+test "otherwise two are suggested, beside the nearest one that's been run" {
+  held = after_running("a and b and c and d", ["0000", "0001", "1011", "1101"])
+  expect suggest(held, 0)
+    == :two_cases(held.cases[bits("1011")], case("1111", true), case("0111", false))
+}
+
+test "with nothing run, two are suggested all the same" {
+  expect suggest(after_running("a and b", []), 0)
+    == :two_cases(none, case("01", false), case("11", true))
+}
+
+test "an input that can't change the outcome is called that" {
+  expect suggest(after_running("a or a and b", ["00", "11"]), 1) == :never_decides
+}
+
+test "a suggestion is new, as short and near as can be, and covers its condition" (
+  formula: Formula,
+  rows: List<[Bool; 5]>,
+) {
+  var held = Evidence.new(expression.parse(formula.written()))
+  names = copy held.expression.inputs
+  for row in rows {
+    values = row[..names.size]
+    _ = run(edit held, Case { values, outcome: formula.holds(names, values) })
+    for input in 0..names.size {
+      if held.pair(input) is none {
+        check_suggestion(held, input, formula.deciding_values(names, input))
+      }
+    }
+  }
+}
+
+fn check_suggestion(held: Evidence, input: Size, deciding: [List<Bool>]) {
+  shortest = held.cases.keys().flat_map(ran => deciding.map(values => changes(ran, values))).min()
+  var after = copy held
+  match suggest(held, input) {
+    :one_case(_, only) => expect run(edit after, only) == :new_case
+    :two_cases(near, first, second) => {
+      expect shortest != 0 and near.map(record => changes(record.values, first.values)) == shortest
+      expect run(edit after, first) == :new_case and run(edit after, second) == :new_case
+    }
+    :never_decides => expect deciding.is_empty()
+    :too_complex => panic("five inputs aren't too many")
+  }
+
+  expect (after.pair(input) is none) == deciding.is_empty()
+}
