@@ -5,7 +5,10 @@ import ./decisions { Decisions }
 import ./ledger { Discarded, Ledger, Session }
 import ./recording { Summary }
 
-pub type Event = added(session: Size, Summary) | already_added(name: Text, session: Size)
+pub type Event =
+  | added(session: Size, Summary)
+  | recounted(session: Size, Summary)
+  | already_added(name: Text, session: Size)
 
 pub type Intake {
   pub readonly decisions: Decisions,
@@ -29,16 +32,20 @@ pub fn Intake.new(take ledger: Ledger, take decisions: Decisions) -> Intake {
 
 pub data NoOutcomeColumn {}
 
-// A session that's been added is never read again, or it would become evidence for an expression
-// that was written after it was recorded. If this fails, the ledger mustn't be saved.
-pub fn Intake.add_session(edit self, name: Str, contents: [u8]) {
+// A session that's been added is only read again for the decisions named in `recount`, or it would
+// become evidence for an expression that was written after it was recorded. If this fails, the
+// ledger mustn't be saved.
+pub fn Intake.add_session(edit self, name: Str, contents: [u8], recount: [Text]) {
   digest = codec.hex(sha256.sha256(contents))
-  if @ledger.session_number(digest) is some(known) {
-    return @events.push(:already_added(name, known))
-  }
 
   // A rig may write a unit such as °C in Latin-1, but only in a column that no decision can name.
   text = contents.utf8_lossy()
+  if @ledger.session_number(digest) is some(known) {
+    chosen = @decisions.filter((decision, _) => recount.has(decision))
+    if chosen.is_empty() { return @events.push(:already_added(name, known)) }
+    return @events.push(:recounted(known, recording.add_records(edit @ledger, chosen, known, text)))
+  }
+
   if not recording.has_outcome_column(text, @decisions) { fail NoOutcomeColumn {} }
 
   session = @ledger.add_session(Session { name, sha256: digest })
@@ -46,7 +53,10 @@ pub fn Intake.add_session(edit self, name: Str, contents: [u8]) {
 }
 
 pub fn Intake.has_rejections(self) -> Bool {
-  @events.any(event => event is :added(_, summary) and not summary.rejected.is_empty())
+  @events.any(event => match event {
+    :added(_, summary) | :recounted(_, summary) => not summary.rejected.is_empty()
+    :already_added(_, _) => false
+  })
 }
 
 pub fn Intake.is_fully_covered(self) -> Bool {

@@ -17,9 +17,14 @@ data Options {
 }
 
 type Command =
-  | add(decisions: cli.File, sessions: List<cli.File>)  // add sessions, and say what they cover
+  | add(decisions: cli.File, sessions: List<cli.File>, AddOptions)  // add sessions to the evidence
   | report(decisions: cli.File)  // print all of the evidence, and change nothing
 
+data AddOptions {
+  recount: List<Text>,  // count sessions that were added before, for this decision
+}
+
+AddOptions is cli.Cli { recount as "--recount DECISION" }
 Options is cli.Cli { evidence as "-e --evidence FILE", command as "COMMAND" }
 
 // `needs_attention` makes the exit code 1.
@@ -45,9 +50,9 @@ fn read_ledger(path: Path) -> Ledger {
   decode_ledger(contents)
 }
 
-fn add_session(edit intake: Intake, file: cli.File) {
+fn add_session(edit intake: Intake, file: cli.File, recount: [Text]) {
   contents = io.read(file.path())
-  intake.add_session(file.text(), contents) catch e {
+  intake.add_session(file.text(), contents, recount) catch e {
     problem = match e {
       csv.ParseError(invalid) => "{invalid}"
       recording.RepeatedColumn(column) => "two columns are named {column.name}"
@@ -59,12 +64,21 @@ fn add_session(edit intake: Intake, file: cli.File) {
 }
 
 // Saves all of the sessions or none of them, while other runs wait.
-fn add(evidence_path: Path, decisions_file: cli.File, sessions: [cli.File]) -> Output {
+fn add(
+  evidence_path: Path,
+  decisions_file: cli.File,
+  sessions: [cli.File],
+  recount: [Text],
+) -> Output {
   defined = read_decisions(decisions_file)
+  if recount.first_where(name => not defined.has(name)) is some(unknown) {
+    fail Failure { message: "--recount: {decisions_file.text()} has no decision named {unknown}" }
+  }
+
   var finished: Intake? = none
   io.update(evidence_path, contents => {
     var intake = Intake.new(decode_ledger(contents), defined)
-    for file in sessions { add_session(edit intake, file) }
+    for file in sessions { add_session(edit intake, file, recount) }
     encoded = evidence_file.encode(intake.ledger)
     finished = intake
     encoded.into_bytes()
@@ -85,8 +99,8 @@ fn show_report(evidence_path: Path, decisions_file: cli.File) -> Output {
 fn run(options: Options) -> Output {
   evidence_path: Path = if options.evidence is some(file) { file.path() } else { "evidence.json" }
   match options.command {
-    :add(decisions_file, sessions) => add(evidence_path, decisions_file, sessions)
-    :report(decisions_file) => show_report(evidence_path, decisions_file)
+    :add(file, sessions, add_options) => add(evidence_path, file, sessions, add_options.recount)
+    :report(file) => show_report(evidence_path, file)
   }
 }
 

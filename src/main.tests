@@ -82,6 +82,21 @@ test "old sessions don't come back as evidence for a changed expression" with sc
   })
 }
 
+test "--recount counts old sessions for the decision that it names, and no other" with scenarios {
+  with_tool(() => {
+    _ = run_command("add decisions mon.csv tue.csv")
+    write_file("both", "cut = fire xor overspeed\nlight = not fire and armed\n")
+    result = run_command("add both mon.csv tue.csv --recount cut")
+    expect result.stdout.contains("Session 1 again, mon.csv: 3 records counted, 1 new case.\n")
+    expect result.stdout.contains("fire=1 overspeed=0 -> 1  (session 2, tue.csv:2)\n")
+    expect result.stdout.ends_with("Covered 1 of 4 conditions.\n")
+    expect run_command("add both mon.csv --recount cutt") == CommandResult {
+      exit_code: 2,
+      stderr: "condcov: --recount: both has no decision named cutt\n",
+    }
+  })
+}
+
 test "a new log under an old name is a new session, even in Latin-1" with scenarios {
   with_tool(() => {
     _ = run_command("add decisions mon.csv")

@@ -3,7 +3,7 @@ import printf
 import ./evidence { Pair, Record, Source }
 import ./intake { Event, Intake }
 import ./ledger { Ledger }
-import ./recording { LineRange, Rejection }
+import ./recording { LineRange, Rejection, Summary }
 import ./suggestions { Case }
 
 pub fn after_adding(intake: Intake) -> Text {
@@ -87,17 +87,22 @@ fn change_lines(intake: Intake, consequence: Str) -> List<Text> {
 
 fn event_lines(ledger: Ledger, event: Event) -> List<Text> {
   match event {
+    :added(session, summary) => summary_lines(ledger, session, "", summary)
+    :recounted(session, summary) => summary_lines(ledger, session, " again", summary)
     :already_added(name, session) => [
       "{name} is skipped, since it's the same as session {session}.",
     ]
-    :added(session, summary) => headed(
-      "Session {session}, {ledger.session(session).name}: "
-        + "{summary.counted.with_noun("record")} counted, {summary.new_cases.with_noun("new case")}.",
-      summary.rejected.map((rejection, ranges) => {
-        "Not counted, {ranges_text(ranges)}: {rejection_text(ledger, rejection)}"
-      }),
-    )
   }
+}
+
+fn summary_lines(ledger: Ledger, session: Size, suffix: Str, summary: Summary) -> List<Text> {
+  (records, cases) = (summary.counted.with_noun("record"), summary.new_cases.with_noun("new case"))
+  heading = "Session {session}{suffix}, {ledger.session(session).name}: {records} counted, {cases}."
+  rejections = summary.rejected.map((rejection, ranges) => {
+    "Not counted, {ranges_text(ranges)}: {rejection_text(ledger, rejection)}"
+  })
+
+  headed(heading, rejections)
 }
 
 fn ranges_text(ranges: [LineRange]) -> Text {
