@@ -29,6 +29,16 @@ pub fn Formula.written(self) -> Text {
   }
 }
 
+// From left to right, with repeats.
+pub fn Formula.names(self) -> List<Text> {
+  match self {
+    :name(name) => [name.name]
+    :opposite(inner) => inner.names()
+    :all_of(left, right) | :any_of(left, right) | :one_of(left, right) =>
+      left.names() + right.names()
+  }
+}
+
 // `values` has the value of each of `names`.
 pub fn Formula.holds(self, names: [Text], values: [Bool]) -> Bool {
   match self {
