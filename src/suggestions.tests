@@ -35,6 +35,12 @@ test "an input that can't change the outcome is called that" {
   expect suggest(after_running("a or a and b", ["00", "11"]), 1) == :never_decides
 }
 
+test "a search that gives up isn't mistaken for an input that never matters" {
+  any_valid = List.filled_by(24, n => "v{n}").join(" or ")
+  any_failed = List.filled_by(24, n => "v{n} and f{n}").join(" or ")
+  expect suggest(after_running("({any_valid}) and ({any_failed})", []), 0) == :too_complex
+}
+
 test "a suggestion is new, as short and near as can be, and covers its condition" (
   formula: Formula,
   rows: List<[Bool; 5]>,

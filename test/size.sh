@@ -1,0 +1,41 @@
+#!/bin/sh
+# Runs the built program on a long session, and on a wide decision with many distinct cases.
+set -eu
+
+# 100 decisions over 102 signals, for 100,000 rows. A window of three signals takes every value.
+awk 'BEGIN { for (d = 0; d < 100; d++) printf "d%d = s%d and (s%d or not s%d)\n", d, d, d + 1, d + 2 }' > many
+awk 'BEGIN {
+  srand(1)
+  for (s = 0; s < 102; s++) printf "s%d,", s
+  for (d = 0; d < 100; d++) printf "d%d,", d
+  print "time"
+  for (row = 0; row < 100000; row++) {
+    if (row % 100 == 0) {
+      line = ""
+      for (s = 0; s < 102; s++) { v[s] = rand() < 0.5; line = line v[s] "," }
+      for (d = 0; d < 100; d++) line = line (v[d] && (v[d + 1] || !v[d + 2])) ","
+    }
+    print line row
+  }
+}' > long.csv
+
+"$PROGRAM" add many long.csv > out
+grep -qF '10,000,000 records counted, 800 new cases.' out
+grep -qF 'Covered 300 of 300 conditions.' out
+"$PROGRAM" report many > out
+
+# 64 inputs and 20,000 cases, none of which is near a pair, so every suggestion takes a full search.
+awk 'BEGIN { printf "all = s0"; for (s = 1; s < 64; s++) printf " and s%d", s; print "" }' > wide
+awk 'BEGIN {
+  srand(1)
+  for (s = 0; s < 64; s++) printf "s%d,", s
+  print "all"
+  for (row = 0; row < 20000; row++) {
+    for (s = 0; s < 64; s++) printf "%d,", (s > 1 && rand() < 0.5)
+    print 0
+  }
+}' > wide.csv
+
+"$PROGRAM" add wide wide.csv --evidence wide.json > out
+grep -qF 'Covered 0 of 64 conditions.' out
+[ "$(grep -c '^    run ' out)" = 128 ]
