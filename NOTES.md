@@ -13,3 +13,20 @@
 4. Changing a decision discards its evidence, and leaves the evidence for all others intact.
 5. Running the cases that are suggested for a condition covers it.
 6. A run that fails, is killed or overlaps another never loses or damages evidence that was saved.
+
+## Other rules
+- An expression has changed if its names or its structure have, even if it means the same, as `b and a` does for `a and b`. Spacing, comments, the spelling of operators and parentheses that change nothing don't count.
+- Discarded evidence doesn't come back when the expression is changed back. `--recount` rebuilds it from the session files.
+- A renamed decision is a new one. The old name's evidence is kept, and `report` lists it as not in the decisions file.
+- A session is known by its bytes. The same bytes under another name are skipped, and other bytes under the same name, such as a log that has grown, are a new session.
+- A session that's added for the first time counts for today's expressions, since nothing in it says which software it was recorded on.
+- Each case is cited by its first record, and each condition by the first pair that was completed, so later sessions don't change a citation.
+- `add` lists the lines of every record that it doesn't count. `report` lists the first record of each distinct contradiction, and its exit code depends only on coverage.
+- A missing or unreadable value costs only the records that need it, and a row with the wrong number of cells costs that row. Broken quoting, a needed column that's repeated, or a new session with no decision's column refuses the whole run.
+- An evidence file that's damaged, or has a counted record that contradicts its expression, is refused and never overwritten.
+- Each condition's suggestion is worked out by itself, so two conditions may share a case. It's one case if that's enough, and otherwise two, with the fewest changes from a counted case.
+- Suggestions treat inputs as independent, and don't know what the rig can reach.
+- A search for two cases gives up after a million steps, and says so. That takes an expression that repeats many inputs, and doesn't affect what's covered.
+- An input that can never change the outcome is reported as such, and counts as not covered.
+- Names are case-sensitive, and have ASCII letters, digits, `_` and `.`, beginning with a letter or `_`. Operators and values may be in any case.
+- A decision may use another's recorded outcome as an input, but not its own. A file with no decisions is refused, and so is nesting over about 1,000 deep.
