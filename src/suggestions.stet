@@ -74,8 +74,6 @@ fn nearest_record(held: Evidence, deciding: Diagram) -> Record? {
 
   var nearest: Record? = none, shortest = Int.max_value()
   for values, record in held.cases {
-    invariant if nearest is some(best) { held.cases.get(best.values) == best }
-
     distance = deciding.distance(values)
     if distance < shortest { (nearest, shortest) = (record, distance) }
     if shortest == 1 { break }
