@@ -55,7 +55,7 @@ The evidence is kept in evidence.json, or in the file that `--evidence` names. K
 That a suggestion of two cases makes a covering pair is checked on every call.
 
 ## What's only tested
-- Parsing expressions and sessions, saving and loading the evidence, and the printed text, including each citation's session and line. Generated histories of sessions and edits are compared with a search of every row.
+- Parsing expressions and sessions, handing each record to its decision, saving and loading the evidence, and the printed text, including each citation's session and line. Generated histories of sessions and edits are compared with a search of every row.
 - That suggestions are as few and as near as can be, and that "no test can cover it" is right. Both are compared with a search of every combination, for up to five inputs.
 - That a kill, a power loss, a failing disk or a second run at the same time loses no evidence.
 - Size. A session of 200,000 rows and 200 decisions (160 MB) took 5 seconds and 350 MB of memory.
