@@ -19,24 +19,70 @@ pub type Evidence {
       and values.size == @expression.inputs.size
       and record.outcome == meaning(@expression.root, values)
   }
+  // One that agrees with it is never reported as a contradiction.
+  claim every values, record in @contradictions {
+    record.values == values
+      and values.size == @expression.inputs.size
+      and record.outcome != meaning(@expression.root, values)
+  }
 
 pub fn Evidence.new(take expression: Expression) -> Evidence { Evidence { expression } }
 
 pub type Verdict = new_case | known_case | contradiction
 
+pub spec fn Evidence.verdict_on(self, record: Record) -> Verdict {
+  if record.outcome != meaning(@expression.root, record.values) { return :contradiction }
+  if @cases.has(record.values) { :known_case } else { :new_case }
+}
+
+// Whether `after` is `before`, with `record` at the end if it's the first that has its values.
+spec fn keeps_if_first(
+  before: Map<List<Bool>, Record>,
+  after: Map<List<Bool>, Record>,
+  record: Record,
+) -> Bool {
+  if before.has(record.values) {
+    identical(after, before)
+  } else {
+    after.values() == before.values() + [record]
+  }
+}
+
+// Whether this is `before` with `record` taken in, and no other change.
+pub spec fn Evidence.is_after_adding(self, before: Evidence, record: Record) -> Bool {
+  @expression == before.expression
+    and if before.verdict_on(record) is :contradiction {
+      keeps_if_first(before.contradictions, @contradictions, record)
+        and identical(@cases, before.cases)
+    } else {
+      keeps_if_first(before.cases, @cases, record)
+        and identical(@contradictions, before.contradictions)
+    }
+}
+
+// Whether no case or contradiction of `before` has been lost or altered.
+pub spec fn Evidence.extends(self, before: Evidence) -> Bool {
+  @expression == before.expression
+    and every values, kept in before.cases { @cases.get(values) == kept }
+    and every values, kept in before.contradictions { @contradictions.get(values) == kept }
+}
+
 pub fn Evidence.add(edit self, record: Record) -> Verdict {
   require record.values.size == @expression.inputs.size
-  claim (result is :contradiction) == (record.outcome != meaning(@expression.root, record.values))
+  claim result == (old self).verdict_on(record)
+  claim @is_after_adding(old self, record)
   claim if result is :contradiction {
-    @contradictions.has(record.values) and identical(@cases, old @cases)
+    @contradictions.has(record.values)
   } else {
-    @cases.has(record.values) and identical(@contradictions, old @contradictions)
+    @cases.has(record.values)
   }
 
-  // No case is lost or altered, and none is made up.
-  claim every values, kept in old @cases { @cases.get(values) == kept }
+  // No case or contradiction is lost or altered, and none is made up.
+  claim @extends(old self)
   claim every values, kept in @cases { (old @cases).has(values) or kept == record }
-  claim @expression == old @expression
+  claim every values, kept in @contradictions {
+    (old @contradictions).has(values) or kept == record
+  }
 
   if record.outcome != @expression.root.evaluate(record.values) {
     if not @contradictions.has(record.values) { @contradictions[record.values] = record }

@@ -18,6 +18,14 @@ test "a case is remembered once, by its first record" {
   expect evidence.cases.values() == [record("11", true, session: 1)]
 }
 
+test "a contradiction is remembered once, by its first record, and reported every time" {
+  var evidence = evidence_for("a and b", [record("00", true, session: 1)])
+  expect evidence.add(record("10", true, session: 2)) == :contradiction
+  expect evidence.add(record("00", true, session: 3)) == :contradiction
+  expect evidence.contradictions.values()
+    == [record("00", true, session: 1), record("10", true, session: 2)]
+}
+
 test "a pair is found across sessions" {
   (earlier, later) = (record("11", true, session: 1), record("01", false, session: 2))
   expect evidence_for("a and b", [earlier, later]).pairs() == [Pair { earlier, later }, none]
