@@ -15,11 +15,18 @@ pub fn Ledger.new() -> Ledger { Ledger {} }
 pub fn Ledger.session(self, number: Size) -> read Session { @sessions[number - 1] }
 
 pub fn Ledger.session_number(self, sha256: Str) -> Size? {
+  claim if result is some(number) {
+    1 <= number <= @sessions.size and @sessions[number - 1].sha256 == sha256
+  } else {
+    every session in @sessions { session.sha256 != sha256 }
+  }
+
   (try @sessions.find_where(session => session.sha256 == sha256)) + 1
 }
 
 // Returns the new session's number.
 pub fn Ledger.add_session(edit self, take session: Session) -> Size {
+  claim @sessions == old @sessions + [session] and result == @sessions.size
   claim identical(@evidence, old @evidence)
 
   @sessions.push(session)
@@ -75,9 +82,15 @@ pub fn Ledger.define(edit self, decisions: Decisions) -> List<Discarded> {
 
 pub fn Ledger.add_record(edit self, decision: Text, record: Record) -> Verdict {
   require @evidence.has(decision)
+  claim result == (old @evidence)[decision].verdict_on(record)
+
+  // The record reaches its own decision's evidence, and nothing else changes.
   claim every name, held in old @evidence {
-    name == decision or (@evidence.get(name) is some(now) and identical(now, held))
+    @evidence.get(name) is some(now)
+      and if name == decision { now.is_after_adding(held, record) } else { identical(now, held) }
   }
+
+  claim @evidence.keys() == (old @evidence).keys() and @sessions == old @sessions
 
   @evidence[decision].add(record)
 }
