@@ -28,6 +28,8 @@ pub type Evidence {
 
 pub fn Evidence.new(take expression: Expression) -> Evidence { Evidence { expression } }
 
+pub spec fn Evidence.is_empty(self) -> Bool { @cases.is_empty() and @contradictions.is_empty() }
+
 pub type Verdict = new_case | known_case | contradiction
 
 pub spec fn Evidence.verdict_on(self, record: Record) -> Verdict {

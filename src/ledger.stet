@@ -40,30 +40,66 @@ spec fn is_changed(decisions: Decisions, name: Text, held: Evidence) -> Bool {
     and (now.inputs != held.expression.inputs or now.root != held.expression.root)
 }
 
-// Brings the evidence in line with today's decisions. One that isn't among them is left alone.
-pub fn Ledger.define(edit self, decisions: Decisions) -> List<Discarded> {
+// Whether this is `before`, brought in line with `decisions`.
+pub spec fn Ledger.is_after_defining(self, before: Ledger, decisions: Decisions) -> Bool {
   // Changing one decision discards its evidence, and leaves the evidence for all others intact.
-  claim every name, held in old @evidence {
+  keeps_unchanged = every name, held in before.evidence {
     @evidence.get(name) is some(now)
-      and if is_changed(decisions, name, held) {
-        now.cases.is_empty() and now.contradictions.is_empty()
-      } else {
-        identical(now, held)
-      }
+      and if is_changed(decisions, name, held) { now.is_empty() } else { identical(now, held) }
   }
 
-  claim every name, _ in decisions {
+  starts_new_empty = every name, now in @evidence {
+    before.evidence.has(name) or (decisions.has(name) and now.is_empty())
+  }
+
+  keeps_unchanged and starts_new_empty and @defines(decisions) and @sessions == before.sessions
+}
+
+// Whether each of `decisions` has evidence here that's for its present expression.
+pub spec fn Ledger.defines(self, decisions: Decisions) -> Bool {
+  every name, _ in decisions {
     @evidence.get(name) is some(now) and not is_changed(decisions, name, now)
   }
+}
 
-  claim @sessions == old @sessions
+// What the tester has to be told of the decision `name`, if it has changed.
+pub spec fn Ledger.discard_of(self, decisions: Decisions, name: Text) -> Discarded? {
+  held = try @evidence.get(name)
+  if not is_changed(decisions, name, held) { return none }
+  Discarded { decision: name, case_count: held.cases.size }
+}
+
+// Brings the evidence in line with today's decisions. One that isn't among them is left alone.
+pub fn Ledger.define(edit self, decisions: Decisions) -> List<Discarded> {
+  claim @is_after_defining(old self, decisions)
+
+  // Each changed decision is listed once, with the number of cases that it lost, and no other is.
+  claim result == decisions.keys().filter_map(name => (old self).discard_of(decisions, name))
+
+  // No evidence goes without the tester being told.
+  claim every name, held in old @evidence {
+    identical(@evidence[name], held) or any each in result { each.decision == name }
+  }
 
   var discarded = List<Discarded>()
   for name, expression in decisions {
+    spec done = decisions.keys()[..decisions.size - _rest.size()]
+
+    invariant discarded == done.filter_map(other => (old self).discard_of(decisions, other))
+    invariant every other, _ in decisions {
+      _rest.has(other)
+        or (@evidence.get(other) is some(now) and not is_changed(decisions, other, now))
+    }
+
+    invariant every other, now in @evidence {
+      (old @evidence).has(other)
+        or (decisions.has(other) and not _rest.has(other) and now.is_empty())
+    }
+
     invariant every other, held in old @evidence {
       @evidence.get(other) is some(now)
         and if is_changed(decisions, other, held) and not _rest.has(other) {
-          now.cases.is_empty() and now.contradictions.is_empty()
+          now.is_empty()
         } else {
           identical(now, held)
         }

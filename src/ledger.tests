@@ -23,6 +23,13 @@ test "changing one decision discards its evidence, and no other's" {
   expect ledger.evidence["y"] == sample().evidence["y"]
 }
 
+test "discards are listed in the file's order, and a new or renamed decision starts empty" {
+  var ledger = sample()
+  expect ledger.define(decisions.parse("y = a\nz = a and b\nx = b"))
+    == [Discarded { decision: "y", case_count: 1 }, Discarded { decision: "x", case_count: 1 }]
+  expect ledger.evidence["z"].cases.is_empty() and ledger.evidence["z"].contradictions.is_empty()
+}
+
 test "changing a decision back doesn't bring its evidence back" {
   var ledger = sample()
   _ = ledger.define(decisions.parse("x = a and c"))
