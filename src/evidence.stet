@@ -2,7 +2,10 @@
 import ./expression { Expression, meaning }
 
 // Where a record came from. Sessions are numbered from 1, in the order that they were added.
-pub data Source { session: Size, line: Size }
+pub data Source { session: Size, line: RowLine }
+
+// Lines are numbered from 1, and the header comes before every row.
+pub type RowLine = Size where it >= 2
 
 // `values` has one value for each of the expression's inputs.
 pub data Record { values: List<Bool>, outcome: Bool, source: Source }
@@ -29,6 +32,11 @@ pub type Evidence {
 pub fn Evidence.new(take expression: Expression) -> Evidence { Evidence { expression } }
 
 pub spec fn Evidence.is_empty(self) -> Bool { @cases.is_empty() and @contradictions.is_empty() }
+
+// Whether `record` is one of the cases or contradictions.
+pub spec fn Evidence.holds(self, record: Record) -> Bool {
+  @cases.get(record.values) == record or @contradictions.get(record.values) == record
+}
 
 pub type Verdict = new_case | known_case | contradiction
 

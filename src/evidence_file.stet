@@ -1,6 +1,6 @@
 // The ledger as JSON, which an auditor can read without this program.
 import json { Json }
-import ./evidence { Record, Source }
+import ./evidence { Record, RowLine, Source }
 import ./expression { Expression }
 import ./ledger { Ledger, Session }
 
@@ -60,6 +60,10 @@ pub fn decode(contents: [u8]) -> Ledger {
 
   _ = ledger.define(parse_expressions(saved.decisions))
   for decision in saved.decisions {
+    if cites_a_row_twice(decision) {
+      fail Damaged { reason: "{decision.name}: two records cite the same line" }
+    }
+
     for record in decision.cases { restore(edit ledger, decision.name, record, :new_case) }
     for record in decision.contradictions {
       restore(edit ledger, decision.name, record, :contradiction)
@@ -81,14 +85,24 @@ fn parse_expressions(decisions: [SavedDecision]) -> Map<Text, Expression> {
   parsed
 }
 
+// A row has at most one record for each decision.
+fn cites_a_row_twice(decision: SavedDecision) -> Bool {
+  rows = (decision.cases + decision.contradictions).map(record => (record.session, record.line))
+  Set.of(rows).size < rows.size
+}
+
 fn restore(edit ledger: Ledger, decision: Text, saved: SavedRecord, expected: evidence.Verdict) {
+  line = RowLine.of(saved.line) else fail Damaged {
+    reason: "{decision}: line {saved.line} of session {saved.session} can't hold a record",
+  }
+
   is_well_formed = saved.values.size == ledger.evidence[decision].expression.inputs.size
     and saved.values.bytes.all(digit => digit is '0' | '1')
     and 1 <= saved.session <= ledger.sessions.size
   record = Record {
     values: saved.values.bytes.map(digit => digit == '1'),
     outcome: saved.outcome,
-    source: Source { session: saved.session, line: saved.line },
+    source: Source { session: saved.session, line },
   }
 
   if not is_well_formed or ledger.add_record(decision, record) != expected {

@@ -22,8 +22,8 @@ test "a ledger reads back, and cites the same pairs" (
   _ = ledger.define(decisions.parse("x = {formula.written()}"))
   session = ledger.add_session(Session { name, sha256: "aa" })
   input_count = ledger.evidence["x"].expression.inputs.size
-  for line, (values, outcome) in rows {
-    source = Source { session, line }
+  for at, (values, outcome) in rows {
+    source = Source { session, line: at + 2 }
     _ = ledger.add_record("x", Record { values: values[..input_count], outcome, source })
   }
 
@@ -43,6 +43,13 @@ test "a file that isn't whole, or doesn't add up, is refused" {
     (`"10"`, `"1x"`),
     (`"session":1`, `"session":0`),
     (`"session":1`, `"session":2`),
+    (`"line":2`, `"line":0`),
+    (`"line":2`, `"line":1`),  // the header
+    (`"line":3`, `"line":0`),
+    (`"line":3`, `"line":2`),  // a case and a contradiction from one row
+    (`"line":2}`, `"line":2},{"values":"11","outcome":true,"session":1,"line":2}`),
+    (`"line":2}`, `"line":2},{"values":"10","outcome":false,"session":1,"line":4}`),
+    (`]}]}`, `]},{"name":"x","expression":"a and b","cases":[],"contradictions":[]}]}`),
     (`"line":2`, `"line":2,"from_a_newer_version":1`),
   )
   expect decode(sample.replace(from, to)) fails Damaged { .. }

@@ -9,6 +9,12 @@ pub type Ledger {
   pub readonly sessions: List<Session> = [],
   pub readonly evidence: Map<Text, Evidence> = Map(),  // by the decision's name
 }
+  // Every record cites a session that was added.
+  claim every _, held in @evidence {
+    every record: Record {
+      if held.holds(record) { 1 <= record.source.session <= @sessions.size }
+    }
+  }
 
 pub fn Ledger.new() -> Ledger { Ledger {} }
 
@@ -117,7 +123,7 @@ pub fn Ledger.define(edit self, decisions: Decisions) -> List<Discarded> {
 }
 
 pub fn Ledger.add_record(edit self, decision: Text, record: Record) -> Verdict {
-  require @evidence.has(decision)
+  require @evidence.has(decision), 1 <= record.source.session <= @sessions.size
   claim result == (old @evidence)[decision].verdict_on(record)
 
   // The record reaches its own decision's evidence, and nothing else changes.

@@ -138,6 +138,22 @@ test "a file that isn't evidence is never overwritten" with scenarios {
   })
 }
 
+test "evidence that cites a line where no record can be is refused, and left as it is"
+    with scenarios {
+  with_tool(() => {
+    _ = run_command("add decisions mon.csv")
+    saved = read_file("evidence.json") else panic("nothing was saved")
+    edited = saved.replace(`"line": 4`, `"line": 0`)
+    write_file("evidence.json", edited)
+    expect run_command(each("report decisions", "add decisions tue.csv")) == CommandResult {
+      exit_code: 2,
+      stderr: "condcov: the evidence file can't be used: light: line 0 of session 1 can't hold a record\n",
+    }
+
+    expect read_file("evidence.json") == edited
+  })
+}
+
 test "the report cites each pair, and still shows the contradictions" with scenarios {
   with_tool(() => {
     _ = run_command("add decisions mon.csv bad.csv")

@@ -1,5 +1,6 @@
 import ./decisions
 import ./helpers { bits }
+import ./ledger { Session }
 
 const two_decisions = "x = a and b\ny = b or c"
 
@@ -7,6 +8,10 @@ fn added(text: Str) -> (Ledger, Summary) {
   defined = decisions.parse(two_decisions)
   var ledger = Ledger.new()
   _ = ledger.define(defined)
+  for number in 1..=7 {
+    _ = ledger.add_session(Session { name: "log", sha256: "{number}" })
+  }
+
   summary = add_records(edit ledger, defined, 7, text)
   (ledger, summary)
 }
