@@ -38,6 +38,15 @@ pub spec fn Evidence.holds(self, record: Record) -> Bool {
   @cases.get(record.values) == record or @contradictions.get(record.values) == record
 }
 
+// Whether a record with these values and this outcome is held, wherever it came from.
+pub spec fn Evidence.knows(self, record: Record) -> Bool {
+  if record.outcome == meaning(@expression.root, record.values) {
+    @cases.has(record.values)
+  } else {
+    @contradictions.has(record.values)
+  }
+}
+
 pub type Verdict = new_case | known_case | contradiction
 
 pub spec fn Evidence.verdict_on(self, record: Record) -> Verdict {
@@ -81,11 +90,7 @@ pub fn Evidence.add(edit self, record: Record) -> Verdict {
   require record.values.size == @expression.inputs.size
   claim result == (old self).verdict_on(record)
   claim @is_after_adding(old self, record)
-  claim if result is :contradiction {
-    @contradictions.has(record.values)
-  } else {
-    @cases.has(record.values)
-  }
+  claim @knows(record)
 
   // No case or contradiction is lost or altered, and none is made up.
   claim @extends(old self)

@@ -17,6 +17,8 @@ pub type Intake {
   pub readonly events: List<Event> = [],
   pub readonly covered_before: Set<(Text, Size)>,  // a decision's name, and an input's position
 }
+  // Records are only judged by today's expressions.
+  claim @ledger.defines(@decisions)
 
 pub fn Intake.new(take ledger: Ledger, take decisions: Decisions) -> Intake {
   discarded = ledger.define(decisions)

@@ -122,6 +122,13 @@ pub fn Ledger.define(edit self, decisions: Decisions) -> List<Discarded> {
   discarded
 }
 
+// Whether this has the same decisions as `before`, and has lost or altered none of their records.
+pub spec fn Ledger.extends(self, before: Ledger) -> Bool {
+  @evidence.keys() == before.evidence.keys() and every name, held in before.evidence {
+    @evidence.get(name) is some(now) and now.extends(held)
+  }
+}
+
 pub fn Ledger.add_record(edit self, decision: Text, record: Record) -> Verdict {
   require @evidence.has(decision), 1 <= record.source.session <= @sessions.size
   claim result == (old @evidence)[decision].verdict_on(record)
@@ -132,7 +139,7 @@ pub fn Ledger.add_record(edit self, decision: Text, record: Record) -> Verdict {
       and if name == decision { now.is_after_adding(held, record) } else { identical(now, held) }
   }
 
-  claim @evidence.keys() == (old @evidence).keys() and @sessions == old @sessions
+  claim @extends(old self) and @sessions == old @sessions
 
   @evidence[decision].add(record)
 }

@@ -1,8 +1,12 @@
 // Reads a session's CSV, which has a column for each input and for each decision's outcome.
 import csv
 import ./decisions { Decisions }
-import ./evidence { Record, Source }
+import ./evidence { Evidence, Record, Source }
 import ./ledger { Ledger }
+import ./recorded {
+  Row, has_taken_in, has_taken_in_row, column_of, is_in_cells, is_in_rows, rows_after, rows_of,
+  value_of,
+}
 
 // Why a record, or a whole row, wasn't counted.
 pub type Rejection =
@@ -35,17 +39,54 @@ pub data RepeatedColumn { name: Text }
 type Layout { decision: Text, outcome: Size, inputs: List<Input> }
 type Input { name: Text, column: Size? }
 
+spec fn Layout.fits(self, header: [Text], inputs: [Text]) -> Bool {
+  column_of(header, @decision) == @outcome
+    and @inputs.size == inputs.size
+    and every at, input in inputs { column_of(header, input) == @inputs[at].column }
+}
+
+// Where a name first comes in the header, and whether it comes again.
+type Column { at: Size, is_repeated: Bool = false }
+
+fn columns_by_name(header: [Text]) -> Map<Text, Column> {
+  claim every name: Text { result.get(name)?.at == column_of(header, name) }
+
+  var columns = Map<Text, Column>()
+  for at, heading in header {
+    invariant every name: Text { columns.get(name)?.at == column_of(header[..at], name) }
+
+    if edit columns.get(heading.trim()) is some(column) {
+      column.is_repeated = true
+    } else {
+      columns[heading.trim()] = Column { at }
+    }
+  }
+
+  columns
+}
+
 // Names that no decision uses may repeat.
-fn find_column(columns: Map<Text, List<Size>>, name: Text) -> Size? {
-  [only] = try columns.get(name) else fail RepeatedColumn { name }
-  only
+fn find_column(columns: Map<Text, Column>, name: Text) -> Size? {
+  column = try columns.get(name)
+  if column.is_repeated { fail RepeatedColumn { name } }
+  column.at
 }
 
 // Leaves out the decisions whose outcome wasn't recorded.
 fn layouts_for(decisions: Decisions, header: [Text]) -> List<Layout> {
-  var columns = Map<Text, List<Size>>()
-  for at, name in header { columns.get_or_insert(name.trim(), []).push(at) }
+  claim if succeeds {
+    every layout in result {
+      decisions.get(layout.decision) is some(expression) and layout.fits(header, expression.inputs)
+    }
+  }
 
+  claim if succeeds {
+    every name, _ in decisions {
+      column_of(header, name) is none or any layout in result { layout.decision == name }
+    }
+  }
+
+  columns = columns_by_name(header)
   var layouts = List<Layout>()
   for decision, expression in decisions {
     outcome = find_column(columns, decision) else continue
@@ -57,6 +98,8 @@ fn layouts_for(decisions: Decisions, header: [Text]) -> List<Layout> {
 }
 
 fn parse_value(cell: Str) -> Bool? {
+  claim result == value_of(cell)
+
   word = cell.trim()
   if word == "1" { return true }
   if word == "0" { return false }
@@ -69,8 +112,24 @@ fn Layout.value(self, row: [Text], column: Size, name: Str) -> Bool {
   parse_value(row[column]) else fail Rejection.bad_value(@decision, name)
 }
 
+spec fn Layout.finds(self, row: [Text], record: Record) -> Bool {
+  row.get(@outcome) is some(outcome)
+    and value_of(outcome) == record.outcome
+    and record.values.size == @inputs.size
+    and every at, input in @inputs {
+      input.column is some(column)
+        and row.get(column) is some(cell)
+        and value_of(cell) == record.values[at]
+    }
+}
+
 // Returns none if the outcome is blank, which means that the decision wasn't evaluated.
 fn Layout.record(self, row: [Text], source: Source) -> Record? {
+  claim if succeeds and result is some(record) { @finds(row, record) and record.source == source }
+  claim every record: Record {
+    if @finds(row, record) { succeeds and result == Record { ..record, source } }
+  }
+
   if row[@outcome].is_blank() { return none }
 
   values = @inputs.map(input => {
@@ -90,38 +149,127 @@ pub fn has_outcome_column(text: Str, decisions: Decisions) -> Bool {
   not layouts_for(decisions, read_header(edit reader)).is_empty()
 }
 
-// Adds the records that session number `session` has for `decisions`, which the ledger has to have
-// defined. If this fails, the ledger has only some of them, and mustn't be saved.
+// Adds the records that session number `session` has for `decisions`. If this fails, the ledger has
+// only some of them, and mustn't be saved.
 pub fn add_records(edit ledger: Ledger, decisions: Decisions, session: Size, text: Str) -> Summary {
-  var reader = csv.reader(text, ','), summary = Summary {}
-  header = read_header(edit reader)
-  layouts = layouts_for(decisions, header)
-  while reader.next() {
-    line = reader.line
-    if reader.row.size != header.size {
-      summary.reject(:wrong_cell_count, line)
-      continue
-    }
+  proved require ledger.defines(decisions)
+  claim ledger.extends(old ledger) and ledger.sessions == old ledger.sessions
+  claim every name, held in old ledger.evidence {
+    decisions.has(name) or identical(ledger.evidence[name], held)
+  }
 
-    for layout in layouts {
-      found = layout.record(reader.row, Source { session, line }) catch rejection {
-        summary.reject(rejection, line)
-        continue
-      }
-
-      record = found else continue
-      match ledger.add_record(layout.decision, record) {
-        :new_case => {
-          summary.counted += 1
-          summary.new_cases += 1
-        }
-        :known_case => summary.counted += 1
-        :contradiction => {
-          summary.reject(:contradiction(layout.decision, record.values, record.outcome), line)
-        }
-      }
+  claim if succeeds {
+    every name, _ in decisions {
+      has_taken_in(ledger.evidence[name], (old ledger.evidence)[name], name, session, rows_of(text))
     }
   }
 
+  var reader = csv.reader(text, ','), summary = Summary {}
+  if not reader.next() { return summary }
+  header = copy reader.row
+  layouts = layouts_for(decisions, header)
+  spec var done = [Row { line: reader.line, cells: header }][..]
+  while reader.next() {
+    invariant done.size > 0
+      and done[0].cells == header
+      and done + rows_after(reader) == rows_of(text)
+    invariant ledger.extends(old ledger) and ledger.sessions == old ledger.sessions
+    invariant every name, held in old ledger.evidence {
+      if decisions.has(name) {
+        has_taken_in(ledger.evidence[name], held, name, session, done)
+      } else {
+        identical(ledger.evidence[name], held)
+      }
+    }
+
+    spec done = done + [Row { line: reader.line, cells: reader.row }]
+    add_row(edit ledger, edit summary, layouts, header, reader.row, Source {
+      session,
+      line: reader.line,
+    })
+  }
+
   summary
+}
+
+// The same, for one row.
+fn add_row(
+  edit ledger: Ledger,
+  edit summary: Summary,
+  layouts: [Layout],
+  header: [Text],
+  row: [Text],
+  source: Source,
+) {
+  proved require every layout in layouts {
+    ledger.evidence.get(layout.decision) is some(held)
+      and layout.fits(header, held.expression.inputs)
+  }
+
+  claim ledger.extends(old ledger) and ledger.sessions == old ledger.sessions
+  claim every name, held in old ledger.evidence {
+    if layouts.any(layout => layout.decision == name) {
+      has_taken_in_row(ledger.evidence[name], held, name, header, row, source)
+    } else {
+      identical(ledger.evidence[name], held)
+    }
+  }
+
+  if row.size != header.size { return summary.reject(:wrong_cell_count, source.line) }
+  for at, layout in layouts {
+    invariant ledger.extends(old ledger) and ledger.sessions == old ledger.sessions
+    invariant every name, held in old ledger.evidence {
+      if layouts[..at].any(each => each.decision == name) {
+        has_taken_in_row(ledger.evidence[name], held, name, header, row, source)
+      } else {
+        identical(ledger.evidence[name], held)
+      }
+    }
+
+    add_record(edit ledger, edit summary, layout, header, row, source)
+  }
+}
+
+// The same, for one decision in one row.
+fn add_record(
+  edit ledger: Ledger,
+  edit summary: Summary,
+  layout: Layout,
+  header: [Text],
+  row: [Text],
+  source: Source,
+) {
+  spec name = layout.decision
+  proved require row.size == header.size
+  proved require ledger.evidence.get(name) is some(held)
+    and layout.fits(header, held.expression.inputs)
+  claim ledger.extends(old ledger) and ledger.sessions == old ledger.sessions
+  claim every other, held in old ledger.evidence {
+    other == name or identical(ledger.evidence[other], held)
+  }
+
+  claim has_taken_in_row(
+    ledger.evidence[name],
+    (old ledger.evidence)[name],
+    name,
+    header,
+    row,
+    source,
+  )
+
+  found = layout.record(row, source) catch rejection {
+    return summary.reject(rejection, source.line)
+  }
+
+  record = found else return
+  match ledger.add_record(layout.decision, record) {
+    :new_case => {
+      summary.counted += 1
+      summary.new_cases += 1
+    }
+    :known_case => summary.counted += 1
+    :contradiction => {
+      summary.reject(:contradiction(layout.decision, record.values, record.outcome), source.line)
+    }
+  }
 }

@@ -37,6 +37,8 @@ test "a value is 1, 0, true, false, t or f, and nothing else" {
   expect parse_value(each("", "2", "-1", "0.5", "NaN", "tr")) is none
 }
 
+test "a session with no rows has no records" { expect added(each("", "a,b,x\n")).1 == Summary {} }
+
 test "a blank outcome isn't a record" { expect added("a,b,x\n1,1,\n,, \n").1 == Summary {} }
 
 test "every contradiction is reported, and none is counted" {
@@ -66,6 +68,7 @@ test "an input that wasn't recorded is never assumed" {
 
 test "a column that's needed can't be repeated, and others can" {
   expect added("a,b,a,x\n") fails RepeatedColumn { name: "a" }
+  expect added("a,b,x, x\n") fails RepeatedColumn { name: "x" }
   expect added("note,note,a,b,x\n,,1,1,1\n").1.counted == 1
 }
 

@@ -1,0 +1,105 @@
+// What the claims mean by a record that a session really has. It rests on the CSV reader, and on
+// none of this program's code for reading a session.
+import csv
+import ./evidence { Evidence, Record, Source }
+
+pub data Row { line: Size, cells: List<Text> }
+
+// The rows of a session, starting with its header.
+pub spec fn rows_of(text: Str) -> [Row] { rows_after(csv.reader(text, ',')) }
+
+pub spec fn rows_after(reader: csv.Reader) -> [Row] {
+  decreases reader.remaining().size
+
+  next = at_next_row(reader) else return []
+  [Row { line: next.line, cells: next.row }] + rows_after(next)
+}
+
+fn at_next_row(reader: csv.Reader) -> csv.Reader? {
+  var next = copy reader
+  has_row = next.next() catch _ { false }
+  if has_row { next } else { none }
+}
+
+pub spec fn column_of(header: [Text], name: Text) -> Int? {
+  header.find_where(heading => heading.trim() == name)
+}
+
+pub spec fn value_of(cell: Str) -> Bool? {
+  opaque
+
+  word = cell.trim()
+  if word == "1" or word.equals_no_case_ascii("true") or word.equals_no_case_ascii("t") {
+    return true
+  }
+
+  if word == "0" or word.equals_no_case_ascii("false") or word.equals_no_case_ascii("f") {
+    return false
+  }
+
+  none
+}
+
+pub spec fn value_under(header: [Text], cells: [Text], name: Text) -> Bool? {
+  value_of(try cells.get(try column_of(header, name)))
+}
+
+// Whether `cells` has the record's outcome under the decision's name, and each value under its
+// input's.
+pub spec fn is_in_cells(
+  header: [Text],
+  cells: [Text],
+  decision: Text,
+  inputs: [Text],
+  record: Record,
+) -> Bool {
+  cells.size == header.size
+    and value_under(header, cells, decision) == record.outcome
+    and record.values.size == inputs.size
+    and every at, input in inputs { value_under(header, cells, input) == record.values[at] }
+}
+
+// Whether a row below the header starts on the line that `record` cites, and has that record.
+pub spec fn is_in_rows(rows: [Row], decision: Text, inputs: [Text], record: Record) -> Bool {
+  any at in 1..rows.size {
+    rows[at].line == record.source.line
+      and is_in_cells(rows[0].cells, rows[at].cells, decision, inputs, record)
+  }
+}
+
+// Whether `now` is `before` with just the records that these rows have for `decision`.
+pub spec fn has_taken_in(
+  now: Evidence,
+  before: Evidence,
+  decision: Text,
+  session: Size,
+  rows: [Row],
+) -> Bool {
+  every record: Record {
+    if record.source.session == session
+        and is_in_rows(rows, decision, before.expression.inputs, record) {
+      now.knows(record)
+    } else {
+      now.holds(record) == before.holds(record)
+    }
+  }
+}
+
+// The same, for one row.
+pub spec fn has_taken_in_row(
+  now: Evidence,
+  before: Evidence,
+  decision: Text,
+  header: [Text],
+  cells: [Text],
+  source: Source,
+) -> Bool {
+  every record: Record {
+    if record.source == source
+        and is_in_cells(header, cells, decision, before.expression.inputs, record) {
+      now.knows(record)
+    } else {
+      now.holds(record) == before.holds(record)
+    }
+  }
+}
