@@ -10,6 +10,10 @@ pub type RowLine = Size where it >= 2
 // `values` has one value for each of the expression's inputs.
 pub data Record { values: List<Bool>, outcome: Bool, source: Source }
 
+pub spec fn contradicts(record: Record, expression: Expression) -> Bool {
+  record.outcome != meaning(expression.root, record.values)
+}
+
 // Both maps hold the first record that had each combination of values.
 pub type Evidence {
   pub readonly expression: Expression,
@@ -40,17 +44,17 @@ pub spec fn Evidence.holds(self, record: Record) -> Bool {
 
 // Whether a record with these values and this outcome is held, wherever it came from.
 pub spec fn Evidence.knows(self, record: Record) -> Bool {
-  if record.outcome == meaning(@expression.root, record.values) {
-    @cases.has(record.values)
-  } else {
+  if contradicts(record, @expression) {
     @contradictions.has(record.values)
+  } else {
+    @cases.has(record.values)
   }
 }
 
 pub type Verdict = new_case | known_case | contradiction
 
 pub spec fn Evidence.verdict_on(self, record: Record) -> Verdict {
-  if record.outcome != meaning(@expression.root, record.values) { return :contradiction }
+  if contradicts(record, @expression) { return :contradiction }
   if @cases.has(record.values) { :known_case } else { :new_case }
 }
 

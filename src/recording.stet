@@ -1,7 +1,8 @@
 // Reads a session's CSV, which has a column for each input and for each decision's outcome.
 import csv
 import ./decisions { Decisions }
-import ./evidence { Evidence, Record, Source }
+import ./evidence { Record, Source, contradicts }
+import ./expression { Expression }
 import ./ledger { Ledger }
 import ./recorded {
   Row, has_taken_in, has_taken_in_row, column_of, is_in_cells, is_in_rows, rows_after, rows_of,
@@ -16,7 +17,7 @@ pub type Rejection =
   | contradiction(decision: Text, values: List<Bool>, outcome: Bool)
 
 // A rig repeats a row for as long as nothing moves, so lines are kept as ranges.
-pub data LineRange { first: Size, last: Size }
+pub data LineRange { first: Size, last: Size } where first <= last
 
 pub data Summary {
   counted: Int = 0,
@@ -24,7 +25,61 @@ pub data Summary {
   rejected: Map<Rejection, List<LineRange>> = Map(),
 }
 
+// Whether the tester is told that `line` wasn't counted, for this reason.
+pub spec fn Summary.lists(self, rejection: Rejection, line: Size) -> Bool {
+  @rejected.get(rejection) is some(ranges)
+    and any range in ranges { range.first <= line <= range.last }
+}
+
+pub spec fn Summary.reports(self, decision: Text, record: Record) -> Bool {
+  @lists(:contradiction(decision, record.values, record.outcome), record.source.line)
+}
+
+spec fn Summary.extends(self, before: Summary) -> Bool {
+  every rejection: Rejection {
+    every line: Size {
+      if before.lists(rejection, line) { @lists(rejection, line) }
+    }
+  }
+}
+
+// Whether every record in these rows that contradicts its expression is listed, with its line.
+pub spec fn Summary.reports_contradictions(self, decisions: Decisions, rows: [Row]) -> Bool {
+  every name, expression in decisions {
+    every record: Record {
+      if is_in_rows(rows, name, expression.inputs, record) and contradicts(record, expression) {
+        @reports(name, record)
+      }
+    }
+  }
+}
+
+// The same, for one decision in one row.
+spec fn Summary.reports_row(
+  self,
+  decision: Text,
+  expression: Expression,
+  header: [Text],
+  row: [Text],
+  line: Size,
+) -> Bool {
+  every record: Record {
+    if record.source.line == line
+        and is_in_cells(header, row, decision, expression.inputs, record)
+        and contradicts(record, expression) {
+      @reports(decision, record)
+    }
+  }
+}
+
 fn Summary.reject(edit self, rejection: Rejection, line: Size) {
+  // Joining lines into ranges loses none, and adds no other.
+  claim every reason: Rejection {
+    every at: Size {
+      @lists(reason, at) == ((old self).lists(reason, at) or (reason == rejection and at == line))
+    }
+  }
+
   edit ranges = @rejected.get_or_insert(rejection, [])
   if edit ranges.last() is some(range) and range.last + 1 == line {
     range.last = line
@@ -164,6 +219,8 @@ pub fn add_records(edit ledger: Ledger, decisions: Decisions, session: Size, tex
     }
   }
 
+  claim if succeeds { result.reports_contradictions(decisions, rows_of(text)) }
+
   var reader = csv.reader(text, ','), summary = Summary {}
   if not reader.next() { return summary }
   header = copy reader.row
@@ -181,6 +238,8 @@ pub fn add_records(edit ledger: Ledger, decisions: Decisions, session: Size, tex
         identical(ledger.evidence[name], held)
       }
     }
+
+    invariant summary.reports_contradictions(decisions, done)
 
     spec done = done + [Row { line: reader.line, cells: reader.row }]
     add_row(edit ledger, edit summary, layouts, header, reader.row, Source {
@@ -215,6 +274,13 @@ fn add_row(
     }
   }
 
+  claim summary.extends(old summary)
+  claim every name, held in old ledger.evidence {
+    if layouts.any(layout => layout.decision == name) {
+      summary.reports_row(name, held.expression, header, row, source.line)
+    }
+  }
+
   if row.size != header.size { return summary.reject(:wrong_cell_count, source.line) }
   for at, layout in layouts {
     invariant ledger.extends(old ledger) and ledger.sessions == old ledger.sessions
@@ -223,6 +289,13 @@ fn add_row(
         has_taken_in_row(ledger.evidence[name], held, name, header, row, source)
       } else {
         identical(ledger.evidence[name], held)
+      }
+    }
+
+    invariant summary.extends(old summary)
+    invariant every name, held in old ledger.evidence {
+      if layouts[..at].any(each => each.decision == name) {
+        summary.reports_row(name, held.expression, header, row, source.line)
       }
     }
 
@@ -256,6 +329,9 @@ fn add_record(
     row,
     source,
   )
+
+  claim summary.extends(old summary)
+  claim summary.reports_row(name, (old ledger.evidence)[name].expression, header, row, source.line)
 
   found = layout.record(row, source) catch rejection {
     return summary.reject(rejection, source.line)

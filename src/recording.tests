@@ -84,3 +84,50 @@ test "a damaged session is read or refused, without a panic" (position: u16, new
   if new_byte is some(byte) { bytes[at] = byte } else { bytes.truncate(at) }
   _ = added(bytes.utf8_lossy()) catch _ { return }
 }
+
+type Cell = zero | one | blank | junk
+
+table Cell.written(self) -> Str {
+  :zero  => "0"
+  :one   => "1"
+  :blank => ""
+  :junk  => "?"
+}
+
+// Why a row under the header a,b,x isn't counted for `x = a and b`, if it has to be reported.
+fn plain_rejection(cells: [Cell]) -> Rejection? {
+  [a, b, x] = cells else return :wrong_cell_count
+  if x == :blank { return none }
+  for (name, cell) in [("a", a), ("b", b), ("x", x)] {
+    if cell is :blank | :junk { return :bad_value("x", name) }
+  }
+
+  if (x == :one) == (a == :one and b == :one) { return none }
+  :contradiction("x", [a == :one, b == :one], x == :one)
+}
+
+test "each row with an outcome is either counted, or listed once with its reason" (
+  rows: List<([Cell; 3], u8)>,
+) {
+  var text = "a,b,x\n", counted = 0, expected = Map<Rejection, List<Size>>()
+  for at, (whole, luck) in rows {
+    cells = whole[..if luck % 8 == 7 { 2 } else { 3 }]
+    text.add(cells.map(cell => cell.written()).join(",") + "\n")
+    if plain_rejection(cells) is some(rejection) {
+      expected.get_or_insert(rejection, []).push(at + 2)
+    } else if cells[2] != :blank {
+      counted += 1
+    }
+  }
+
+  (ledger, summary) = added(text)
+  var listed = Map<Rejection, List<Size>>()
+  for rejection, ranges in summary.rejected {
+    for range in ranges {
+      for line in range.first..=range.last { listed.get_or_insert(rejection, []).push(line) }
+    }
+  }
+
+  expect listed == expected
+  expect summary.counted == counted and summary.new_cases == ledger.evidence["x"].cases.size
+}
