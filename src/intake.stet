@@ -2,7 +2,9 @@
 import codec
 import sha256
 import ./decisions { Decisions }
+import ./evidence { Record, contradicts }
 import ./ledger { Discarded, Ledger, Session }
+import ./recorded { has_taken_in, is_in_rows, rows_of }
 import ./recording { Summary }
 
 pub type Event =
@@ -19,8 +21,21 @@ pub type Intake {
 }
   // Records are only judged by today's expressions.
   claim @ledger.defines(@decisions)
+  // Once the changed decisions have been discarded, nothing loses or alters a record.
+  claim every method {
+    @ledger.extends(old @ledger)
+      and (old @ledger.sessions).is_prefix_of(@ledger.sessions)
+      and identical(@decisions, old @decisions)
+      and @discarded == old @discarded
+      and identical(@covered_before, old @covered_before)
+      and (old @events).is_prefix_of(@events)
+  }
 
 pub fn Intake.new(take ledger: Ledger, take decisions: Decisions) -> Intake {
+  claim result.ledger.is_after_defining(ledger, decisions)
+    and identical(result.decisions, decisions)
+  claim result.discarded == ledger.discards(decisions)
+
   discarded = ledger.define(decisions)
   var covered_before = Set<(Text, Size)>()
   for name, _ in decisions {
@@ -34,11 +49,48 @@ pub fn Intake.new(take ledger: Ledger, take decisions: Decisions) -> Intake {
 
 pub data NoOutcomeColumn {}
 
+fn digest_of(contents: [u8]) -> Text { codec.hex(sha256.sha256(contents)) }
+
 // A session that's been added is only read again for the decisions named in `recount`, or it would
 // become evidence for an expression that was written after it was recorded. If this fails, the
 // ledger mustn't be saved.
 pub fn Intake.add_session(edit self, name: Str, contents: [u8], recount: [Text]) {
-  digest = codec.hex(sha256.sha256(contents))
+  spec earlier = (old @ledger).session_number(digest_of(contents))
+  spec number = earlier else (old @ledger.sessions.size + 1)
+  spec rows = rows_of(contents.utf8_lossy())
+  claim if succeeds {
+    @ledger.sessions
+      == old @ledger.sessions
+        + if earlier is none { [Session { name, sha256: digest_of(contents) }] } else { [] }
+  }
+
+  // Each decision that the session is read for gains just its own records, under that session's
+  // number. Every other decision's evidence is left as it was.
+  claim every decision, held in old @ledger.evidence {
+    if @decisions.has(decision) and (earlier is none or recount.has(decision)) {
+      if succeeds {
+        has_taken_in(@ledger.evidence[decision], held, decision, number, rows)
+      }
+    } else {
+      identical(@ledger.evidence[decision], held)
+    }
+  }
+
+  // No contradiction that's read passes unnoticed.
+  claim every decision, expression in @decisions {
+    every record: Record {
+      if succeeds
+          and (earlier is none or recount.has(decision))
+          and is_in_rows(rows, decision, expression.inputs, record)
+          and contradicts(record, expression) {
+        @events.last() is some(:added(_, summary) | :recounted(_, summary))
+          and summary.reports(decision, record)
+          and @has_rejections()
+      }
+    }
+  }
+
+  digest = digest_of(contents)
 
   // A rig may write a unit such as °C in Latin-1, but only in a column that no decision can name.
   text = contents.utf8_lossy()

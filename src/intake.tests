@@ -1,5 +1,5 @@
-// Runs generated histories of sessions and edits, and judges what's printed by a plain list of
-// every row that was written.
+// Runs generated histories of sessions, edits and recounts, and judges what's printed by a plain
+// list of every row that was written.
 import ./decisions
 import ./evidence_file
 import ./helpers { Formula, changes }
@@ -13,55 +13,99 @@ type Decision = x | y
 type Behavior = right | also_right | wrong | idle
 
 data Row { values: [Bool; 5], x: Behavior, y: Behavior }
-type Step = session(List<Row>) | rewrite(Decision, Formula)
+type Step = session(List<Row>) | rewrite(Decision, Formula) | repeat(which: u8, recount: Decision?)
 
 data Written { decision: Decision, values: List<Bool>, outcome: Bool, citation: Text }
 
-// `counted` has each record that agreed with its formula, since that formula was last changed.
-type Model { formulas: List<Formula>, counted: List<Written> = [], session_count: Size = 0 }
+data RigLog { text: Text, records: List<Written> }
+
+// `counted` has each record that agreed with its formula since that formula was last changed, and
+// `refused` has the others.
+type Model {
+  formulas: List<Formula>,
+  counted: List<Written> = [],
+  refused: List<Written> = [],
+  logs: List<RigLog> = [],
+}
 
 fn digit(value: Bool) -> Text {
   if value { "1" } else { "0" }
 }
 
-fn Model.rewrite(edit self, decision: Decision, formula: Formula) {
-  if formula != @formulas[Int(decision)] { @counted.retain(each => each.decision != decision) }
-  @formulas[Int(decision)] = formula
+fn Model.inputs(self, decision: Decision) -> List<Text> {
+  Set.of(@formulas[Int(decision)].names()).keys()
 }
 
-// Returns the session's CSV, and whether it has a contradiction.
-fn Model.write_session(edit self, rows: [Row]) -> (Text, Bool) {
-  @session_count += 1
-  var text = "run {@session_count},a,b,c,d,e,x,y\n", has_contradiction = false
+// The first of a decision's records that has each combination of its inputs.
+fn Model.distinct(self, records: [Written], decision: Decision) -> List<Written> {
+  var seen = Set<List<Bool>>()
+  records.filter(each => each.decision == decision and seen.add(each.values_of(@inputs(decision))))
+}
+
+fn Model.rewrite(edit self, decision: Decision, formula: Formula) -> List<Discarded> {
+  if formula == @formulas[Int(decision)] { return [] }
+  case_count = @distinct(@counted, decision).size
+  @counted.retain(each => each.decision != decision)
+  @refused.retain(each => each.decision != decision)
+  @formulas[Int(decision)] = formula
+  [Discarded { decision: decision.name, case_count }]
+}
+
+fn Model.write_session(edit self, rows: [Row]) -> RigLog {
+  number = @logs.size + 1
+  var log = RigLog { text: "run {number},a,b,c,d,e,x,y\n", records: [] }
   for at, row in rows {
-    text.add("," + row.values.map(value => digit(value)).join(","))
+    log.text.add("," + row.values.map(value => digit(value)).join(","))
     for (decision, behavior) in [(Decision.x, row.x), (Decision.y, row.y)] {
-      outcome = @formulas[Int(decision)].holds(signals, row.values)
-      match behavior {
-        :idle => text.add(",")
-        :wrong => {
-          text.add(",{digit(not outcome)}")
-          has_contradiction = true
-        }
-        :right | :also_right => {
-          text.add(",{digit(outcome)}")
-          citation = "session {@session_count}, log:{at + 2}"
-          @counted.push(Written { decision, values: row.values, outcome, citation })
-        }
-      }
+      log.text.add(",")
+      if behavior == :idle { continue }
+      outcome = @formulas[Int(decision)].holds(signals, row.values) != (behavior == :wrong)
+      log.text.add(digit(outcome))
+      citation = "session {number}, log:{at + 2}"
+      log.records.push(Written { decision, values: row.values, outcome, citation })
     }
 
-    text.add("\n")
+    log.text.add("\n")
   }
 
-  (text, has_contradiction)
+  @logs.push(log)
+  log
+}
+
+// Returns whether any of the records is a contradiction.
+fn Model.judge(edit self, records: [Written]) -> Bool {
+  var has_contradiction = false
+  for record in records {
+    if record.outcome == @formulas[Int(record.decision)].holds(signals, record.values) {
+      @counted.push(record)
+    } else {
+      @refused.push(record)
+      has_contradiction = true
+    }
+  }
+
+  has_contradiction
+}
+
+const contradictions_title = "Contradictions, which aren't counted:"
+
+fn Model.contradictions(self) -> Text? {
+  if @refused.is_empty() { return none }
+  var text = "{contradictions_title}\n"
+  for decision in Decision.all {
+    for record in @distinct(@refused, decision) {
+      text.add("  {decision.name}: {record.line(@inputs(decision)).trim_start()}")
+    }
+  }
+
+  text
 }
 
 // The lines that cite the first pair for each covered condition, by "decision: input".
 fn Model.covered(self) -> Map<Text, Text> {
   var covered = Map<Text, Text>()
   for decision in Decision.all {
-    inputs = Set.of(@formulas[Int(decision)].names()).keys()
+    inputs = @inputs(decision)
     for at, input in inputs {
       if first_pair(@counted.filter(each => each.decision == decision), inputs, at) is some(lines) {
         covered["{decision.name}: {input}"] = lines
@@ -106,24 +150,41 @@ fn printed_section(output: Str, title: Str) -> Text? {
   "{try output.split_text("\n\n").first_where(part => part.starts_with(title))}\n"
 }
 
-test "what's cited, and what's new, match a search of all the rows" (
+test "what's cited, new, contradicted and discarded matches a search of all the rows" (
   first: Formula,
   second: Formula,
   steps: List<Step>,
 ) {
   var model = Model { formulas: [first, second] }, saved = evidence_file.encode(Ledger.new())
-  for step in steps {
-    if step is :rewrite(decision, formula) { model.rewrite(decision, formula) }
+  for run, step in steps {
+    discarded: List<Discarded> = if step is :rewrite(decision, formula) {
+      model.rewrite(decision, formula)
+    } else {
+      []
+    }
+
     before = model.covered()
     defined =
       decisions.parse("x = {model.formulas[0].written()}\ny = {model.formulas[1].written()}")
     var intake = Intake.new(evidence_file.decode(saved), defined)
+
+    // The first run has seen no earlier formula.
+    expect intake.discarded == if run == 0 { [] } else { discarded }
     if step is :session(rows) {
-      (text, has_contradiction) = model.write_session(rows)
-      intake.add_session("log", text, [])
-      expect intake.has_rejections() == has_contradiction
+      log = model.write_session(rows)
+      intake.add_session("log", log.text, [])
+      expect intake.has_rejections() == model.judge(log.records)
     }
 
+    if step is :repeat(which, recount) and not model.logs.is_empty() {
+      log = model.logs[Int(which) % model.logs.size]
+      names: List<Text> = if recount is some(decision) { [decision.name] } else { [] }
+      intake.add_session("copy", log.text, names)
+      expect intake.has_rejections()
+        == model.judge(log.records.filter(each => each.decision == recount))
+    }
+
+    expect printed_section(report.in_full(intake), contradictions_title) == model.contradictions()
     after = model.covered()
     expect printed_section(report.in_full(intake), "Covered:") == section("Covered:", after)
     expect printed_section(report.after_adding(intake), "Newly covered:")

@@ -69,18 +69,21 @@ pub spec fn Ledger.defines(self, decisions: Decisions) -> Bool {
 }
 
 // What the tester has to be told of the decision `name`, if it has changed.
-pub spec fn Ledger.discard_of(self, decisions: Decisions, name: Text) -> Discarded? {
+spec fn Ledger.discard_of(self, decisions: Decisions, name: Text) -> Discarded? {
   held = try @evidence.get(name)
   if not is_changed(decisions, name, held) { return none }
   Discarded { decision: name, case_count: held.cases.size }
 }
 
+// Each changed decision once, with the number of cases that it loses, and no other decision.
+pub spec fn Ledger.discards(self, decisions: Decisions) -> [Discarded] {
+  decisions.keys().filter_map(name => @discard_of(decisions, name))
+}
+
 // Brings the evidence in line with today's decisions. One that isn't among them is left alone.
 pub fn Ledger.define(edit self, decisions: Decisions) -> List<Discarded> {
   claim @is_after_defining(old self, decisions)
-
-  // Each changed decision is listed once, with the number of cases that it lost, and no other is.
-  claim result == decisions.keys().filter_map(name => (old self).discard_of(decisions, name))
+  claim result == (old self).discards(decisions)
 
   // No evidence goes without the tester being told.
   claim every name, held in old @evidence {

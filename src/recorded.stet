@@ -72,7 +72,7 @@ pub spec fn has_taken_in(
   now: Evidence,
   before: Evidence,
   decision: Text,
-  session: Size,
+  session: Int,
   rows: [Row],
 ) -> Bool {
   every record: Record {
