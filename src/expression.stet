@@ -21,6 +21,32 @@ pub type Expression {
   pub readonly inputs: List<Text>,  // each name once, in order of first appearance
   pub readonly root: Term,
 }
+  claim @root.is_within(@inputs.size)
+  // Only the text is saved, so it has to give the same expression when it's read again.
+  claim is_text_of(@text, @inputs, @root)
+
+spec fn is_text_of(text: Str, inputs: [Text], root: Term) -> Bool {
+  opaque
+
+  text == text.trim()
+    and structure_of(text) is some(parsed)
+    and parsed.0 == inputs
+    and parsed.1 == root
+}
+
+// Whether each input's position is below `count`.
+pub spec fn Term.is_within(self, count: Int) -> Bool {
+  match self {
+    :input(at) => at < count
+    :negated(inner) => inner.is_within(count)
+    :joined(_, left, right) => left.is_within(count) and right.is_within(count)
+  }
+}
+
+proof fn stays_within(term: Term, count: Int, larger: Int) {
+  about term.is_within(count), term.is_within(larger)
+  claim if term.is_within(count) and count <= larger { term.is_within(larger) }
+}
 
 // Spacing, the spelling of operators and parentheses that change nothing don't make a difference.
 pub fn Expression.is_same_as(self, other: Expression) -> Bool {
@@ -61,18 +87,40 @@ pub fn is_name(word: Str) -> Bool {
 // `offset` counts the bytes of the expression that come before the mistake.
 pub data SyntaxError { offset: Size, message: Text }
 
-// The precedence is that of IEC 61131-3: `not` binds tightest, and then `and`, `xor` and `or`.
 pub fn parse(text: Str) -> Expression {
+  claim if succeeds { result.text == text.trim() }
+
+  trimmed = text.trim()
+  (inputs, root) = parse_trimmed(trimmed) catch e {
+    indent = text.size - text.trim_start().size
+    fail SyntaxError {
+      ..e,
+      offset: if e.offset < trimmed.size { indent + e.offset } else { text.size },
+    }
+  }
+
+  Expression { text: trimmed, inputs, root }
+}
+
+pub proof fn text_reads_back(expression: Expression) { claim parse(expression.text) == expression }
+
+fn structure_of(text: Str) -> (List<Text>, Term)? {
+  parse_trimmed(text) catch _ { return none }
+}
+
+// The precedence is that of IEC 61131-3: `not` binds tightest, and then `and`, `xor` and `or`.
+fn parse_trimmed(text: Str) -> (List<Text>, Term) {
   var parser = Parser { scanner: scan.new(text) }
   root = parser.disjunction() catch TooDeep(_) { fail parser.error("this is nested too deeply") }
   if parser.scanner.skip_to_token() is not none {
     fail parser.error("expected `and`, `or`, `xor` or the end of the line")
   }
 
-  Expression { text: text.trim(), inputs: parser.positions.keys(), root }
+  (parser.positions.keys(), root)
 }
 
 type Parser { scanner: scan.Scanner, positions: Map<Text, Size> = Map() }
+  claim every _, position in @positions { position < @positions.size }
 
 fn Parser.error(self, message: Str) -> SyntaxError {
   SyntaxError { offset: @scanner.offset(), message }
@@ -86,6 +134,10 @@ fn Parser.eat_keyword(edit self, keyword: Str) -> Bool {
 }
 
 fn Parser.disjunction(edit self) -> Term {
+  claim if succeeds {
+    result.is_within(@positions.size) and old @positions.size <= @positions.size
+  }
+
   var term = @exclusion()
   while @eat_keyword("or") or @scanner.eat_token("||") {
     term = :joined(:either, term, @exclusion())
@@ -95,12 +147,20 @@ fn Parser.disjunction(edit self) -> Term {
 }
 
 fn Parser.exclusion(edit self) -> Term {
+  claim if succeeds {
+    result.is_within(@positions.size) and old @positions.size <= @positions.size
+  }
+
   var term = @conjunction()
   while @eat_keyword("xor") { term = :joined(:exactly_one, term, @conjunction()) }
   term
 }
 
 fn Parser.conjunction(edit self) -> Term {
+  claim if succeeds {
+    result.is_within(@positions.size) and old @positions.size <= @positions.size
+  }
+
   var term = @operand()
   while @eat_keyword("and") or @scanner.eat_token("&&") { term = :joined(:both, term, @operand()) }
   term
@@ -108,6 +168,9 @@ fn Parser.conjunction(edit self) -> Term {
 
 fn Parser.operand(edit self) -> Term {
   max_depth 1000  // Deeper input is refused before it can overflow the stack.
+  claim if succeeds {
+    result.is_within(@positions.size) and old @positions.size <= @positions.size
+  }
 
   if @eat_keyword("not") or @scanner.eat_token("!") { return :negated(@operand()) }
   if @scanner.eat_token("(") {

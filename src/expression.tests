@@ -34,6 +34,8 @@ test "only a change to the names or the structure makes another expression" {
 test "a mistake is refused, with its place" {
   expect parse("") fails SyntaxError { offset: 0, .. }
   expect parse("a and") fails SyntaxError { offset: 5, .. }
+  expect parse(" a and  ") fails SyntaxError { offset: 8, .. }
+  expect parse("  a b ") fails SyntaxError { offset: 4, .. }
   expect parse("a and or b") fails SyntaxError { offset: 6, .. }
   expect parse("a and true") fails SyntaxError { offset: 6, .. }
   expect parse("a and 1") fails SyntaxError { offset: 6, .. }

@@ -53,6 +53,8 @@ pub spec fn is_in_cells(
   inputs: [Text],
   record: Record,
 ) -> Bool {
+  opaque
+
   cells.size == header.size
     and value_under(header, cells, decision) == record.outcome
     and record.values.size == inputs.size
@@ -61,9 +63,21 @@ pub spec fn is_in_cells(
 
 // Whether a row below the header starts on the line that `record` cites, and has that record.
 pub spec fn is_in_rows(rows: [Row], decision: Text, inputs: [Text], record: Record) -> Bool {
+  opaque
+
   any at in 1..rows.size {
     rows[at].line == record.source.line
       and is_in_cells(rows[0].cells, rows[at].cells, decision, inputs, record)
+  }
+}
+
+proof fn one_more_row(rows: [Row], row: Row, decision: Text, inputs: [Text], record: Record) {
+  about is_in_rows(rows + [row], decision, inputs, record)
+  claim if rows.size > 0 {
+    is_in_rows(rows + [row], decision, inputs, record)
+      == (is_in_rows(rows, decision, inputs, record)
+        or (row.line == record.source.line
+          and is_in_cells(rows[0].cells, row.cells, decision, inputs, record)))
   }
 }
 

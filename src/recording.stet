@@ -27,6 +27,8 @@ pub data Summary {
 
 // Whether the tester is told that `line` wasn't counted, for this reason.
 pub spec fn Summary.lists(self, rejection: Rejection, line: Size) -> Bool {
+  opaque
+
   @rejected.get(rejection) is some(ranges)
     and any range in ranges { range.first <= line <= range.last }
 }
@@ -248,6 +250,7 @@ pub fn add_records(edit ledger: Ledger, decisions: Decisions, session: Size, tex
     })
   }
 
+  prove done == rows_of(text)
   summary
 }
 
