@@ -1,6 +1,6 @@
 // The ledger as JSON, which an auditor can read without this program.
 import json { Json }
-import ./evidence { Record, RowLine, Source }
+import ./evidence { Evidence, Record, RowLine, Source, Verdict }
 import ./expression { Expression }
 import ./ledger { Ledger, Session }
 
@@ -19,7 +19,63 @@ data SavedRecord { values: Text, outcome: Bool, session: Size, line: Size }
 
 Saved is Json { is_saved = true }
 
+spec fn SavedRecord.describes(self, record: Record) -> Bool {
+  @values.size == record.values.size
+    and every at, value in record.values {
+      @values[at] == if value { '1' } else { '0' }
+    }
+    and (@outcome, @session, @line) == (record.outcome, record.source.session, record.source.line)
+}
+
+spec fn describes_each(saved: [SavedRecord], records: [Record]) -> Bool {
+  saved.size == records.size and every at, each in saved { each.describes(records[at]) }
+}
+
+spec fn SavedDecision.describes(self, held: Evidence) -> Bool {
+  @expression.trim() == held.expression.text
+    and describes_each(@cases, held.cases.values())
+    and describes_each(@contradictions, held.contradictions.values())
+}
+
+// Whether this has all that's in `ledger`, in the same order, and nothing else.
+spec fn Saved.describes(self, ledger: Ledger) -> Bool {
+  ledger.sessions == @sessions.map(each => Session { name: each.name, sha256: each.sha256 })
+    and ledger.evidence.keys() == @decisions.map(each => each.name)
+    and every each in @decisions {
+      ledger.evidence.get(each.name) is some(held) and each.describes(held)
+    }
+}
+
+// Saving and loading changes nothing, not even the order that decides which pair is cited.
+pub proof fn reads_back(ledger: Ledger) {
+  claim if decode(encode(ledger)) returns loaded { identical(loaded, ledger) }
+}
+
+proof fn describes_one_ledger(saved: Saved, first: Ledger, second: Ledger) {
+  about saved.describes(first), saved.describes(second)
+  claim if saved.describes(first) and saved.describes(second) { identical(first, second) } by {
+    maps_go_by_entries()
+    prove every each in saved.decisions {
+      identical(first.evidence[each.name], second.evidence[each.name])
+    } by {
+      describes_one_evidence(each, first.evidence[each.name], second.evidence[each.name])
+    }
+  }
+}
+
+proof fn describes_one_evidence(saved: SavedDecision, first: Evidence, second: Evidence) {
+  require saved.describes(first), saved.describes(second)
+  claim identical(first, second)
+
+  maps_go_by_entries()
+  prove first.expression == second.expression
+  prove first.cases.values() == second.cases.values()
+  prove first.contradictions.values() == second.contradictions.values()
+}
+
 fn saved_record(record: Record) -> SavedRecord {
+  claim result.describes(record)
+
   var values = ""
   for value in record.values {
     values.push(if value { '1' } else { '0' })
@@ -33,8 +89,10 @@ fn saved_record(record: Record) -> SavedRecord {
   }
 }
 
-pub fn encode(ledger: Ledger) -> Text {
-  saved = Saved {
+fn saved_form(ledger: Ledger) -> Saved {
+  claim result.describes(ledger)
+
+  Saved {
     sessions: ledger.sessions.map(each => SavedSession { name: each.name, sha256: each.sha256 }),
     decisions: ledger.evidence.map((name, held) => SavedDecision {
       name,
@@ -43,37 +101,56 @@ pub fn encode(ledger: Ledger) -> Text {
       contradictions: held.contradictions.map((_, record) => saved_record(record)),
     }),
   }
-
-  json.pretty(json.encode(saved)) + "\n"
 }
+
+pub fn encode(ledger: Ledger) -> Text { json.pretty(json.encode(saved_form(ledger))) + "\n" }
 
 pub data Damaged { reason: Text }
 
+pub fn decode(contents: [u8]) -> Ledger {
+  ledger_from(json.decode_saved<Saved>(contents) catch e { fail Damaged { reason: "{e}" } })
+}
+
 // Every record is judged again as it's read, so that an edit to the file can't get one counted that
 // contradicts its expression.
-pub fn decode(contents: [u8]) -> Ledger {
-  saved = json.decode_saved<Saved>(contents) catch e { fail Damaged { reason: "{e}" } }
+fn ledger_from(saved: Saved) -> Ledger {
+  claim if succeeds { saved.describes(result) }
+
   var ledger = Ledger.new()
-  for each in saved.sessions {
+  for at, each in saved.sessions {
+    invariant ledger.evidence.is_empty()
+    invariant ledger.sessions
+      == saved.sessions[..at].map(done => Session { name: done.name, sha256: done.sha256 })
+
     _ = ledger.add_session(Session { name: each.name, sha256: each.sha256 })
   }
 
   _ = ledger.define(parse_expressions(saved.decisions))
-  for decision in saved.decisions {
-    if cites_a_row_twice(decision) {
-      fail Damaged { reason: "{decision.name}: two records cite the same line" }
+  spec defined = ledger
+  for at, decision in saved.decisions {
+    invariant ledger.sessions == defined.sessions
+      and ledger.evidence.keys() == saved.decisions.map(each => each.name)
+    invariant every position, each in saved.decisions {
+      ledger.evidence.get(each.name) is some(held)
+        and if position < at {
+          each.describes(held)
+        } else {
+          held.is_empty() and held.expression.text == each.expression.trim()
+        }
     }
 
-    for record in decision.cases { restore(edit ledger, decision.name, record, :new_case) }
-    for record in decision.contradictions {
-      restore(edit ledger, decision.name, record, :contradiction)
-    }
+    restore_decision(edit ledger, decision)
   }
 
   ledger
 }
 
 fn parse_expressions(decisions: [SavedDecision]) -> Map<Text, Expression> {
+  claim if succeeds {
+    result.keys() == decisions.map(each => each.name)
+      and every each in decisions { result.get(each.name)?.text == each.expression.trim() }
+  }
+
   var parsed = Map<Text, Expression>()
   for decision in decisions {
     if parsed.has(decision.name) { fail Damaged { reason: "{decision.name} is listed twice" } }
@@ -91,7 +168,58 @@ fn cites_a_row_twice(decision: SavedDecision) -> Bool {
   Set.of(rows).size < rows.size
 }
 
-fn restore(edit ledger: Ledger, decision: Text, saved: SavedRecord, expected: evidence.Verdict) {
+fn restore_decision(edit ledger: Ledger, decision: SavedDecision) {
+  spec name = decision.name
+  proved require ledger.evidence.get(name) is some(held)
+    and held.is_empty()
+    and held.expression.text == decision.expression.trim()
+  claim ledger.differs_only_in(old ledger, name)
+  claim if succeeds { decision.describes(ledger.evidence[name]) }
+
+  if cites_a_row_twice(decision) {
+    fail Damaged { reason: "{decision.name}: two records cite the same line" }
+  }
+
+  for at, record in decision.cases {
+    invariant ledger.differs_only_in(old ledger, name)
+      and ledger.evidence[name].contradictions.is_empty()
+    invariant describes_each(decision.cases[..at], ledger.evidence[name].cases.values())
+
+    restore(edit ledger, decision.name, record, :new_case)
+  }
+
+  for at, record in decision.contradictions {
+    invariant ledger.differs_only_in(old ledger, name)
+    invariant describes_each(decision.cases, ledger.evidence[name].cases.values())
+    invariant describes_each(
+      decision.contradictions[..at],
+      ledger.evidence[name].contradictions.values(),
+    )
+
+    restore(edit ledger, decision.name, record, :contradiction)
+  }
+}
+
+spec fn has_gained(now: [Record], before: [Record], saved: SavedRecord) -> Bool {
+  now.last() is some(record) and saved.describes(record) and now == before + [record]
+}
+
+fn restore(edit ledger: Ledger, decision: Text, saved: SavedRecord, expected: Verdict) {
+  require ledger.evidence.has(decision)
+  spec before = (old ledger.evidence)[decision]
+  claim ledger.differs_only_in(old ledger, decision)
+  claim if succeeds and expected is :new_case {
+    now = ledger.evidence[decision]
+    has_gained(now.cases.values(), before.cases.values(), saved)
+      and identical(now.contradictions, before.contradictions)
+  }
+
+  claim if succeeds and expected is :contradiction {
+    now = ledger.evidence[decision]
+    has_gained(now.contradictions.values(), before.contradictions.values(), saved)
+      and identical(now.cases, before.cases)
+  }
+
   line = RowLine.of(saved.line) else fail Damaged {
     reason: "{decision}: line {saved.line} of session {saved.session} can't hold a record",
   }
@@ -105,7 +233,10 @@ fn restore(edit ledger: Ledger, decision: Text, saved: SavedRecord, expected: ev
     source: Source { session: saved.session, line },
   }
 
-  if not is_well_formed or ledger.add_record(decision, record) != expected {
+  // Unlike a case, a contradiction gets the same verdict the second time, and would be dropped.
+  is_repeat =
+    expected is :contradiction and ledger.evidence[decision].contradictions.has(record.values)
+  if not is_well_formed or is_repeat or ledger.add_record(decision, record) != expected {
     fail Damaged { reason: "{decision}: the record with the values {saved.values} doesn't fit" }
   }
 }

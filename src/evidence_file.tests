@@ -49,6 +49,7 @@ test "a file that isn't whole, or doesn't add up, is refused" {
     (`"line":3`, `"line":2`),  // a case and a contradiction from one row
     (`"line":2}`, `"line":2},{"values":"11","outcome":true,"session":1,"line":2}`),
     (`"line":2}`, `"line":2},{"values":"10","outcome":false,"session":1,"line":4}`),
+    (`"line":3}`, `"line":3},{"values":"01","outcome":true,"session":1,"line":4}`),
     (`]}]}`, `]},{"name":"x","expression":"a and b","cases":[],"contradictions":[]}]}`),
     (`"line":2`, `"line":2,"from_a_newer_version":1`),
   )

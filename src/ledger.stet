@@ -55,7 +55,7 @@ pub spec fn Ledger.is_after_defining(self, before: Ledger, decisions: Decisions)
   }
 
   starts_new_empty = every name, now in @evidence {
-    before.evidence.has(name) or (decisions.has(name) and now.is_empty())
+    before.evidence.has(name) or (decisions.get(name) == now.expression and now.is_empty())
   }
 
   keeps_unchanged and starts_new_empty and @defines(decisions) and @sessions == before.sessions
@@ -83,6 +83,8 @@ pub spec fn Ledger.discards(self, decisions: Decisions) -> [Discarded] {
 // Brings the evidence in line with today's decisions. One that isn't among them is left alone.
 pub fn Ledger.define(edit self, decisions: Decisions) -> List<Discarded> {
   claim @is_after_defining(old self, decisions)
+  claim @evidence.keys()
+    == (old @evidence).keys() + decisions.keys().filter(name => not (old @evidence).has(name))
   claim result == (old self).discards(decisions)
 
   // No evidence goes without the tester being told.
@@ -94,6 +96,8 @@ pub fn Ledger.define(edit self, decisions: Decisions) -> List<Discarded> {
   for name, expression in decisions {
     spec done = decisions.keys()[..decisions.size - _rest.size()]
 
+    invariant @evidence.keys()
+      == (old @evidence).keys() + done.filter(other => not (old @evidence).has(other))
     invariant discarded == done.filter_map(other => (old self).discard_of(decisions, other))
     invariant every other, _ in decisions {
       _rest.has(other)
@@ -102,7 +106,7 @@ pub fn Ledger.define(edit self, decisions: Decisions) -> List<Discarded> {
 
     invariant every other, now in @evidence {
       (old @evidence).has(other)
-        or (decisions.has(other) and not _rest.has(other) and now.is_empty())
+        or (decisions.get(other) == now.expression and not _rest.has(other) and now.is_empty())
     }
 
     invariant every other, held in old @evidence {
@@ -132,17 +136,20 @@ pub spec fn Ledger.extends(self, before: Ledger) -> Bool {
   }
 }
 
+// Whether this is `before`, but for any records that `decision` has gained.
+pub spec fn Ledger.differs_only_in(self, before: Ledger, decision: Text) -> Bool {
+  @extends(before)
+    and @sessions == before.sessions
+    and every name, held in before.evidence { name == decision or identical(@evidence[name], held) }
+}
+
 pub fn Ledger.add_record(edit self, decision: Text, record: Record) -> Verdict {
   require @evidence.has(decision), 1 <= record.source.session <= @sessions.size
   claim result == (old @evidence)[decision].verdict_on(record)
 
   // The record reaches its own decision's evidence, and nothing else changes.
-  claim every name, held in old @evidence {
-    @evidence.get(name) is some(now)
-      and if name == decision { now.is_after_adding(held, record) } else { identical(now, held) }
-  }
-
-  claim @extends(old self) and @sessions == old @sessions
+  claim @differs_only_in(old self, decision)
+  claim @evidence[decision].is_after_adding((old @evidence)[decision], record)
 
   @evidence[decision].add(record)
 }

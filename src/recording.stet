@@ -319,11 +319,7 @@ fn add_record(
   proved require row.size == header.size
   proved require ledger.evidence.get(name) is some(held)
     and layout.fits(header, held.expression.inputs)
-  claim ledger.extends(old ledger) and ledger.sessions == old ledger.sessions
-  claim every other, held in old ledger.evidence {
-    other == name or identical(ledger.evidence[other], held)
-  }
-
+  claim ledger.differs_only_in(old ledger, name)
   claim has_taken_in_row(
     ledger.evidence[name],
     (old ledger.evidence)[name],
