@@ -37,18 +37,35 @@ spec fn SavedDecision.describes(self, held: Evidence) -> Bool {
     and describes_each(@contradictions, held.contradictions.values())
 }
 
+spec fn describes_evidence(decisions: [SavedDecision], ledger: Ledger) -> Bool {
+  ledger.evidence.keys() == decisions.map(each => each.name) and every each in decisions {
+    ledger.evidence.get(each.name) is some(held) and each.describes(held)
+  }
+}
+
 // Whether this has all that's in `ledger`, in the same order, and nothing else.
 spec fn Saved.describes(self, ledger: Ledger) -> Bool {
   ledger.sessions == @sessions.map(each => Session { name: each.name, sha256: each.sha256 })
-    and ledger.evidence.keys() == @decisions.map(each => each.name)
-    and every each in @decisions {
-      ledger.evidence.get(each.name) is some(held) and each.describes(held)
+    and describes_evidence(@decisions, ledger)
+}
+
+spec fn cites_each_row_once(ledger: Ledger) -> Bool {
+  every _, held in ledger.evidence {
+    records = held.cases.values() + held.contradictions.values()
+    every at, record in records {
+      every earlier in 0..at { records[earlier].source != record.source }
     }
+  }
 }
 
 // Saving and loading changes nothing, not even the order that decides which pair is cited.
 pub proof fn reads_back(ledger: Ledger) {
   claim if decode(encode(ledger)) returns loaded { identical(loaded, ledger) }
+
+  // What was saved is never refused. That no session gives two rows one line is only tested.
+  claim if encode(ledger) returns text and decode(text) fails Damaged { .. } {
+    not cites_each_row_once(ledger)
+  }
 }
 
 proof fn describes_one_ledger(saved: Saved, first: Ledger, second: Ledger) {
@@ -115,6 +132,9 @@ pub fn decode(contents: [u8]) -> Ledger {
 // contradicts its expression.
 fn ledger_from(saved: Saved) -> Ledger {
   claim if succeeds { saved.describes(result) }
+  claim every original: Ledger {
+    if saved.describes(original) and cites_each_row_once(original) { succeeds }
+  }
 
   var ledger = Ledger.new()
   for at, each in saved.sessions {
@@ -151,6 +171,10 @@ fn parse_expressions(decisions: [SavedDecision]) -> Map<Text, Expression> {
       and every each in decisions { result.get(each.name)?.text == each.expression.trim() }
   }
 
+  claim every original: Ledger {
+    if describes_evidence(decisions, original) { succeeds }
+  }
+
   var parsed = Map<Text, Expression>()
   for decision in decisions {
     if parsed.has(decision.name) { fail Damaged { reason: "{decision.name} is listed twice" } }
@@ -163,9 +187,69 @@ fn parse_expressions(decisions: [SavedDecision]) -> Map<Text, Expression> {
 }
 
 // A row has at most one record for each decision.
-fn cites_a_row_twice(decision: SavedDecision) -> Bool {
-  rows = (decision.cases + decision.contradictions).map(record => (record.session, record.line))
-  Set.of(rows).size < rows.size
+fn cites_a_row_twice(records: [SavedRecord]) -> Bool {
+  claim result == any at, record in records {
+    any earlier in 0..at {
+      (records[earlier].session, records[earlier].line) == (record.session, record.line)
+    }
+  }
+
+  var rows = Set<(Size, Size)>()
+  for record in records {
+    if not rows.add((record.session, record.line)) { return true }
+  }
+
+  false
+}
+
+spec fn SavedDecision.is_from(self, original: Ledger) -> Bool {
+  original.evidence.get(@name) is some(held) and @describes(held) and cites_each_row_once(original)
+}
+
+spec fn can_restore(
+  saved: SavedRecord,
+  held: Evidence,
+  session_count: Int,
+  expected: Verdict,
+) -> Bool {
+  opaque
+
+  any record: Record {
+    saved.describes(record)
+      and record.values.size == held.expression.inputs.size
+      and 1 <= record.source.session <= session_count
+      and held.verdict_on(record) == expected
+      and not held.knows(record)
+  }
+}
+
+// If `held` has the records of one kind that were saved before position `at`, it takes the next.
+proof fn next_can_be_restored(
+  decision: SavedDecision,
+  original: Ledger,
+  held: Evidence,
+  at: Size,
+  expected: Verdict,
+) {
+  is_case = expected is :new_case
+  saved = if is_case { decision.cases } else { decision.contradictions }
+  done = if is_case { held.cases } else { held.contradictions }
+
+  require expected is not :known_case, at < saved.size, describes_each(saved[..at], done.values())
+  require decision.is_from(original), held.expression.text == decision.expression.trim()
+
+  claim can_restore(saved[at], held, original.sessions.size, expected)
+
+  whole = original.evidence[decision.name]
+  all = if is_case { whole.cases } else { whole.contradictions }
+  record = all.values()[at]
+  prove whole.expression == held.expression
+  prove whole.holds(record) and saved[at].describes(record)
+  prove every earlier in 0..at {
+    done.values()[earlier].values == all.values()[earlier].values
+  }
+
+  prove not done.has(record.values)
 }
 
 fn restore_decision(edit ledger: Ledger, decision: SavedDecision) {
@@ -175,8 +259,11 @@ fn restore_decision(edit ledger: Ledger, decision: SavedDecision) {
     and held.expression.text == decision.expression.trim()
   claim ledger.differs_only_in(old ledger, name)
   claim if succeeds { decision.describes(ledger.evidence[name]) }
+  claim every original: Ledger {
+    if decision.is_from(original) and original.sessions == old ledger.sessions { succeeds }
+  }
 
-  if cites_a_row_twice(decision) {
+  if cites_a_row_twice(decision.cases + decision.contradictions) {
     fail Damaged { reason: "{decision.name}: two records cite the same line" }
   }
 
@@ -184,6 +271,14 @@ fn restore_decision(edit ledger: Ledger, decision: SavedDecision) {
     invariant ledger.differs_only_in(old ledger, name)
       and ledger.evidence[name].contradictions.is_empty()
     invariant describes_each(decision.cases[..at], ledger.evidence[name].cases.values())
+
+    prove every original: Ledger {
+      if decision.is_from(original) {
+        can_restore(record, ledger.evidence[name], original.sessions.size, :new_case)
+      }
+    } by {
+      next_can_be_restored(decision, original, ledger.evidence[name], at, :new_case)
+    }
 
     restore(edit ledger, decision.name, record, :new_case)
   }
@@ -195,6 +290,14 @@ fn restore_decision(edit ledger: Ledger, decision: SavedDecision) {
       decision.contradictions[..at],
       ledger.evidence[name].contradictions.values(),
     )
+
+    prove every original: Ledger {
+      if decision.is_from(original) {
+        can_restore(record, ledger.evidence[name], original.sessions.size, :contradiction)
+      }
+    } by {
+      next_can_be_restored(decision, original, ledger.evidence[name], at, :contradiction)
+    }
 
     restore(edit ledger, decision.name, record, :contradiction)
   }
@@ -219,6 +322,8 @@ fn restore(edit ledger: Ledger, decision: Text, saved: SavedRecord, expected: Ve
     has_gained(now.contradictions.values(), before.contradictions.values(), saved)
       and identical(now.cases, before.cases)
   }
+
+  claim if can_restore(saved, before, old ledger.sessions.size, expected) { succeeds }
 
   line = RowLine.of(saved.line) else fail Damaged {
     reason: "{decision}: line {saved.line} of session {saved.session} can't hold a record",

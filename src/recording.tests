@@ -31,6 +31,22 @@ test "a record's line is the one that an editor shows" {
     == [Source { session: 7, line: 3 }, Source { session: 7, line: 5 }]
 }
 
+test "each row cites its own line, whatever breaks and blank lines come before it" (
+  gaps: [(u8, u8); 5],
+  has_crlf: Bool,
+) {
+  ending = if has_crlf { "\r\n" } else { "\n" }
+  var text = "", starts = List<Size>()
+  for at, cells in ["a,b,x", "0,0,0", "0,1,0", "1,0,0", "1,1,1"] {
+    text.add(ending.repeat(gaps[at].0 % 3))
+    starts.push(text.count("\n") + 1)
+    text.add("\"note{ending.repeat(gaps[at].1 % 3)}\",{cells}{ending}")
+  }
+
+  cited = added(text).0.evidence["x"].cases.map((_, record) => Size(record.source.line))
+  expect cited == starts[1..]
+}
+
 test "a value is 1, 0, true, false, t or f, and nothing else" {
   expect parse_value(each("1", " 1 ", "TRUE", "true", "T", "t")) == true
   expect parse_value(each("0", "False", "F", "f")) == false
