@@ -22,14 +22,19 @@ pub type Intake {
   // Records are only judged by today's expressions.
   claim @ledger.defines(@decisions)
   // Once the changed decisions have been discarded, nothing loses or alters a record.
-  claim every method {
-    @ledger.extends(old @ledger)
-      and (old @ledger.sessions).is_prefix_of(@ledger.sessions)
-      and identical(@decisions, old @decisions)
-      and @discarded == old @discarded
-      and identical(@covered_before, old @covered_before)
-      and (old @events).is_prefix_of(@events)
-  }
+  claim every method { @continues(old self) }
+
+pub spec fn Intake.continues(self, before: Intake) -> Bool {
+  @ledger.extends(before.ledger)
+    and every name, held in before.ledger.evidence {
+      @decisions.has(name) or identical(@ledger.evidence[name], held)
+    }
+    and before.ledger.sessions.is_prefix_of(@ledger.sessions)
+    and identical(@decisions, before.decisions)
+    and @discarded == before.discarded
+    and identical(@covered_before, before.covered_before)
+    and before.events.is_prefix_of(@events)
+}
 
 pub fn Intake.new(take ledger: Ledger, take decisions: Decisions) -> Intake {
   claim result.ledger.is_after_defining(ledger, decisions)

@@ -41,7 +41,7 @@ pub fn Ledger.add_session(edit self, take session: Session) -> Size {
 
 pub data Discarded { decision: Text, case_count: Size }
 
-spec fn is_changed(decisions: Decisions, name: Text, held: Evidence) -> Bool {
+pub spec fn is_changed(decisions: Decisions, name: Text, held: Evidence) -> Bool {
   decisions.get(name) is some(now)
     and (now.inputs != held.expression.inputs or now.root != held.expression.root)
 }

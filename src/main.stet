@@ -6,9 +6,13 @@ import system
 import ./decisions { Decisions }
 import ./evidence_file
 import ./intake { Intake }
-import ./ledger { Ledger }
+import ./ledger { Ledger, is_changed }
 import ./recording
 import ./report
+
+// `add` has the only write, so that its claim covers all that's saved.
+claim never uses files except [files.read, io.update]
+claim never uses io.update except [add]
 
 // Collects evidence, across rig sessions, that each input of a decision can change its outcome.
 data Options {
@@ -63,6 +67,41 @@ fn add_session(edit intake: Intake, file: cli.File, recount: [Text]) {
   }
 }
 
+// Whether a run with these decisions, that found `before`, may save `after`. Only a decision that
+// has changed can lose a record, and each session keeps the number that it's cited by.
+spec fn loses_nothing(before: Ledger, after: Ledger, defined: Decisions) -> Bool {
+  before.sessions.is_prefix_of(after.sessions) and every name, held in before.evidence {
+    after.evidence.get(name) is some(now)
+      and if defined.has(name) {
+        is_changed(defined, name, held) or now.extends(held)
+      } else {
+        identical(now, held)
+      }
+  }
+}
+
+fn take_in(
+  take ledger: Ledger,
+  defined: Decisions,
+  sessions: [cli.File],
+  recount: [Text],
+) -> Intake {
+  claim if succeeds { loses_nothing(ledger, result.ledger, defined) }
+  claim if succeeds {
+    result.ledger.defines(defined) and result.discarded == ledger.discards(defined)
+  }
+
+  var intake = Intake.new(ledger, defined)
+  spec start = intake
+  for file in sessions {
+    invariant intake.continues(start)
+
+    add_session(edit intake, file, recount)
+  }
+
+  intake
+}
+
 // Saves all of the sessions or none of them, while other runs wait.
 fn add(
   evidence_path: Path,
@@ -77,8 +116,14 @@ fn add(
 
   var finished: Intake? = none
   io.update(evidence_path, contents => {
-    var intake = Intake.new(decode_ledger(contents), defined)
-    for file in sessions { add_session(edit intake, file, recount) }
+    claim if succeeds
+        and decode_ledger(contents) returns before
+        and evidence_file.decode(result) returns after {
+      loses_nothing(before, after, defined) and after.defines(defined)
+    }
+
+    intake = take_in(decode_ledger(contents), defined, sessions, recount)
+    proof evidence_file.reads_back(intake.ledger)
     encoded = evidence_file.encode(intake.ledger)
     finished = intake
     encoded.into_bytes()

@@ -97,6 +97,17 @@ test "--recount counts old sessions for the decision that it names, and no other
   })
 }
 
+test "a decision that's left out of a run keeps its evidence, and gains none" with scenarios {
+  with_tool(() => {
+    write_file("one", "light = armed and not fire\n")
+    _ = run_command("add decisions tue.csv")
+    expect run_command("add one mon.csv").exit_code == 0
+    stdout = run_command("report decisions").stdout
+    expect stdout.contains("run fire=0 overspeed=0 -> 0  (as session 1, tue.csv:2, but fire=0)\n")
+    expect stdout.ends_with("Covered 1 of 4 conditions.\n")
+  })
+}
+
 test "a new log under an old name is a new session, even in Latin-1" with scenarios {
   with_tool(() => {
     _ = run_command("add decisions mon.csv")
