@@ -1,6 +1,6 @@
 // The values at which one input decides an outcome, as a binary decision diagram. Trying each
 // combination would take too long for a decision with dozens of inputs.
-import ./expression { Operator, Term }
+import ./expression { Expression, Operator, Term, meaning }
 
 // A node is known by its position, and comes after its children. It tests a later input than they
 // do, which makes a chain such as `a and b and c` one step for each input.
@@ -18,17 +18,79 @@ fn leaf(value: Bool) -> Size {
   if value { yes } else { no }
 }
 
+// Whether `node` could come at position `at`.
+spec fn Node.fits(self, nodes: [Node], at: Int, input_count: Int) -> Bool {
+  0 <= @input < input_count
+    and @if_false < at <= nodes.size
+    and @if_true < at
+    and nodes[@if_false].input < @input
+    and nodes[@if_true].input < @input
+}
+
+// A node's children differ, so there's a path to `yes` from every node but `no`.
+spec fn is_well_formed(nodes: [Node], input_count: Int) -> Bool {
+  nodes.size > yes
+    and nodes[no].input == -1
+    and nodes[yes].input == -1
+    and every at in 2..nodes.size {
+      nodes[at].fits(nodes, at, input_count) and nodes[at].if_false != nodes[at].if_true
+    }
+}
+
+// Whether `values` lead from node `at` to `yes`.
+spec fn accepts(nodes: [Node], at: Size, values: [Bool]) -> Bool {
+  decreases at
+
+  if at <= yes { return at == yes }
+  node = nodes.get(at) else return false
+  child = if values.get(node.input) == true { node.if_true } else { node.if_false }
+  child < at and accepts(nodes, child, values)
+}
+
+proof fn later_nodes_change_nothing(nodes: [Node], more: [Node], at: Size, values: [Bool]) {
+  about nodes.is_prefix_of(more), accepts(more, at, values)
+  claim if nodes.is_prefix_of(more) and at < nodes.size {
+    accepts(more, at, values) == accepts(nodes, at, values)
+  }
+}
+
+// Whether node `made` is `left` and `right` joined by `operator`.
+spec fn combines(nodes: [Node], made: Size, operator: Operator, left: Size, right: Size) -> Bool {
+  made < nodes.size
+    and left < nodes.size
+    and right < nodes.size
+    and nodes[made].input <= max(nodes[left].input, nodes[right].input)
+    and every values: List<Bool> {
+      accepts(nodes, made, values)
+        == operator.apply(accepts(nodes, left, values), accepts(nodes, right, values))
+    }
+}
+
 // Some expressions that repeat many inputs have diagrams too large for any machine.
 pub data TooComplex {}
 
 type Builder {
+  input_count: Size,
   max_steps: Size,
   nodes: List<Node> = leaves,
   positions: Map<Node, Size> = Map(),
   combined: Map<(Operator, Size, Size), Size> = Map(),
 }
+  claim is_well_formed(@nodes, @input_count)
+  claim every node, at in @positions { at > yes and @nodes.get(at) == node }
+  claim every key, made in @combined { combines(@nodes, made, key.0, key.1, key.2) }
+  claim every method {
+    (old @nodes).is_prefix_of(@nodes) and @input_count == old @input_count
+  }
 
 fn Builder.node(edit self, node: Node) -> Size {
+  proved require node.fits(@nodes, @nodes.size, @input_count)
+  claim result < @nodes.size and @nodes[result].input <= node.input
+  claim every values: List<Bool> {
+    child = if values.get(node.input) == true { node.if_true } else { node.if_false }
+    accepts(@nodes, result, values) == accepts(@nodes, child, values)
+  }
+
   if node.if_false == node.if_true { return node.if_false }
   @positions.get_or_insert_by(node, () => {
     @nodes.push(node)
@@ -43,6 +105,9 @@ fn Builder.branch(self, at: Size, input: Int, value: Bool) -> Size {
 }
 
 fn Builder.combine(edit self, operator: Operator, left: Size, right: Size) -> Size {
+  proved require left < @nodes.size and right < @nodes.size
+  claim if succeeds { combines(@nodes, result, operator, left, right) }
+
   // Every operator is symmetric, so only `right` has to be tested for being a leaf.
   if left < right { return @combine(operator, right, left) }
   if left <= yes { return leaf(operator.apply(left == yes, right == yes)) }
@@ -65,6 +130,15 @@ fn Builder.combine(edit self, operator: Operator, left: Size, right: Size) -> Si
 
 // The diagram of `term` when the input `fixed` has `value`.
 fn Builder.build(edit self, term: Term, fixed: Size, value: Bool) -> Size {
+  proved require term.is_within(@input_count)
+  claim if succeeds {
+    result < @nodes.size and every values: List<Bool> {
+      if fixed < values.size {
+        accepts(@nodes, result, values) == meaning(term, values.with_item_at(fixed, value))
+      }
+    }
+  }
+
   match term {
     :input(input) if input == fixed => leaf(value)
     :input(input) => @node(Node { input, if_false: no, if_true: yes })
@@ -75,8 +149,20 @@ fn Builder.build(edit self, term: Term, fixed: Size, value: Bool) -> Size {
   }
 }
 
+spec fn is_copy(nodes: [Node], made: Size, other: [Node], at: Size) -> Bool {
+  made < nodes.size
+    and at < other.size
+    and nodes[made].input <= other[at].input
+    and every values: List<Bool> { accepts(nodes, made, values) == accepts(other, at, values) }
+}
+
 // Copies node `at` of another diagram, and all below it. `copies` has those that are done.
 fn Builder.copy_from(edit self, other: [Node], at: Size, edit copies: Map<Size, Size>) -> Size {
+  proved require is_well_formed(other, @input_count) and at < other.size
+  proved require every from, made in copies { is_copy(@nodes, made, other, from) }
+  claim is_copy(@nodes, result, other, at)
+  claim every from, made in copies { is_copy(@nodes, made, other, from) }
+
   if at <= yes { return at }
   if copies.get(at) is some(known) { return known }
   if_false = @copy_from(other, other[at].if_false, edit copies)
@@ -87,19 +173,42 @@ fn Builder.copy_from(edit self, other: [Node], at: Size, edit copies: Map<Size, 
 }
 
 // A set of combinations of values, which is never empty.
-pub type Diagram { nodes: List<Node>, root: Size }
+pub type Diagram { pub readonly input_count: Size, nodes: List<Node>, root: Size }
+  claim is_well_formed(@nodes, @input_count) and no < @root < @nodes.size
+
+pub spec fn Diagram.has(self, values: [Bool]) -> Bool { accepts(@nodes, @root, values) }
+
+// Whether flipping `input` changes the outcome, when the other inputs have these values.
+pub spec fn decides(term: Term, input: Size, values: [Bool]) -> Bool {
+  input < values.size
+    and meaning(term, values.with_item_at(input, false))
+      != meaning(term, values.with_item_at(input, true))
+}
 
 // The values at which flipping `input` changes the outcome, or none if it never does.
-pub fn where_input_decides(term: Term, input: Size, max_steps: Size = 1_000_000) -> Diagram? {
-  var builder = Builder { max_steps }
+pub fn where_input_decides(
+  expression: Expression,
+  input: Size,
+  max_steps: Size = 1_000_000,
+) -> Diagram? {
+  claim if succeeds and result is some(found) { found.input_count == expression.inputs.size }
+  claim every values: List<Bool> {
+    if succeeds and input < values.size {
+      decides(expression.root, input, values) == (result is some(found) and found.has(values))
+    }
+  }
+
+  term = expression.root
+  input_count = expression.inputs.size
+  var builder = Builder { input_count, max_steps }
   (when_false, when_true) = (builder.build(term, input, false), builder.build(term, input, true))
   difference = builder.combine(:exactly_one, when_false, when_true)
-  if difference == no { return none }
 
   // A search visits every node, so the ones that were only needed along the way are left behind.
-  var compact = Builder { max_steps }, copies = Map<Size, Size>()
+  var compact = Builder { input_count, max_steps }, copies = Map<Size, Size>()
   root = compact.copy_from(builder.nodes, difference, edit copies)
-  Diagram { nodes: compact.nodes, root }
+  if root == no { return none }
+  Diagram { input_count, nodes: compact.nodes, root }
 }
 
 // The child that agrees with `values`, and then the other.

@@ -2,7 +2,7 @@ import ./expression
 import ./helpers { Formula, all_values, bits, changes }
 
 fn diagram_of(text: Str, input: Size) -> Diagram {
-  where_input_decides(expression.parse(text).root, input) else panic("the input never decides")
+  where_input_decides(expression.parse(text), input) else panic("the input never decides")
 }
 
 test "only what masks the input is changed" {
@@ -12,15 +12,15 @@ test "only what masks the input is changed" {
 }
 
 test "an input that never decides has no diagram" {
-  expect where_input_decides(expression.parse("a or (a and b)").root, 1) is none
-  expect where_input_decides(expression.parse("a or not a").root, 0) is none
+  expect where_input_decides(expression.parse("a or (a and b)"), 1) is none
+  expect where_input_decides(expression.parse("a or not a"), 0) is none
 }
 
 test "the nearest values match a search of every combination" (formula: Formula) {
   parsed = expression.parse(formula.written())
   for input in 0..parsed.inputs.size {
     deciding = formula.deciding_values(parsed.inputs, input)
-    found = where_input_decides(parsed.root, input)
+    found = where_input_decides(parsed, input)
     expect (found is none) == deciding.is_empty()
     diagram = found else continue
     for start in all_values(parsed.inputs.size) {
@@ -40,7 +40,7 @@ test "a decision with 200 inputs is searched" {
 test "a search that would be too large says so" {
   any_valid = List.filled_by(12, n => "v{n}").join(" or ")
   any_failed = List.filled_by(12, n => "v{n} and f{n}").join(" or ")
-  root = expression.parse("({any_valid}) and ({any_failed})").root
-  expect where_input_decides(root, 0, max_steps: 1000) fails TooComplex {}
-  expect where_input_decides(root, 0) is not none
+  parsed = expression.parse("({any_valid}) and ({any_failed})")
+  expect where_input_decides(parsed, 0, max_steps: 1000) fails TooComplex {}
+  expect where_input_decides(parsed, 0) is not none
 }

@@ -1,7 +1,7 @@
 // What to run next for a condition that isn't covered.
-import ./diagram { Diagram, TooComplex }
+import ./diagram { Diagram, TooComplex, decides }
 import ./evidence { Evidence, Record, differ_only_in, flipped }
-import ./expression { Expression, meaning }
+import ./expression { Expression, Term, meaning }
 
 // Values to run, and the outcome that the expression gives for them.
 pub data Case { values: List<Bool>, outcome: Bool }
@@ -19,6 +19,24 @@ spec fn would_cover(expression: Expression, first: Case, second: Case, input: Si
     and first.outcome == meaning(expression.root, first.values)
     and second.outcome == meaning(expression.root, second.values)
     and first.outcome != second.outcome
+}
+
+proof fn deciding_is_differing(term: Term, first: [Bool], second: [Bool], input: Size) {
+  claim if differ_only_in(first, second, input) {
+    decides(term, input, first) == (meaning(term, first) != meaning(term, second))
+  } by {
+    prove first == first.with_item_at(input, first[input])
+    prove second == first.with_item_at(input, not first[input])
+  }
+}
+
+proof fn covering_needs_deciding(expression: Expression, first: Case, second: Case, input: Size) {
+  about would_cover(expression, first, second, input)
+  claim if would_cover(expression, first, second, input) {
+    decides(expression.root, input, first.values)
+  }
+
+  deciding_is_differing(expression.root, first.values, second.values, input)
 }
 
 fn case_at(expression: Expression, take values: List<Bool>) -> Case {
@@ -41,12 +59,19 @@ pub fn suggest(held: Evidence, input: Size) -> Suggestion {
     would_cover(held.expression, first, second, input)
   }
 
+  // The tester is never told to give up on a condition that could be covered.
+  claim if result is :never_decides {
+    every first: Case {
+      every second: Case { not would_cover(held.expression, first, second, input) }
+    }
+  }
+
   for _, partner in held.cases {
     case = case_at(held.expression, flipped(partner.values, input))
     if case.outcome != partner.outcome { return :one_case(partner, case) }
   }
 
-  found = diagram.where_input_decides(held.expression.root, input) catch TooComplex(_) {
+  found = diagram.where_input_decides(held.expression, input) catch TooComplex(_) {
     return :too_complex
   }
 
