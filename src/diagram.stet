@@ -216,11 +216,35 @@ fn Node.children(self, values: [Bool]) -> (Size, Size) {
   if values[@input] { (@if_true, @if_false) } else { (@if_false, @if_true) }
 }
 
+// Whether node `at` has the distance that its children give it, which is that of a real path.
+spec fn is_measured(nodes: [Node], at: Size, values: [Bool], distances: [Int]) -> Bool {
+  node = nodes.get(at) else return false
+  (kept, flipped) = if values.get(node.input) == true {
+    (node.if_true, node.if_false)
+  } else {
+    (node.if_false, node.if_true)
+  }
+
+  max(kept, flipped) < at < distances.size
+    and distances[at] == min(distances[kept], distances[flipped] + 1)
+    and 0 <= distances[at] <= node.input + 1
+}
+
 // For each node, the fewest of `values` that have to be flipped to get from there to `yes`.
 fn Diagram.distances(self, values: [Bool]) -> List<Int> {
+  require values.size == @input_count
+  claim never panics
+  claim result.size == @nodes.size and result[no] == values.size + 1 and result[yes] == 0
+  claim every at in 2..@nodes.size { is_measured(@nodes, at, values, result) }
+
   var distances = List.filled(@nodes.size, 0)
   distances[no] = values.size + 1  // Further than any real path.
   for at in leaves.size..@nodes.size {
+    invariant distances.size == @nodes.size
+      and distances[no] == values.size + 1
+      and distances[yes] == 0
+    invariant every done in 2..at { is_measured(@nodes, done, values, distances) }
+
     (kept, flipped) = @nodes[at].children(values)
     distances[at] = min(distances[kept], distances[flipped] + 1)
   }
@@ -233,11 +257,28 @@ pub fn Diagram.distance(self, values: [Bool]) -> Int { @distances(values)[@root]
 
 // A member of the set that differs from `values` in the fewest places.
 pub fn Diagram.nearest(self, values: [Bool]) -> List<Bool> {
-  claim result.size == values.size
+  require values.size == @input_count
+  claim never panics
+  claim terminates
+  claim result.size == values.size and @has(result)
 
   distances = @distances(values)
   var nearest = copy values, at = @root
   while at != yes {
+    decreases at
+    invariant no < at < @nodes.size and nearest.size == values.size
+
+    // The inputs that come after this node's are settled, and lead here from the root.
+    spec settled = @nodes[at].input + 1
+
+    invariant every input in 0..settled { nearest[input] == values[input] }
+    invariant every other: List<Bool> {
+      if other.size == nearest.size
+          and every input in settled..other.size { other[input] == nearest[input] } {
+        accepts(@nodes, @root, other) == accepts(@nodes, at, other)
+      }
+    }
+
     node = @nodes[at]
     (kept, flipped) = node.children(values)
     if distances[kept] == distances[at] {

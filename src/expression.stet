@@ -65,6 +65,8 @@ pub spec fn meaning(term: Term, values: [Bool]) -> Bool {
 }
 
 pub fn Term.evaluate(self, values: [Bool]) -> Bool {
+  proved require @is_within(values.size)
+  claim never panics except ["deep recursion"]
   claim result == meaning(self, values)
 
   match self {

@@ -40,11 +40,16 @@ proof fn covering_needs_deciding(expression: Expression, first: Case, second: Ca
 }
 
 fn case_at(expression: Expression, take values: List<Bool>) -> Case {
+  require values.size == expression.inputs.size
+
   Case { outcome: expression.root.evaluate(values), values }
 }
 
 pub fn suggest(held: Evidence, input: Size) -> Suggestion {
   require input < held.expression.inputs.size
+
+  // This runs after the evidence is saved, when a panic would cost the tester that run's output.
+  claim never panics except ["deep recursion"]
   claim if result is :one_case(partner, case) {
     held.cases.get(partner.values) == partner
       and would_cover(
@@ -55,8 +60,19 @@ pub fn suggest(held: Evidence, input: Size) -> Suggestion {
       )
   }
 
-  claim if result is :two_cases(_, first, second) {
+  claim if result is :two_cases(near, first, second) {
     would_cover(held.expression, first, second, input)
+      and if near is some(record) {
+        held.cases.get(record.values) == record
+      } else {
+        held.cases.is_empty()
+      }
+  }
+
+  // If one case is enough, one is suggested.
+  claim every values, partner in held.cases {
+    result is :one_case(_, _)
+      or meaning(held.expression.root, flipped(values, input)) == partner.outcome
   }
 
   // The tester is never told to give up on a condition that could be covered.
@@ -85,16 +101,15 @@ pub fn suggest(held: Evidence, input: Size) -> Suggestion {
 
   first = case_at(held.expression, deciding.nearest(start))
   second = case_at(held.expression, flipped(first.values, input))
-  if first.outcome == second.outcome {
-    panic("the diagram has values where the input doesn't decide")
-  }
-
+  proof deciding_is_differing(held.expression.root, first.values, second.values, input)
   :two_cases(near, first, second)
 }
 
 // Of the records that are equally near, returns the earliest. None is in `deciding`, or one case
 // would have been enough, so a distance of 1 can't be beaten.
 fn nearest_record(held: Evidence, deciding: Diagram) -> Record? {
+  require deciding.input_count == held.expression.inputs.size
+  claim (result is none) == held.cases.is_empty()
   claim if result is some(record) { held.cases.get(record.values) == record }
 
   var nearest: Record? = none, shortest = Int.max_value()
