@@ -135,21 +135,26 @@ pub fn flipped(values: [Bool], input: Size) -> List<Bool> {
 
 pub data Pair { earlier: Record, later: Record }
 
+// Whether `pair` is two counted records that cover `input`.
+pub spec fn Evidence.may_cite(self, pair: Pair, input: Int) -> Bool {
+  is_pair(pair.earlier, pair.later, input)
+    and @cases.get(pair.earlier.values) == pair.earlier
+    and @cases.get(pair.later.values) == pair.later
+}
+
+pub spec fn Evidence.covers(self, input: Int) -> Bool {
+  any _, first in @cases {
+    any _, second in @cases { is_pair(first, second, input) }
+  }
+}
+
 // Returns the pair that was completed first, so that later cases don't change what's cited.
 pub fn Evidence.pair(self, input: Size) -> Pair? {
   require input < @expression.inputs.size
-  claim if result is some(pair) {
-    is_pair(pair.earlier, pair.later, input)
-      and @cases.get(pair.earlier.values) == pair.earlier
-      and @cases.get(pair.later.values) == pair.later
-  }
+  claim if result is some(pair) { @may_cite(pair, input) }
 
   // No pair is missed.
-  claim if result is none {
-    every _, first in @cases {
-      every _, second in @cases { not is_pair(first, second, input) }
-    }
-  }
+  claim (result is not none) == @covers(input)
 
   for at in 0..@cases.size {
     later = @cases.value_at(at)

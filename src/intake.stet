@@ -119,5 +119,9 @@ pub fn Intake.has_rejections(self) -> Bool {
 }
 
 pub fn Intake.is_fully_covered(self) -> Bool {
+  claim result == every name, expression in @decisions {
+    every input in 0..expression.inputs.size { @ledger.evidence[name].covers(input) }
+  }
+
   @decisions.all((name, _) => @ledger.evidence[name].pairs().all(pair => pair is not none))
 }

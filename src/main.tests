@@ -67,6 +67,28 @@ test "records that aren't counted are reported, with exit code 1" with scenarios
   })
 }
 
+test "an input with no column is reported, and costs only its own decision" with scenarios {
+  with_tool(() => {
+    write_file("x.csv", "fire,overspeed,cut,light\n1,0,1,0\n")
+    result = run_command("add decisions x.csv")
+    expect result.exit_code == 1
+    expect result.stdout.starts_with("""
+      Session 1, x.csv: 1 record counted, 1 new case.
+        Not counted, line 2: light needs a column named armed
+      """)
+  })
+}
+
+test "a recount's contradiction sets the exit code, whatever comes after it" with scenarios {
+  with_tool(() => {
+    write_file("both.csv", "fire,overspeed,cut\n1,1,1\n")
+    expect run_command("add decisions both.csv").exit_code == 0
+    result = run_command("add changed both.csv tue.csv --recount cut")
+    expect result.exit_code == 1
+    expect result.stdout.contains("line 2: cut contradicts its expression: fire=1 overspeed=1 -> 1")
+  })
+}
+
 test "old sessions don't come back as evidence for a changed expression" with scenarios {
   with_tool(() => {
     _ = run_command("add decisions mon.csv tue.csv")

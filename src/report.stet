@@ -149,7 +149,22 @@ fn contradiction_lines(intake: Intake) -> List<Text> {
 
 type Condition { decision: Text, input: Size, pair: Pair? }
 
+spec fn Condition.is_true_of(self, intake: Intake) -> Bool {
+  intake.decisions.has(@decision)
+    and intake.ledger.evidence.get(@decision) is some(held)
+    and @input < held.expression.inputs.size
+    and if @pair is some(pair) { held.may_cite(pair, @input) } else { not held.covers(@input) }
+}
+
 fn conditions_of(intake: Intake) -> List<Condition> {
+  // Each condition is shown with a pair from its own decision's evidence, or else has none there.
+  claim every each in result { each.is_true_of(intake) }
+  claim every decision, expression in intake.decisions {
+    every input in 0..expression.inputs.size {
+      any each in result { each.decision == decision and each.input == input }
+    }
+  }
+
   var conditions = List<Condition>()
   for decision, _ in intake.decisions {
     for input, pair in intake.ledger.evidence[decision].pairs() {
