@@ -37,5 +37,12 @@ expect_text out 'Covered 1 of 2 conditions.'
 expect_exit 2 "$PROGRAM" add decisions missing
 expect_text err 'no such file or folder'
 
+# If the output is lost, the session and its contradiction have been saved all the same.
+if [ -c /dev/full ]; then
+  expect_exit 3 sh -c '"$PROGRAM" add decisions tue.csv --evidence unseen.json > /dev/full'
+  expect_exit 1 "$PROGRAM" report decisions --evidence unseen.json
+  expect_text out 'cut: fire=1 overspeed=1 -> 0  (session 1, tue.csv:3)'
+fi
+
 expect_exit 0 "$PROGRAM" --help
 expect_text out usage
