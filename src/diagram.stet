@@ -240,11 +240,6 @@ fn Diagram.distances(self, values: [Bool]) -> List<Int> {
   var distances = List.filled(@nodes.size, 0)
   distances[no] = values.size + 1  // Further than any real path.
   for at in leaves.size..@nodes.size {
-    invariant distances.size == @nodes.size
-      and distances[no] == values.size + 1
-      and distances[yes] == 0
-    invariant every done in 2..at { is_measured(@nodes, done, values, distances) }
-
     (kept, flipped) = @nodes[at].children(values)
     distances[at] = min(distances[kept], distances[flipped] + 1)
   }
@@ -266,7 +261,6 @@ pub fn Diagram.nearest(self, values: [Bool]) -> List<Bool> {
   var nearest = copy values, at = @root
   while at != yes {
     decreases at
-    invariant no < at < @nodes.size and nearest.size == values.size
 
     // The inputs that come after this node's are settled, and lead here from the root.
     spec settled = @nodes[at].input + 1

@@ -85,7 +85,6 @@ proof fn describes_one_evidence(saved: SavedDecision, first: Evidence, second: E
   claim identical(first, second)
 
   maps_go_by_entries()
-  prove first.expression == second.expression
   prove first.cases.values() == second.cases.values()
   prove first.contradictions.values() == second.contradictions.values()
 }
@@ -138,7 +137,6 @@ fn ledger_from(saved: Saved) -> Ledger {
 
   var ledger = Ledger.new()
   for at, each in saved.sessions {
-    invariant ledger.evidence.is_empty()
     invariant ledger.sessions
       == saved.sessions[..at].map(done => Session { name: done.name, sha256: done.sha256 })
 
@@ -286,6 +284,8 @@ fn restore_decision(edit ledger: Ledger, decision: SavedDecision) {
   for at, record in decision.contradictions {
     invariant ledger.differs_only_in(old ledger, name)
     invariant describes_each(decision.cases, ledger.evidence[name].cases.values())
+
+    // The contradictions so far are back too, in the order that they were saved.
     invariant describes_each(
       decision.contradictions[..at],
       ledger.evidence[name].contradictions.values(),

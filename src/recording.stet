@@ -110,8 +110,6 @@ fn columns_by_name(header: [Text]) -> Map<Text, Column> {
 
   var columns = Map<Text, Column>()
   for at, heading in header {
-    invariant every name: Text { columns.get(name)?.at == column_of(header[..at], name) }
-
     if edit columns.get(heading.trim()) is some(column) {
       column.is_repeated = true
     } else {
@@ -295,7 +293,6 @@ fn add_row(
       }
     }
 
-    invariant summary.extends(old summary)
     invariant every name, held in old ledger.evidence {
       if layouts[..at].any(each => each.decision == name) {
         summary.reports_row(name, held.expression, header, row, source.line)

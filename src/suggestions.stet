@@ -24,9 +24,6 @@ spec fn would_cover(expression: Expression, first: Case, second: Case, input: Si
 proof fn deciding_is_differing(term: Term, first: [Bool], second: [Bool], input: Size) {
   claim if differ_only_in(first, second, input) {
     decides(term, input, first) == (meaning(term, first) != meaning(term, second))
-  } by {
-    prove first == first.with_item_at(input, first[input])
-    prove second == first.with_item_at(input, not first[input])
   }
 }
 
