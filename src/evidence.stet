@@ -26,7 +26,7 @@ pub type Evidence {
       and values.size == @expression.inputs.size
       and record.outcome == meaning(@expression.root, values)
   }
-  // One that agrees with it is never reported as a contradiction.
+  // One that agrees with it is never kept as a contradiction.
   claim every values, record in @contradictions {
     record.values == values
       and values.size == @expression.inputs.size

@@ -109,6 +109,8 @@ fn add(
   sessions: [cli.File],
   recount: [Text],
 ) -> Output {
+  claim io.update.calls.size <= 1
+
   defined = read_decisions(decisions_file)
   if recount.first_where(name => not defined.has(name)) is some(unknown) {
     fail Failure { message: "--recount: {decisions_file.text()} has no decision named {unknown}" }
@@ -116,10 +118,13 @@ fn add(
 
   var finished: Intake? = none
   io.update(evidence_path, contents => {
+    // The next run will load just what this one took in.
     claim if succeeds
         and decode_ledger(contents) returns before
         and evidence_file.decode(result) returns after {
-      loses_nothing(before, after, defined) and after.defines(defined)
+      loses_nothing(before, after, defined)
+        and after.defines(defined)
+        and any take_in returned taken { identical(after, taken.ledger) }
     }
 
     intake = take_in(decode_ledger(contents), defined, sessions, recount)
