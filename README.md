@@ -46,16 +46,26 @@ The evidence is kept in evidence.json, or in the file that `--evidence` names. K
 **A session** is a comma-separated file with a header. It has a column for each input, and one named after each decision, for the outcome that the controller gave. A value is 1, 0, true, false, t or f. A blank outcome means that the decision wasn't evaluated in that row. A session needn't have every decision, and other columns are ignored.
 
 ## What's proved
-- A pair that covers a condition is two counted records that differ in exactly that input and in outcome. If the counted records have such a pair, one is found.
-- A record is counted if and only if it agrees with its parsed expression. Otherwise its values are noted as a contradiction. Adding a record never loses, alters or invents a case, and doesn't touch another decision's evidence.
-- Taking in new decisions empties the evidence of those that changed, and leaves all other evidence exactly as it was.
-- A suggestion of one case makes a covering pair with a counted record.
-- `report` writes no file.
+The proofs start from the parsed expressions, and from the rows and line numbers that the CSV library gives. They stop before anything is turned into printed text. They're about runs that finish, and take Stet's libraries as given.
 
-That a suggestion of two cases makes a covering pair is checked on every call.
+- **Citations.** The report has every condition. A covered one has two of its decision's counted records, which differ in exactly that input and in outcome. If the counted records have such a pair, one is found.
+- **Real records.** Each record that a session adds has that session's number, and the line of a row that has its values and its outcome, in the columns with those names. Every readable record is kept, unless one with the same values and outcome already is.
+- **Contradictions.** A record is counted if and only if it agrees with today's expression, and it's a new case if and only if no counted record has its values. Each contradiction that's read is listed with its line. Adding a record never loses, alters or invents a case or a contradiction.
+- **Changed decisions.** Taking in the decisions empties the evidence of those that changed, starts new ones empty, and leaves all other evidence exactly as it was. The list of discards has just the changed ones, each with the number of cases that it lost.
+- **Old sessions.** One that was added before changes only the decisions that `--recount` names.
+- **Saving.** Evidence that's saved and loaded is exactly as it was, and in the same order. Loading doesn't refuse it, provided that no two records of a decision cite the same line.
+- **A whole `add`.** The file that it saves still has every earlier session under the same number, and every record of each decision that didn't change. A decision that's left out of the decisions file is exactly as it was.
+- **Suggestions.** A suggestion of one case makes a covering pair with a counted record, and one of two cases is a covering pair. If one case is enough, one is suggested. "No test can cover it" is only said if that's so. Working out a suggestion can't panic, unless it runs out of stack.
+- `add` updates one file at most, and `report` writes none.
+
+## What's checked at run time
+Each record in the evidence file is judged again as it's loaded, and has to cite a listed session and a line of its own, from 2 on. Loading doesn't open the session files, so it can't tell if someone has edited in a record or a line that's merely plausible.
 
 ## What's only tested
-- Parsing expressions and sessions, handing each record to its decision, saving and loading the evidence, and the printed text, including each citation's session and line. Generated histories of sessions and edits are compared with a search of every row.
-- That suggestions are as few and as near as can be, and that "no test can cover it" is right. Both are compared with a search of every combination, for up to five inputs.
+- That an expression is parsed as it's written, that a row's line is the one that an editor shows, and that no two rows have the same line.
+- That a well-formed session is accepted, and that each one on the command line is read.
+- The printed text, the exit codes, what's called newly covered, and that the pair which is cited is the first. Generated histories of sessions, edits and recounts are compared with a search of every row.
+- The numbers of records and of new cases, the rows that are listed as unreadable, and that no good row is listed. These are compared with a plain model.
+- That a suggestion of two cases is as near as can be. It's compared with a search of every combination, for up to five inputs. That the search seldom gives up is only tested too.
 - That a kill, a power loss, a failing disk or a second run at the same time loses no evidence.
 - Size. A session of 200,000 rows and 200 decisions (160 MB) took 5 seconds and 350 MB of memory.
