@@ -239,6 +239,16 @@ test "the report exits with 0 only when all of the file's conditions are covered
   })
 }
 
+test "a decision that follows a comment has to be covered, even if lines end in CR" with scenarios {
+  with_tool(() => {
+    write_file("cr", "cut = fire  # DR-12\rlight = armed and not fire\r")
+    _ = run_command("add cr mon.csv tue.csv")
+    result = run_command("report cr")
+    expect result.stdout.lines().last() == "Covered 2 of 3 conditions."
+    expect result.exit_code == 1
+  })
+}
+
 test "the report leaves out a changed decision's cases, but doesn't discard them" with scenarios {
   with_tool(() => {
     _ = run_command("add decisions mon.csv tue.csv")
