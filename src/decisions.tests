@@ -1,9 +1,44 @@
+import ./helpers { Formula }
+
 test "decisions keep their order, and comments and blank lines are skipped" {
   found =
     parse("\u{feff}# Fuel\r\ncut = overspeed or fire  # DR-12\r\n\r\n  alarm=cut and not muted")
   expect found.keys() == ["cut", "alarm"]
   expect found["cut"].text == "overspeed or fire"
   expect found["alarm"].inputs == ["cut", "muted"]
+}
+
+// All that end a line, according to Unicode.
+table Ending          | written: Str {
+  lf                  | "\n"
+  cr_lf               | "\r\n"
+  cr                  | "\r"
+  vertical_tab        | "\u{b}"
+  form_feed           | "\u{c}"
+  next_line           | "\u{85}"
+  line_separator      | "\u{2028}"
+  paragraph_separator | "\u{2029}"
+}
+
+data Line { formula: Formula?, has_comment: Bool, ending: Ending }
+
+test "each decision that's written is read, whatever comments and line endings are around it" (
+  lines: List<Line>,
+) {
+  var text = "", written = List<(Text, Text)>()
+  for at, line in lines {
+    if line.formula is some(formula) {
+      text.add("x{at} = {formula.written()}")
+      written.push(("x{at}", formula.written()))
+    }
+
+    text.add(if line.has_comment { " # was = a # or b" } else { " " })
+    text.add(line.ending.written)
+  }
+
+  written.push(("last", "a"))
+  expect parse("{text}last = a").map((name, found) => (name, found.text)) == written
+  expect parse("{text}a mistake") fails Mistake { line, .. } and line == lines.size + 1
 }
 
 test "a mistake is refused, with its line and column" {
