@@ -28,5 +28,6 @@
 - Suggestions treat inputs as independent, and don't know what the rig can reach.
 - A search for two cases gives up after a million steps, and says so. That takes an expression that repeats many inputs, and doesn't affect what's covered.
 - An input that can never change the outcome is reported as such, and counts as not covered.
+- A line of the decisions file, and so a comment, ends at LF, CR, CR LF or any other of Unicode's line breaks. A session's lines have to end in LF or CR LF.
 - Names are case-sensitive, and have ASCII letters, digits, `_` and `.`, beginning with a letter or `_`. Operators and values may be in any case.
 - A decision may use another's recorded outcome as an input, but not its own. A file with no decisions is refused, and so is nesting over about 1,000 deep.

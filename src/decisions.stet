@@ -7,9 +7,19 @@ pub type Decisions = Map<Text, Expression>
 // Lines and columns are counted from 1.
 pub data Mistake { line: Int, column: Int, message: Text }
 
+// Unicode's line endings, other than LF. CR LF comes before CR, so that it counts as one.
+const line_endings: List<Text> = ["\r\n", "\r", "\u{b}", "\u{c}", "\u{85}", "\u{2028}", "\u{2029}"]
+
+// A line ends wherever an editor may show a break, or a comment could hide the next decision.
+fn lines_of(text: Str) -> List<Text> {
+  var plain: Text = text
+  for ending in line_endings { plain = plain.replace(ending, "\n") }
+  plain.lines().map(line => copy line)
+}
+
 pub fn parse(text: Str) -> Decisions {
   var decisions = Map<Text, Expression>()
-  for index, whole_line in text.lines() {
+  for index, whole_line in lines_of(text) {
     line = index + 1
     (content, _comment) = whole_line.cut('#')
     if content.is_blank() { continue }
