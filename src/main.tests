@@ -187,6 +187,24 @@ test "evidence that cites a line where no record can be is refused, and left as 
   })
 }
 
+test "a recount that disagrees with edited evidence leaves a file that can be used" with scenarios {
+  with_tool(() => {
+    _ = run_command("add decisions mon.csv tue.csv")
+    saved = read_file("evidence.json") else panic("nothing was saved")
+    edited = saved.replace("fire or overspeed", "overspeed or fire")
+    write_file("evidence.json", edited)
+    write_file("swapped", "cut = overspeed or fire\nlight = armed and not fire\n")
+
+    result = run_command("add swapped tue.csv --recount cut")
+    expect run_command("report swapped").stdout.contains("light: armed\n    armed=1 fire=0 -> 1")
+    expect read_file("evidence.json") == edited
+    expect result == CommandResult {
+      exit_code: 2,
+      stderr: "condcov: the evidence file disagrees with a session: cut: two records cite the same line\n",
+    }
+  })
+}
+
 test "the report cites each pair, and still shows the contradictions" with scenarios {
   with_tool(() => {
     _ = run_command("add decisions mon.csv bad.csv")
