@@ -118,6 +118,11 @@ fn add(
 
   var finished: Intake? = none
   io.update(evidence_path, contents => {
+    // The next run won't refuse the file.
+    claim if succeeds {
+      evidence_file.decode(result) never fails evidence_file.Damaged { .. }
+    }
+
     // The next run will load just what this one took in.
     claim if succeeds
         and decode_ledger(contents) returns before
