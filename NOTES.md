@@ -24,6 +24,7 @@
 - `add` lists the lines of every record that it doesn't count. `report` lists the first record of each distinct contradiction, and its exit code depends only on coverage.
 - A missing or unreadable value costs only the records that need it, and a row with the wrong number of cells costs that row. Broken quoting, a needed column that's repeated, or a new session with no decision's column refuses the whole run.
 - An evidence file that's damaged, or has a counted record that contradicts its expression, is refused and never overwritten. So is one that cites a session that it doesn't list, a line before 2, or one line for two records of a decision, or that lists a case or a contradiction twice. Any other edit to a citation goes unnoticed, since loading doesn't open the session files.
+- A run that would save two records of a decision for one line, as a recount may after such an edit, is refused and saves nothing.
 - Each condition's suggestion is worked out by itself, so two conditions may share a case. It's one case if that's enough, and otherwise two, with the fewest changes from a counted case.
 - Suggestions treat inputs as independent, and don't know what the rig can reach.
 - A search for two cases gives up after a million steps, and says so. That takes an expression that repeats many inputs, and doesn't affect what's covered.

@@ -53,13 +53,13 @@ The proofs start from the parsed expressions, and from the rows and line numbers
 - **Contradictions.** A record is counted if and only if it agrees with today's expression, and it's a new case if and only if no counted record has its values. Each contradiction that's read is listed with its line. Adding a record never loses, alters or invents a case or a contradiction.
 - **Changed decisions.** Taking in the decisions empties the evidence of those that changed, starts new ones empty, and leaves all other evidence exactly as it was. The list of discards has just the changed ones, each with the number of cases that it lost.
 - **Old sessions.** One that was added before changes only the decisions that `--recount` names.
-- **Saving.** Evidence that's saved and loaded is exactly as it was, and in the same order. Loading doesn't refuse it, provided that no two records of a decision cite the same line.
+- **Saving.** Evidence that's saved and loaded is exactly as it was, and in the same order. Loading never refuses it.
 - **A whole `add`.** The file that it saves still has every earlier session under the same number, and every record of each decision that didn't change. A decision that's left out of the decisions file is exactly as it was.
 - **Suggestions.** A suggestion of one case makes a covering pair with a counted record, and one of two cases is a covering pair. If one case is enough, one is suggested. "No test can cover it" is only said if that's so. Working out a suggestion can't panic, unless it runs out of stack.
 - `add` updates one file at most, and `report` writes none.
 
 ## What's checked at run time
-Each record in the evidence file is judged again as it's loaded, and has to cite a listed session and a line of its own, from 2 on. Loading doesn't open the session files, so it can't tell if someone has edited in a record or a line that's merely plausible.
+Each record in the evidence file is judged again as it's loaded, and has to cite a listed session and a line of its own, from 2 on. Loading doesn't open the session files, so it can't tell if someone has edited in a record or a line that's merely plausible. That no two records of a decision cite the same line is checked before every save too.
 
 ## What's only tested
 - That an expression is parsed as it's written, that a row's line is the one that an editor shows, and that no two rows have the same line.

@@ -62,12 +62,10 @@ spec fn cites_each_row_once(ledger: Ledger) -> Bool {
 
 // Saving and loading changes nothing, not even the order that decides which pair is cited.
 pub proof fn reads_back(ledger: Ledger) {
-  claim if decode(encode(ledger)) returns loaded { identical(loaded, ledger) }
+  claim if encode(ledger) returns text and decode(text) returns loaded { identical(loaded, ledger) }
 
-  // What was saved is never refused. That no session gives two rows one line is only tested.
-  claim if encode(ledger) returns text and decode(text) fails Damaged { .. } {
-    not cites_each_row_once(ledger)
-  }
+  // What was saved is never refused.
+  claim if encode(ledger) returns text { decode(text) never fails Damaged { .. } }
 }
 
 fn saved_record(record: Record) -> SavedRecord {
@@ -100,7 +98,17 @@ fn saved_form(ledger: Ledger) -> Saved {
   }
 }
 
-pub fn encode(ledger: Ledger) -> Text { json.pretty(json.encode(saved_form(ledger))) + "\n" }
+// Fails if two records cite one row, as when a recount finds the real one beside an edited one.
+fn checked_form(ledger: Ledger) -> Saved {
+  claim succeeds == cites_each_row_once(ledger)
+  claim if succeeds { result.describes(ledger) }
+
+  saved = saved_form(ledger)
+  for decision in saved.decisions { decision.check_citations() }
+  saved
+}
+
+pub fn encode(ledger: Ledger) -> Text { json.pretty(json.encode(checked_form(ledger))) + "\n" }
 
 pub data Damaged { reason: Text }
 
@@ -181,6 +189,12 @@ fn cites_a_row_twice(records: [SavedRecord]) -> Bool {
   false
 }
 
+fn SavedDecision.check_citations(self) {
+  if cites_a_row_twice(@cases + @contradictions) {
+    fail Damaged { reason: "{@name}: two records cite the same line" }
+  }
+}
+
 spec fn SavedDecision.is_from(self, original: Ledger) -> Bool {
   original.evidence.get(@name) is some(held) and @describes(held) and cites_each_row_once(original)
 }
@@ -213,10 +227,7 @@ fn restore_decision(edit ledger: Ledger, decision: SavedDecision) {
     if decision.is_from(original) and original.sessions == old ledger.sessions { succeeds }
   }
 
-  if cites_a_row_twice(decision.cases + decision.contradictions) {
-    fail Damaged { reason: "{decision.name}: two records cite the same line" }
-  }
-
+  decision.check_citations()
   for at, record in decision.cases {
     invariant ledger.differs_only_in(old ledger, name)
       and ledger.evidence[name].contradictions.is_empty()

@@ -134,7 +134,10 @@ fn add(
 
     intake = take_in(decode_ledger(contents), defined, sessions, recount)
     proof evidence_file.reads_back(intake.ledger)
-    encoded = evidence_file.encode(intake.ledger)
+    encoded = evidence_file.encode(intake.ledger) catch e {
+      fail Failure { message: "the evidence file disagrees with a session: {e.reason}" }
+    }
+
     finished = intake
     encoded.into_bytes()
   })
