@@ -39,10 +39,3 @@ awk 'BEGIN {
 "$PROGRAM" add wide wide.csv --evidence wide.json > out
 grep -qF 'Covered 0 of 64 conditions.' out
 [ "$(grep -c '^    run ' out)" = 128 ]
-
-# An expression with millions of operators is refused before anything is saved.
-awk 'BEGIN { printf "x = a"; for (n = 0; n < 3000000; n++) printf "||b"; print "" }' > endless
-code=0
-"$PROGRAM" add endless --evidence endless.json > out || code=$?
-[ "$code" = 2 ]
-[ ! -e endless.json ]

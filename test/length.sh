@@ -1,0 +1,37 @@
+#!/bin/sh
+# Each operator in a row makes an expression one level deeper. The longest that's allowed has to fit
+# on the stack in every part of a run, and a longer one has to be refused before anything is saved.
+set -eu
+
+# Writes a decision whose expression is $2 bytes long, and repeats $1 as often as it can.
+write_decision() {
+  awk -v piece="$1" -v size="$2" 'BEGIN {
+    printf "x = a"
+    for (left = size - 1; left % length(piece) > 0; left--) printf " "
+    for (; left > 0; left -= length(piece)) printf "%s", piece
+    print ""
+  }' > decisions
+}
+
+# Prints the exit code.
+run() {
+  "$PROGRAM" "$@" > out && echo 0 || echo $?
+}
+
+printf 'a,b,x\n0,0,0\n' > log.csv
+
+for piece in '&&b' '||b' '&&!b' ' xor b' '||(a&&b)'; do
+  rm -f evidence.json
+  write_decision "$piece" 1000000
+  [ "$(run add decisions)" = 0 ]
+  [ "$(run add decisions log.csv)" = 0 ]
+  [ "$(run report decisions)" = 1 ]
+  grep -qF 'Covered 0 of 2 conditions.' out
+
+  cp evidence.json before.json
+  for size in 9000000 1000001; do
+    write_decision "$piece" "$size"
+    [ "$(run add decisions)" = 2 ]
+    cmp evidence.json before.json
+  done
+done
