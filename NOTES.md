@@ -31,4 +31,4 @@
 - An input that can never change the outcome is reported as such, and counts as not covered.
 - A line of the decisions file, and so a comment, ends at LF, CR, CR LF or any other of Unicode's line breaks. A session's lines have to end in LF or CR LF.
 - Names are case-sensitive, and have ASCII letters, digits, `_` and `.`, beginning with a letter or `_`. Operators and values may be in any case.
-- A decision may use another's recorded outcome as an input, but not its own. A file with no decisions is refused, and so is nesting over about 1,000 deep.
+- A decision may use another's recorded outcome as an input, but not its own. A file with no decisions is refused, and so is an expression that's over a million bytes long or nested over about 1,000 deep.

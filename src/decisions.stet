@@ -7,6 +7,10 @@ pub type Decisions = Map<Text, Expression>
 // Lines and columns are counted from 1.
 pub data Mistake { line: Int, column: Int, message: Text }
 
+// Each operator in a row takes a level of recursion, and the stack holds over four times as many as
+// fit in this. test/length.sh checks that it's enough.
+const max_expression_bytes = 1_000_000
+
 // Unicode's line endings, other than LF. CR LF comes before CR, so that it counts as one.
 const line_endings: List<Text> = ["\r\n", "\r", "\u{b}", "\u{c}", "\u{85}", "\u{2028}", "\u{2029}"]
 
@@ -34,6 +38,10 @@ pub fn parse(text: Str) -> Decisions {
 
     if decisions.has(name) {
       fail Mistake { line, column: 1, message: "{name} is defined twice" }
+    }
+
+    if right.trim().size > max_expression_bytes {
+      fail Mistake { line, column: 1, message: "the expression for {name} is too long" }
     }
 
     parsed = expression.parse(right) catch e {
