@@ -44,6 +44,10 @@ fn read_decisions(file: cli.File) -> Decisions {
 
 // Only a missing file means that there's no evidence yet. A damaged one is left as it is.
 fn decode_ledger(contents: [u8]?) -> Ledger {
+  claim if succeeds and contents is some(bytes) {
+    evidence_file.decode(bytes) returns saved and identical(result, saved)
+  }
+
   evidence_file.decode(contents else return Ledger.new()) catch e {
     fail Failure { message: "the evidence file can't be used: {e.reason}" }
   }
@@ -110,6 +114,9 @@ fn add(
   recount: [Text],
 ) -> Output {
   claim io.update.calls.size <= 1
+
+  // An old session is recounted for just the decisions that the tester named.
+  claim before Intake.add_session(recount: names) { names == recount }
 
   defined = read_decisions(decisions_file)
   if recount.first_where(name => not defined.has(name)) is some(unknown) {
