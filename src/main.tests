@@ -119,6 +119,18 @@ test "--recount counts old sessions for the decision that it names, and no other
   })
 }
 
+test "--recount can name several decisions" with scenarios {
+  with_tool(() => {
+    write_file("three", "x = a\ny = a\nz = a\n")
+    write_file("x.csv", "a,b,x,y,z\n0,0,0,0,0\n1,1,1,1,1\n")
+    _ = run_command("add three x.csv")
+    write_file("three", "x = b\ny = b\nz = b\n")
+    stdout = run_command("add three x.csv --recount x --recount z").stdout
+    expect stdout.contains("Not covered:\n  y: b\n")
+    expect stdout.ends_with("Covered 2 of 3 conditions.\n")
+  })
+}
+
 test "a decision that's left out of a run keeps its evidence, and gains none" with scenarios {
   with_tool(() => {
     write_file("one", "light = armed and not fire\n")
@@ -135,6 +147,15 @@ test "a new log under an old name is a new session, even in Latin-1" with scenar
     _ = run_command("add decisions mon.csv")
     write_file("mon.csv", concat(["EGT ", [u8(0xb0)], "C,fire,overspeed,cut\n612,1,0,1\n"]))
     expect run_command("add decisions mon.csv").stdout.contains("-> 1  (session 2, mon.csv:2)")
+  })
+}
+
+test "a session's name can't add a line to the report" with scenarios {
+  with_tool(() => {
+    _ = run_command("add decisions mon.csv")
+    saved = read_file("evidence.json") else panic("nothing was saved")
+    write_file("evidence.json", saved.replace("mon.csv", `mon\n\u001b.csv`))
+    expect run_command("report decisions").stdout.contains("(session 1, mon\u{fffd}\u{fffd}.csv:2)")
   })
 }
 

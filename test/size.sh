@@ -22,6 +22,7 @@ awk 'BEGIN {
 "$PROGRAM" add many long.csv > out
 grep -qF '10,000,000 records counted, 800 new cases.' out
 grep -qF 'Covered 300 of 300 conditions.' out
+grep -qF "$(sha256sum long.csv | cut -d ' ' -f 1)" evidence.json
 "$PROGRAM" report many > out
 
 # 64 inputs and 20,000 cases, none of which is near a pair, so every suggestion takes a full search.
@@ -39,3 +40,13 @@ awk 'BEGIN {
 "$PROGRAM" add wide wide.csv --evidence wide.json > out
 grep -qF 'Covered 0 of 64 conditions.' out
 [ "$(grep -c '^    run ' out)" = 128 ]
+
+# A search that gives up says so, and doesn't tell the tester that no test can cover the condition.
+awk 'BEGIN {
+  for (n = 1; n < 20; n++) { valid = valid " or v" n; failed = failed " or v" n " and f" n }
+  print "trip = (v0" valid ") and (v0 and f0" failed ")"
+}' > tangled
+
+"$PROGRAM" add tangled --evidence tangled.json > out
+grep -qF 'no suggestion, since the expression is too complex to search' out
+[ "$(grep -c 'no test can cover it' out)" = 0 ]
