@@ -77,9 +77,9 @@ fn Model.judge(edit self, records: [Written]) -> Bool {
   var has_contradiction = false
   for record in records {
     if record.outcome == @formulas[Int(record.decision)].holds(signals, record.values) {
-      @counted.push(record)
+      @counted.push_unique(record)
     } else {
-      @refused.push(record)
+      @refused.push_unique(record)
       has_contradiction = true
     }
   }
