@@ -5,6 +5,12 @@
 - **Does a decision that's left out of the decisions file lose its evidence?** We say no, since a wrong file or a line that's commented out would then destroy months of rig time.
 - **Is an input that an expression names twice one condition or two?** We say one, since the spec asks for two tests that "differ only in that input".
 - **Does a contradiction spoil other records with the same inputs?** We say no. A record that agrees with the expression still counts, and the contradiction stays in the report until the expression changes.
+- **Is an old log a new session once it has grown, or been saved with other line endings?** We say yes, so its old rows then count for a changed expression. The alternative is to know a session by its rows, and skip those that were added before.
+- **Should `report` check its citations against the session files?** We say no, since a rig may reuse a file's name. So a plausible record that's edited into the evidence file counts. The alternative is a command that reads the sessions again.
+- **May a session have a second header, as two joined logs do?** We read it as an unreadable row, and the rest by the first header, so if the columns have moved, values count for the wrong inputs. The alternative is to refuse the session.
+- **Should a suggestion allow for an input that's another decision's outcome?** We say no, so with `x = a or b` and `y = x and a`, it may be `x=0 a=1`, which can't be run. The alternative is to search only values that agree with every decision.
+- **Should `add` say which decisions a session has no column for?** We say no, since a session needn't have them all. So the records under a misspelled outcome are passed over without a word, contradictions included.
+- **What should `--recount` do when no old session is named?** We recount nothing, and don't say so. The alternative is to refuse the command.
 
 ## Rules that must always hold
 1. Every covered condition cites two real records that differ in exactly that input and in outcome.
@@ -15,7 +21,7 @@
 6. A run that fails, is killed or overlaps another never loses or damages evidence that was saved.
 
 ## Other rules
-- An expression has changed if its names or its structure have, even if it means the same, as `b and a` does for `a and b`. Spacing, comments, the spelling of operators and parentheses that change nothing don't count.
+- An expression has changed if its names or its structure have, even if it means the same, as `b and a` does for `a and b`, or `a and (b and c)` for `a and b and c`. Spacing, comments, the spelling of operators and parentheses that don't change the grouping don't count.
 - Discarded evidence doesn't come back when the expression is changed back. `--recount` rebuilds it from the session files.
 - A renamed decision is a new one. The old name's evidence is kept, and `report` lists it as not in the decisions file.
 - A session is known by its bytes. The same bytes under another name are skipped, and other bytes under the same name, such as a log that has grown, are a new session.

@@ -39,6 +39,9 @@ The evidence is kept in evidence.json, or in the file that `--evidence` names. K
 | 1 | `add` left out some records and saved the rest, or `report` found a condition that isn't covered |
 | 2 | The command line or a file couldn't be used. `add` saves all of its sessions or none |
 | 3 | The output couldn't be written. What `add` took in has been saved |
+| 141 | The same, because a pipe was closed, as by `head` |
+
+If the output of `add` was lost, running it again just skips its sessions. `report` shows their contradictions, and `--recount` lists every record that wasn't counted.
 
 ## Files
 **The decisions file** has a line `name = expression` for each decision, and `#` starts a comment. The operators, from the tightest, are `not` or `!`, `and` or `&&`, `xor`, and `or` or `||`, with parentheses. Inputs are yes-or-no signals, so record a comparison such as N2 > 55 as a signal of its own.
@@ -52,7 +55,7 @@ The proofs start from the parsed expressions, and from the rows and line numbers
 - **Real records.** Each record that a session adds has that session's number, and the line of a row that has its values and its outcome, in the columns with those names. Every readable record is kept, unless one with the same values and outcome already is.
 - **Contradictions.** A record is counted if and only if it agrees with today's expression, and it's a new case if and only if no counted record has its values. Each contradiction that's read is listed with its line. Adding a record never loses, alters or invents a case or a contradiction.
 - **Changed decisions.** Taking in the decisions empties the evidence of those that changed, starts new ones empty, and leaves all other evidence exactly as it was. The list of discards has just the changed ones, each with the number of cases that it lost.
-- **Old sessions.** One that was added before changes only the decisions that `--recount` names.
+- **Old sessions.** One that was added before changes only the decisions that `--recount` names. Working out the SHA-256 that it's known by is only tested.
 - **Saving.** Evidence that's saved and loaded is exactly as it was, and in the same order. Loading never refuses it.
 - **A whole `add`.** The file that it saves still has every earlier session under the same number, and every record of each decision that didn't change. A decision that's left out of the decisions file is exactly as it was.
 - **Suggestions.** A suggestion of one case makes a covering pair with a counted record, and one of two cases is a covering pair. If one case is enough, one is suggested. "No test can cover it" is only said if that's so. Working out a suggestion can't panic, unless it runs out of stack.
@@ -62,10 +65,11 @@ The proofs start from the parsed expressions, and from the rows and line numbers
 Each record in the evidence file is judged again as it's loaded, and has to cite a listed session and a line of its own, from 2 on. Loading doesn't open the session files, so it can't tell if someone has edited in a record or a line that's merely plausible. That no two records of a decision cite the same line is checked before every save too.
 
 ## What's only tested
-- That an expression is parsed as it's written, that a row's line is the one that an editor shows, and that no two rows have the same line.
+- That every decision in the file is read, that an expression is parsed as it's written, that a row's line is the one that an editor shows, and that no two rows have the same line.
 - That a well-formed session is accepted, and that each one on the command line is read.
 - The printed text, the exit codes, what's called newly covered, and that the pair which is cited is the first. Generated histories of sessions, edits and recounts are compared with a search of every row.
 - The numbers of records and of new cases, the rows that are listed as unreadable, and that no good row is listed. These are compared with a plain model.
 - That a suggestion of two cases is as near as can be. It's compared with a search of every combination, for up to five inputs. That the search seldom gives up is only tested too.
 - That a kill, a power loss, a failing disk or a second run at the same time loses no evidence.
+- That the longest expression that's allowed fits on the stack.
 - Size. A session of 200,000 rows and 200 decisions (160 MB) took 5 seconds and 350 MB of memory.
