@@ -246,6 +246,8 @@ fn restore_decision(edit ledger: Ledger, decision: SavedDecision) {
 
   for at, record in decision.contradictions {
     invariant ledger.differs_only_in(old ledger, name)
+
+    // The cases are all back, and stay as they are.
     invariant describes_each(decision.cases, ledger.evidence[name].cases.values())
 
     // The contradictions so far are back too, in the order that they were saved.
