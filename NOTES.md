@@ -1,14 +1,8 @@
 # Notes
 
 ## Open questions about the spec
-- **Is a session that was added before an expression changed evidence for the new expression?** We say no, since it was recorded on the old logic. The tester can overrule that for one decision, as after mending a typo.
-- **Does a decision that's left out of the decisions file lose its evidence?** We say no, since a wrong file or a line that's commented out would then destroy months of rig time.
-- **Is an input that an expression names twice one condition or two?** We say one, since the spec asks for two tests that "differ only in that input".
-- **Does a contradiction spoil other records with the same inputs?** We say no. A record that agrees with the expression still counts, and the contradiction stays in the report until the expression changes.
 - **Is an old log a new session once it has grown, or been saved with other line endings?** We say yes, so its old rows then count for a changed expression. The alternative is to know a session by its rows, and skip those that were added before.
-- **Should `report` check its citations against the session files?** We say no, since a rig may reuse a file's name. So a plausible record that's edited into the evidence file counts. The alternative is a command that reads the sessions again.
 - **May a session have a second header, as two joined logs do?** We read it as an unreadable row, and the rest by the first header, so if the columns have moved, values count for the wrong inputs. The alternative is to refuse the session.
-- **Should a suggestion allow for an input that's another decision's outcome?** We say no, so with `x = a or b` and `y = x and a`, it may be `x=0 a=1`, which can't be run. The alternative is to search only values that agree with every decision.
 - **Should `add` say which decisions a session has no column for?** We say no, since a session needn't have them all. So the records under a misspelled outcome are passed over without a word, contradictions included.
 - **What should `--recount` do when no old session is named?** We recount nothing, and don't say so. The alternative is to refuse the command.
 
@@ -22,17 +16,22 @@
 
 ## Other rules
 - An expression has changed if its names or its structure have, even if it means the same, as `b and a` does for `a and b`, or `a and (b and c)` for `a and b and c`. Spacing, comments, the spelling of operators and parentheses that don't change the grouping don't count.
+- A session that was added before an expression changed isn't evidence for the new expression, unless `--recount` names the decision.
+- A decision that's left out of the decisions file keeps its evidence.
+- An input that an expression names twice is one condition.
+- A contradiction doesn't spoil the records that agree with the expression. It stays in the report until the expression changes.
+- `report` doesn't open the session files, so a plausible record that's edited into the evidence file counts.
 - Discarded evidence doesn't come back when the expression is changed back. `--recount` rebuilds it from the session files.
 - A renamed decision is a new one. The old name's evidence is kept, and `report` lists it as not in the decisions file.
 - A session is known by its bytes. The same bytes under another name are skipped, and other bytes under the same name, such as a log that has grown, are a new session.
 - A session that's added for the first time counts for today's expressions, since nothing in it says which software it was recorded on.
 - Each case is cited by its first record, and each condition by the first pair that was completed, so later sessions don't change a citation.
-- `add` lists the lines of every record that it doesn't count. `report` lists the first record of each distinct contradiction, and its exit code depends only on coverage.
+- `add` lists the lines of every record that it reads and doesn't count, and doesn't repeat them for a session that it skips. `report` lists the first record of each distinct contradiction, and its exit code depends only on coverage.
 - A missing or unreadable value costs only the records that need it, and a row with the wrong number of cells costs that row. Broken quoting, a needed column that's repeated, or a new session with no decision's column refuses the whole run.
 - An evidence file that's damaged, or has a counted record that contradicts its expression, is refused and never overwritten. So is one that cites a session that it doesn't list, a line before 2, or one line for two records of a decision, or that lists a case or a contradiction twice. Any other edit to a citation goes unnoticed, since loading doesn't open the session files.
 - A run that would save two records of a decision for one line, as a recount may after such an edit, is refused and saves nothing.
 - Each condition's suggestion is worked out by itself, so two conditions may share a case. It's one case if that's enough, and otherwise two, with the fewest changes from a counted case.
-- Suggestions treat inputs as independent, and don't know what the rig can reach.
+- The suggestions of `add` and `report` treat inputs as independent, even one that's another decision's outcome, so the rig may not be able to run them.
 - A search for two cases gives up after a million steps, and says so. That takes an expression that repeats many inputs, and doesn't affect what's covered.
 - An input that can never change the outcome is reported as such, and counts as not covered.
 - A line of the decisions file, and so a comment, ends at LF, CR, CR LF or any other of Unicode's line breaks. A session's lines have to end in LF or CR LF.
