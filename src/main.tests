@@ -184,6 +184,45 @@ test "input that can't be used changes nothing" with scenarios {
   })
 }
 
+test "joined logs whose columns have moved are refused, and nothing is saved" with scenarios {
+  with_tool(() => {
+    write_file("d.txt", "trip = a or b\n")
+    write_file("joined.csv", "a,b,trip\n0,0,0\n1,0,1\nb,a,trip\n0,1,1\n")
+    expect run_command("add d.txt joined.csv") == CommandResult {
+      exit_code: 2,
+      stderr: "condcov: joined.csv: line 4 is a second header, with other columns\n",
+    }
+
+    expect read_file("evidence.json") is none
+  })
+}
+
+test "a header that's repeated costs only its row, and other columns may hold names"
+    with scenarios {
+  with_tool(() => {
+    write_file("d.txt", "trip = a or b\n")
+    write_file("restart.csv", "step,a,b,trip\nidle,0,0,0\ntrip,1,0,1\nstep,a,b,trip\nb,0,1,1\n")
+    expect run_command("add d.txt restart.csv") == CommandResult {
+      exit_code: 1,
+      stdout: """
+        Session 1, restart.csv: 3 records counted, 3 new cases.
+          Not counted, line 4: trip needs 0, 1, true or false in the column a
+
+        Newly covered:
+          trip: a
+            a=0 b=0 -> 0  (session 1, restart.csv:2)
+            a=1 b=0 -> 1  (session 1, restart.csv:3)
+          trip: b
+            a=0 b=0 -> 0  (session 1, restart.csv:2)
+            a=0 b=1 -> 1  (session 1, restart.csv:5)
+
+        Covered 2 of 2 conditions.
+
+        """,
+    }
+  })
+}
+
 test "a file that isn't evidence is never overwritten" with scenarios {
   with_tool(() => {
     before = read_file("tue.csv")
