@@ -1,5 +1,5 @@
-// Runs generated histories of sessions, edits and recounts, and judges what's printed by a plain
-// list of every row that was written.
+// Runs generated logs, and histories of sessions, edits and recounts. A history is judged by a
+// plain list of every row that was written.
 import ./decisions
 import ./evidence_file
 import ./helpers { Formula, changes }
@@ -191,4 +191,33 @@ test "what's cited, new, contradicted and discarded matches a search of all the 
       == section("Newly covered:", after.filter((condition, _) => not before.has(condition)))
     saved = evidence_file.encode(intake.ledger)
   }
+}
+
+// Two inputs, an outcome and a column that isn't read. Some headings could pass for a row's cells.
+const headers: List<List<Text>> = [
+  ["a", "b", "x", "step"],
+  ["a", "b", "x", "t"],
+  ["a", "b", "x", ""],
+  ["a", "f", "x", "T"],
+  ["t", "f", "x", "step"],
+]
+
+test "joined logs count each value for its own input, or are refused if a needed column moved" (
+  places: [u8; 4],
+) {
+  header = headers[each(0..headers.size)]
+  (mark, space) = each(("", ""), ("\u{feff}", ""), ("\u{feff}", " "))
+  order = [0, 1, 2, 3].sorted_by(column => places[column])
+  second_header = mark + order.map(column => "{space}{header[column]}{space}").join(",")
+  last_row = order.map(column => digit(column is 0 | 2)).join(",")
+  joined = "{header.join(",")}\n0,0,0,0\n{second_header}\n{last_row}\n"
+
+  var intake = Intake.new(Ledger.new(), decisions.parse("x = {header[0]} or {header[1]}"))
+  intake.add_session("log", joined, []) catch _ {
+    expect order != [0, 1, 2, 3]
+    return
+  }
+
+  expect intake.ledger.evidence["x"].cases.keys() == [[false, false], [true, false]]
+  expect order == [0, 1, 2, 3]
 }
