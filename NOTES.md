@@ -2,7 +2,7 @@
 
 ## Open questions about the spec
 - **Is an old log a new session once it has grown, or been saved with other line endings?** We say yes, so its old rows then count for a changed expression. The alternative is to know a session by its rows, and skip those that were added before.
-- **May a session have a second header, as two joined logs do?** We read it as an unreadable row, and the rest by the first header, so if the columns have moved, values count for the wrong inputs. The alternative is to refuse the session.
+- **Is `t,a,x` a second header under `a,t,x`?** By the ticket's rule it isn't, since `t` or a blank is never a name, but the times would then count as values of `a`. So we also refuse a row in which one decision's or input's column repeats its name, while another's heading has moved to a different column.
 - **Should `add` say which decisions a session has no column for?** We say no, since a session needn't have them all. So the records under a misspelled outcome are passed over without a word, contradictions included.
 - **What should `--recount` do when no old session is named?** We recount nothing, and don't say so. The alternative is to refuse the command.
 
@@ -13,6 +13,7 @@
 4. Changing a decision discards its evidence, and leaves the evidence for all others intact.
 5. Running the cases that are suggested for a condition covers it.
 6. A run that fails, is killed or overlaps another never loses or damages evidence that was saved.
+7. No value counts for the wrong input because a later header reordered the columns.
 
 ## Other rules
 - An expression has changed if its names or its structure have, even if it means the same, as `b and a` does for `a and b`, or `a and (b and c)` for `a and b and c`. Spacing, comments, the spelling of operators and parentheses that don't change the grouping don't count.

@@ -6,6 +6,7 @@ import ./evidence { Record, contradicts }
 import ./ledger { Discarded, Ledger, Session }
 import ./recorded { has_taken_in, is_in_rows, rows_of }
 import ./recording { Summary }
+import ./second_header
 
 pub type Event =
   | added(session: Size, Summary)
@@ -95,6 +96,9 @@ pub fn Intake.add_session(edit self, name: Str, contents: [u8], recount: [Text])
     }
   }
 
+  // No row is read, even in a recount, until the whole file is known to keep its columns.
+  claim before recording.add_records(text: log) { second_header.check(text: log) returned _ }
+
   digest = digest_of(contents)
 
   // A rig may write a unit such as °C in Latin-1, but only in a column that no decision can name.
@@ -102,10 +106,14 @@ pub fn Intake.add_session(edit self, name: Str, contents: [u8], recount: [Text])
   if @ledger.session_number(digest) is some(known) {
     chosen = @decisions.filter((decision, _) => recount.has(decision))
     if chosen.is_empty() { return @events.push(:already_added(name, known)) }
+
+    // It may have been added before the check existed, or when there were other decisions.
+    second_header.check(text, @decisions)
     return @events.push(:recounted(known, recording.add_records(edit @ledger, chosen, known, text)))
   }
 
   if not recording.has_outcome_column(text, @decisions) { fail NoOutcomeColumn {} }
+  second_header.check(text, @decisions)
 
   session = @ledger.add_session(Session { name, sha256: digest })
   @events.push(:added(session, recording.add_records(edit @ledger, @decisions, session, text)))

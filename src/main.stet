@@ -9,6 +9,7 @@ import ./intake { Intake }
 import ./ledger { Ledger, is_changed }
 import ./recording
 import ./report
+import ./second_header
 
 // `add` has the only write, so that its claim covers all that's saved.
 claim never uses files except [files.read, io.update]
@@ -65,6 +66,7 @@ fn add_session(edit intake: Intake, file: cli.File, recount: [Text]) {
       csv.ParseError(invalid) => "{invalid}"
       recording.RepeatedColumn(column) => "two columns are named {column.name}"
       intake.NoOutcomeColumn(_) => "no column is named after a decision"
+      second_header.OtherColumns(row) => "line {row.line} is a second header, with other columns"
     }
 
     fail Failure { message: "{file.text()}: {problem}" }

@@ -166,6 +166,7 @@ test "input that can't be used changes nothing" with scenarios {
     for (contents, message) in [
       ("", "no column is named after a decision"),
       ("cut,fire,fire\n", "two columns are named fire"),
+      ("fire,cut\ncut,fire\n", "line 2 is a second header, with other columns"),
       ("fire,overspeed,cut\n0,1,1\n\"", "a quote isn't closed, on line 3"),
     ] {
       write_file("x.csv", contents)
@@ -194,6 +195,20 @@ test "joined logs whose columns have moved are refused, and nothing is saved" wi
     }
 
     expect read_file("evidence.json") is none
+  })
+}
+
+test "joined logs that were added before are skipped, but can't be recounted" with scenarios {
+  with_tool(() => {
+    write_file("d.txt", "x = c\n")
+    write_file("joined.csv", "c,x,a,b,trip\n0,0,0,0,0\nc,x,b,a,trip\n0,0,0,1,1\n")
+    expect run_command("add d.txt joined.csv").exit_code == 1
+    write_file("d.txt", "x = c\ntrip = a or b\n")
+    expect run_command("add d.txt joined.csv").stdout.starts_with("joined.csv is skipped")
+    expect run_command("add d.txt joined.csv --recount {each("trip", "x")}") == CommandResult {
+      exit_code: 2,
+      stderr: "condcov: joined.csv: line 3 is a second header, with other columns\n",
+    }
   })
 }
 

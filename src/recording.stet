@@ -152,7 +152,10 @@ fn layouts_for(decisions: Decisions, header: [Text]) -> List<Layout> {
   layouts
 }
 
-fn parse_value(cell: Str) -> Bool? {
+// A cell without the spaces around it, or the byte-order mark of a log that was joined on there.
+pub fn bare(cell: Str) -> Str { cell.trim().trim_prefix("\u{feff}").trim_start() }
+
+pub fn parse_value(cell: Str) -> Bool? {
   claim result == value_of(cell)
 
   word = cell.trim()
@@ -195,7 +198,7 @@ fn Layout.record(self, row: [Text], source: Source) -> Record? {
   Record { values, outcome: @value(row, @outcome, @decision), source }
 }
 
-fn read_header(edit reader: csv.Reader) -> List<Text> {
+pub fn read_header(edit reader: csv.Reader) -> List<Text> {
   if reader.next() { reader.row } else { [] }
 }
 

@@ -1,0 +1,46 @@
+// Finds where another log was joined on to a session, with its columns in other places.
+import csv
+import ./decisions { Decisions }
+import ./recording { bare, parse_value, read_header }
+
+pub data OtherColumns { line: Size }
+
+// `columns` are those that are headed by a decision or an input.
+type Header { headings: List<Text>, columns: List<Size>, names: Set<Text> }
+
+fn Header.new(row: [Text], decisions: Decisions) -> Header {
+  var signals = Set.of(decisions.keys())
+  for _, expression in decisions { signals.extend(expression.inputs) }
+
+  headings = row.map(cell => copy bare(cell))
+  var columns = List<Size>()
+  for at, heading in headings {
+    if signals.has(heading) { columns.push(at) }
+  }
+
+  Header { headings, columns, names: signals.union(Set.of(headings)) }
+}
+
+fn Header.is_name(self, cell: Str) -> Bool {
+  word = bare(cell)
+  parse_value(word) is none and not word.is_blank() and @names.has(word)
+}
+
+fn Header.is_changed_by(self, row: [Text]) -> Bool {
+  if row.size != @headings.size or not @columns.any(at => @is_name(row[at])) { return false }
+
+  // A column that has swapped with a blank heading, or with one such as `t`, holds no name, so look
+  // for its own heading in the rest of the row too.
+  words = Set.of(row.map(cell => copy bare(cell)))
+  @columns.any(at => {
+    bare(row[at]) != @headings[at] and (@is_name(row[at]) or words.has(@headings[at]))
+  })
+}
+
+pub fn check(text: Str, decisions: Decisions) {
+  var reader = csv.reader(text, ',')
+  header = Header.new(read_header(edit reader), decisions)
+  while reader.next() {
+    if header.is_changed_by(reader.row) { fail OtherColumns { line: reader.line } }
+  }
+}
