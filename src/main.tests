@@ -104,6 +104,96 @@ test "old sessions don't come back as evidence for a changed expression" with sc
   })
 }
 
+test "a log that's grown or saved again counts its old rows only for --recount" with scenarios {
+  with_tool(() => {
+    write_file("old.txt", "trip = a or b\n")
+    write_file("new.txt", "trip = a xor b\n")
+    write_file("mon.csv", "time,a,b,trip\n1,0,0,0\n2,1,0,1\n3,0,1,1\n")
+    write_file("resaved.csv", "time,a,b,trip\r\n\r\n1,\"0\",0,0\r\n2, 1,0,1\r\n3,0,1,1")
+    write_file("grown.csv", "time,a,b,trip\n1,0,0,0\n2,1,0,1\n3,0,1,1\n4,1,1,0\n")
+    write_file("longer.csv", "time,a,b,trip\n1,0,0,0\n2,1,0,1\n3,0,1,1\n4,1,1,0\n5,0,0,0\n")
+    expect run_command("add old.txt mon.csv") == CommandResult {
+      stdout: """
+        Session 1, mon.csv: 3 records counted, 3 new cases.
+
+        Newly covered:
+          trip: a
+            a=0 b=0 -> 0  (session 1, mon.csv:2)
+            a=1 b=0 -> 1  (session 1, mon.csv:3)
+          trip: b
+            a=0 b=0 -> 0  (session 1, mon.csv:2)
+            a=0 b=1 -> 1  (session 1, mon.csv:4)
+
+        Covered 2 of 2 conditions.
+
+        """,
+    }
+
+    expect run_command("add new.txt resaved.csv grown.csv") == CommandResult {
+      stdout: """
+        trip has changed, which discards its 3 cases.
+        Session 2, resaved.csv: 0 records counted, 0 new cases.
+          Added before, lines 3-5: the rows of session 1
+        Session 3, grown.csv: 1 record counted, 1 new case.
+          Added before, lines 2-4: the rows of session 1
+
+        Not covered:
+          trip: a
+            run a=0 b=1 -> 1  (as session 3, grown.csv:5, but a=0)
+          trip: b
+            run a=1 b=0 -> 1  (as session 3, grown.csv:5, but b=0)
+
+        Covered 0 of 2 conditions.
+
+        """,
+    }
+
+    expect run_command("add new.txt longer.csv --recount trip") == CommandResult {
+      stdout: """
+        Session 4, longer.csv: 5 records counted, 3 new cases.
+          Added before, lines 2-5: the rows of session 3
+
+        Newly covered:
+          trip: a
+            a=0 b=0 -> 0  (session 4, longer.csv:2)
+            a=1 b=0 -> 1  (session 4, longer.csv:3)
+          trip: b
+            a=1 b=1 -> 0  (session 3, grown.csv:5)
+            a=1 b=0 -> 1  (session 4, longer.csv:3)
+
+        Covered 2 of 2 conditions.
+
+        """,
+    }
+  })
+}
+
+test "rows from earlier in the same command are old, and aren't listed again" with scenarios {
+  with_tool(() => {
+    write_file("d.txt", "trip = a\n")
+    write_file("noon.csv", "a,trip\n0,1\n")
+    write_file("evening.csv", "a,trip\n0,1\n0,0\n1,0\n1,1\n")
+    expect run_command("add d.txt noon.csv evening.csv") == CommandResult {
+      exit_code: 1,
+      stdout: """
+        Session 1, noon.csv: 0 records counted, 0 new cases.
+          Not counted, line 2: trip contradicts its expression: a=0 -> 1
+        Session 2, evening.csv: 2 records counted, 2 new cases.
+          Added before, line 2: the rows of session 1
+          Not counted, line 4: trip contradicts its expression: a=1 -> 0
+
+        Newly covered:
+          trip: a
+            a=0 -> 0  (session 2, evening.csv:3)
+            a=1 -> 1  (session 2, evening.csv:5)
+
+        Covered 1 of 1 condition.
+
+        """,
+    }
+  })
+}
+
 test "--recount counts old sessions for the decision that it names, and no other" with scenarios {
   with_tool(() => {
     _ = run_command("add decisions mon.csv tue.csv")
