@@ -13,11 +13,41 @@ type Decision = x | y
 type Behavior = right | also_right | wrong | idle
 
 data Row { values: [Bool; 5], x: Behavior, y: Behavior }
-type Step = session(List<Row>) | rewrite(Decision, Formula) | repeat(which: u8, recount: Decision?)
 
-data Written { decision: Decision, values: List<Bool>, outcome: Bool, citation: Text }
+type Step =
+  | session(List<Row>)
+  | rewrite(Decision, Formula)
+  | repeat(which: u8, recount: Decision?)
+  | save_again(which: u8, more: List<Row>, Style, recount: Decision?)
 
-data RigLog { text: Text, records: List<Written> }
+data Written { decision: Decision, values: List<Bool>, outcome: Bool, row: Size, citation: Text }
+
+// The ways to save a log that leave its cells as they were.
+data Style {
+  has_mark: Bool = false,
+  has_crlf: Bool = false,
+  has_empty_lines: Bool = false,
+  has_quotes: Bool = false,
+  has_spaces: Bool = false,
+  ends_last_line: Bool = true,
+}
+
+fn Style.line_of(self, row: Size) -> Int {
+  1 + if @has_empty_lines { 2 * row } else { row }
+}
+
+// The first of `rows` is the header.
+data RigLog { rows: List<List<Text>>, style: Style, records: List<Written> }
+
+fn RigLog.text(self) -> Text {
+  mark = if @style.has_mark { "\u{feff}" } else { "" }
+  quote = if @style.has_quotes { "\"" } else { "" }
+  space = if @style.has_spaces { " " } else { "" }
+  ending = if @style.has_crlf { "\r\n" } else { "\n" }
+  gap = ending.repeat(if @style.has_empty_lines { 2 } else { 1 })
+  lines = @rows.map(row => row.map(cell => "{quote}{space}{cell}{space}{quote}").join(","))
+  mark + lines.join(gap) + if @style.ends_last_line { gap } else { "" }
+}
 
 // `counted` has each record that agreed with its formula since that formula was last changed, and
 // `refused` has the others.
@@ -51,25 +81,72 @@ fn Model.rewrite(edit self, decision: Decision, formula: Formula) -> List<Discar
   [Discarded { decision: decision.name, case_count }]
 }
 
-fn Model.write_session(edit self, rows: [Row]) -> RigLog {
-  number = @logs.size + 1
-  var log = RigLog { text: "run {number},a,b,c,d,e,x,y\n", records: [] }
-  for at, row in rows {
-    log.text.add("," + row.values.map(value => digit(value)).join(","))
-    for (decision, behavior) in [(Decision.x, row.x), (Decision.y, row.y)] {
-      log.text.add(",")
-      if behavior == :idle { continue }
-      outcome = @formulas[Int(decision)].holds(signals, row.values) != (behavior == :wrong)
-      log.text.add(digit(outcome))
-      citation = "session {number}, log:{at + 2}"
-      log.records.push(Written { decision, values: row.values, outcome, citation })
-    }
+fn Model.cells_of(self, row: Row) -> List<Text> {
+  var cells: List<Text> = [""]
+  cells.append(row.values.map(value => digit(value)))
+  for at, behavior in [row.x, row.y] {
+    outcome = @formulas[at].holds(signals, row.values) != (behavior == :wrong)
+    cells.push(if behavior == :idle { "" } else { digit(outcome) })
+  }
 
-    log.text.add("\n")
+  cells
+}
+
+// The log that would be the next session.
+fn Model.write_log(self, rows: [List<Text>], style: Style) -> RigLog {
+  var records = List<Written>()
+  for row in 1..rows.size {
+    values = rows[row][1..6].map(cell => cell == "1")
+    citation = "session {@logs.size + 1}, log:{style.line_of(row)}"
+    for decision in Decision.all {
+      cell = rows[row][6 + Int(decision)]
+      if cell == "" { continue }
+      records.push(Written { decision, values, outcome: cell == "1", row, citation })
+    }
+  }
+
+  RigLog { rows, style, records }
+}
+
+// The log that a step adds, and the decision that it recounts.
+fn Model.log_for(self, step: Step) -> (RigLog, Decision?)? {
+  match step {
+    :rewrite(_, _) => none
+    :session(rows) => {
+      var all: List<List<Text>> = [["run {@logs.size + 1}", "a", "b", "c", "d", "e", "x", "y"]]
+      all.append(rows.map(row => @cells_of(row)))
+      (@write_log(all, Style {}), none)
+    }
+    :repeat(which, recount) => (try @earlier_log(which), recount)
+    :save_again(which, more, style, recount) => {
+      earlier = try @earlier_log(which)
+      (@write_log(earlier.rows + more.map(row => @cells_of(row)), style), recount)
+    }
+  }
+}
+
+fn Model.earlier_log(self, which: u8) -> RigLog? {
+  if @logs.is_empty() { none } else { @logs[Int(which) % @logs.size] }
+}
+
+// Returns the records that are read, and the line that tells of any old rows.
+fn Model.add_log(edit self, log: RigLog, recount: Decision?) -> (List<Written>, Text) {
+  if @logs.any(earlier => earlier.text() == log.text()) {
+    return (log.records.filter(each => each.decision == recount), "")
+  }
+
+  var old_count = 0, notice = ""
+  for at, earlier in @logs {
+    count = earlier.rows.size - 1
+    if count <= old_count or log.rows.first_items(count + 1) != earlier.rows { continue }
+    (first, last) = (log.style.line_of(1), log.style.line_of(count))
+    lines = if count == 1 { "line {first}" } else { "lines {first}-{last}" }
+    old_count = count
+    notice = "  Added before, {lines}: the rows of session {at + 1}"
   }
 
   @logs.push(log)
-  log
+  (log.records.filter(each => each.row > old_count or each.decision == recount), notice)
 }
 
 // Returns whether any of the records is a contradiction.
@@ -170,18 +247,13 @@ test "what's cited, new, contradicted and discarded matches a search of all the 
 
     // The first run has seen no earlier formula.
     expect intake.discarded == if run == 0 { [] } else { discarded }
-    if step is :session(rows) {
-      log = model.write_session(rows)
-      intake.add_session("log", log.text, [])
-      expect intake.has_rejections() == model.judge(log.records)
-    }
-
-    if step is :repeat(which, recount) and not model.logs.is_empty() {
-      log = model.logs[Int(which) % model.logs.size]
+    if model.log_for(step) is some((log, recount)) {
       names: List<Text> = if recount is some(decision) { [decision.name] } else { [] }
-      intake.add_session("copy", log.text, names)
-      expect intake.has_rejections()
-        == model.judge(log.records.filter(each => each.decision == recount))
+      intake.add_session(if step is :repeat(_, _) { "copy" } else { "log" }, log.text(), names)
+      (records, notice) = model.add_log(log, recount)
+      expect intake.has_rejections() == model.judge(records)
+      output = report.after_adding(intake)
+      expect output.lines().filter(line => line.contains("Added before")).join("\n") == notice
     }
 
     expect printed_section(report.in_full(intake), contradictions_title) == model.contradictions()
@@ -220,4 +292,16 @@ test "joined logs count each value for its own input, or are refused if a needed
 
   expect intake.ledger.evidence["x"].cases.keys() == [[false, false], [true, false]]
   expect order == [0, 1, 2, 3]
+}
+
+test "a log that was added while it was being written counts only the rows finished since" {
+  log = "time,a,x\n10,0,0\n11,true,true\n12,1,1\n"
+  written = each("time,a,x".size..log.size)
+  var first = Intake.new(Ledger.new(), decisions.parse("x = a"))
+  first.add_session("log", log[..written], [])
+
+  var second = Intake.new(first.ledger, decisions.parse("x = not not a"))
+  second.add_session("log", log, [])
+  unfinished = log[written + 1..].count("\n")
+  expect report.after_adding(second).contains("Session 2, log: {unfinished} record")
 }
