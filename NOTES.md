@@ -1,7 +1,7 @@
 # Notes
 
 ## Open questions about the spec
-- **Is an old log a new session once it has grown, or been saved with other line endings?** We say yes, so its old rows then count for a changed expression. The alternative is to know a session by its rows, and skip those that were added before.
+- **Has a log only grown if it was first added partway through a row?** It doesn't begin with all of that session's rows, cell for cell, but we say yes, or every old row would count for a changed expression. So if a session's last line had no ending, and a log continues it, the rows above are old, and the row that was finished since is new.
 - **Is `t,a,x` a second header under `a,t,x`?** By the ticket's rule it isn't, since `t` or a blank is never a name, but the times would then count as values of `a`. So we also refuse a row in which one decision's or input's column repeats its name, while another's heading has moved to a different column.
 - **Should `add` say which decisions a session has no column for?** We say no, since a session needn't have them all. So the records under a misspelled outcome are passed over without a word, contradictions included.
 - **What should `--recount` do when no old session is named?** We recount nothing, and don't say so. The alternative is to refuse the command.
@@ -14,6 +14,8 @@
 5. Running the cases that are suggested for a condition covers it.
 6. A run that fails, is killed or overlaps another never loses or damages evidence that was saved.
 7. No value counts for the wrong input because a later header reordered the columns.
+8. A log that has only grown or been saved again never makes its old rows evidence for a changed expression, unless `--recount` names it.
+9. Every row after the old ones is read as in any new session, and cited by its line in that file.
 
 ## Other rules
 - An expression has changed if its names or its structure have, even if it means the same, as `b and a` does for `a and b`, or `a and (b and c)` for `a and b and c`. Spacing, comments, the spelling of operators and parentheses that don't change the grouping don't count.
@@ -24,8 +26,10 @@
 - `report` doesn't open the session files, so a plausible record that's edited into the evidence file counts.
 - Discarded evidence doesn't come back when the expression is changed back. `--recount` rebuilds it from the session files.
 - A renamed decision is a new one. The old name's evidence is kept, and `report` lists it as not in the decisions file.
-- A session is known by its bytes. The same bytes under another name are skipped, and other bytes under the same name, such as a log that has grown, are a new session.
-- A session that's added for the first time counts for today's expressions, since nothing in it says which software it was recorded on.
+- The same bytes under another name are skipped, and other bytes under the same name are a new session.
+- When rows are compared, a line with only spaces or `""` is an empty line, and one with only commas is a row.
+- An old row with the wrong number of cells is listed only if `--recount` names some decision.
+- A row that's added for the first time counts for today's expressions, since nothing in it says which software it was recorded on.
 - Each case is cited by its first record, and each condition by the first pair that was completed, so later sessions don't change a citation.
 - `add` lists the lines of every record that it reads and doesn't count, and doesn't repeat them for a session that it skips. `report` lists the first record of each distinct contradiction, and its exit code depends only on coverage.
 - A missing or unreadable value costs only the records that need it, and a row with the wrong number of cells costs that row. Broken quoting, a needed column that's repeated, or a new session with no decision's column refuses the whole run.

@@ -50,6 +50,12 @@ If the output of `add` was lost, running it again just skips its sessions. `repo
 
 **Joined logs** have to keep their columns in place. A session is refused if a decision's or an input's column holds a different name in a later row of the header's width, or if a later header has moved that column. A name is a heading, a decision or an input, but never a blank or a value such as `t`. A header that's repeated in the same order is just a row that isn't counted. A second header of wholly unknown names isn't noticed, and nor is one that has no name in any of those columns, so the rows below it are read by the first header.
 
+**A log that has grown or been saved again** is a new session, but if it begins with the header and all the rows of an earlier one, those rows are old. They're only read for the decisions that `--recount` names, and `add` says which they are:
+
+    Added before, lines 2-4: the rows of session 1
+
+Rows are compared cell for cell, ignoring line endings, empty lines, quoting, surrounding spaces and a byte-order mark. If several sessions match, it's the one with the most rows, and then the earliest. A log whose old rows were edited, cut or reordered is wholly new, even if a spreadsheet only wrote `0.50` as `0.5`, or `°` in another encoding. A session that an earlier version added has no `fingerprint` in the evidence file, and is known by its bytes alone.
+
 ## What's proved
 The proofs start from the parsed expressions, and from the rows and line numbers that the CSV library gives. They stop before anything is turned into printed text. They're about runs that finish, and take Stet's libraries as given.
 

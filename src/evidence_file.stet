@@ -4,10 +4,10 @@ part evidence_file_lemmas
 import json { Json }
 import ./evidence { Evidence, Record, RowLine, Source, Verdict }
 import ./expression { Expression }
-import ./ledger { Ledger, Session }
+import ./ledger { Fingerprint, Ledger, Session }
 
 data Saved { sessions: List<SavedSession>, decisions: List<SavedDecision> }
-data SavedSession { name: Text, sha256: Text }
+data SavedSession { name: Text, sha256: Text, fingerprint: Fingerprint? }
 
 data SavedDecision {
   name: Text,
@@ -20,6 +20,10 @@ data SavedDecision {
 data SavedRecord { values: Text, outcome: Bool, session: Size, line: Size }
 
 Saved is Json { is_saved = true }
+
+fn SavedSession.restored(self) -> Session {
+  Session { name: @name, sha256: @sha256, fingerprint: @fingerprint }
+}
 
 spec fn SavedRecord.describes(self, record: Record) -> Bool {
   @values.size == record.values.size
@@ -47,7 +51,7 @@ spec fn describes_evidence(decisions: [SavedDecision], ledger: Ledger) -> Bool {
 
 // Whether this has all that's in `ledger`, in the same order, and nothing else.
 spec fn Saved.describes(self, ledger: Ledger) -> Bool {
-  ledger.sessions == @sessions.map(each => Session { name: each.name, sha256: each.sha256 })
+  ledger.sessions == @sessions.map(each => each.restored())
     and describes_evidence(@decisions, ledger)
 }
 
@@ -88,7 +92,11 @@ fn saved_form(ledger: Ledger) -> Saved {
   claim result.describes(ledger)
 
   Saved {
-    sessions: ledger.sessions.map(each => SavedSession { name: each.name, sha256: each.sha256 }),
+    sessions: ledger.sessions.map(each => SavedSession {
+      name: each.name,
+      sha256: each.sha256,
+      fingerprint: each.fingerprint,
+    }),
     decisions: ledger.evidence.map((name, held) => SavedDecision {
       name,
       expression: held.expression.text,
@@ -126,10 +134,9 @@ fn ledger_from(saved: Saved) -> Ledger {
 
   var ledger = Ledger.new()
   for at, each in saved.sessions {
-    invariant ledger.sessions
-      == saved.sessions[..at].map(done => Session { name: done.name, sha256: done.sha256 })
+    invariant ledger.sessions == saved.sessions[..at].map(done => done.restored())
 
-    _ = ledger.add_session(Session { name: each.name, sha256: each.sha256 })
+    _ = ledger.add_session(each.restored())
   }
 
   _ = ledger.define(parse_expressions(saved.decisions))

@@ -13,6 +13,12 @@ test "a saved file is read, and written the same way" {
   expect encode(ledger) == json.pretty(sample) + "\n"
 }
 
+test "a session's fingerprint is read, and written the same way" {
+  saved = sample.replace(`"aa"`, `"aa","fingerprint":{"size":18,"sha256":"bb"}`)
+  expect decode(saved).session(1).fingerprint == Fingerprint { size: 18, sha256: "bb" }
+  expect encode(decode(saved)) == json.pretty(saved) + "\n"
+}
+
 test "a ledger reads back, and cites the same pairs" (
   formula: Formula,
   rows: List<([Bool; 5], Bool)>,

@@ -3,13 +3,14 @@ import codec
 import sha256
 import ./decisions { Decisions }
 import ./evidence { Record, contradicts }
+import ./fingerprint { OldRows, recognize }
 import ./ledger { Discarded, Ledger, Session }
 import ./recorded { has_taken_in, is_in_rows, rows_of }
-import ./recording { Summary }
+import ./recording { Scope, Summary }
 import ./second_header
 
 pub type Event =
-  | added(session: Size, Summary)
+  | added(session: Size, OldRows?, Summary)
   | recounted(session: Size, Summary)
   | already_added(name: Text, session: Size)
 
@@ -57,25 +58,46 @@ pub data NoOutcomeColumn {}
 
 fn digest_of(contents: [u8]) -> Text { codec.hex(sha256.sha256(contents)) }
 
-// A session that's been added is only read again for the decisions named in `recount`, or it would
-// become evidence for an expression that was written after it was recorded. If this fails, the
-// ledger mustn't be saved.
+// This is 0 if a log has no old rows.
+spec fn last_old_line(text: Str, sessions: [Session]) -> Int {
+  if recognize(text, sessions) returns found and found.1 is some(rows) {
+    rows.lines.last
+  } else {
+    0
+  }
+}
+
+// A row that's been added, in this file or another, is only read again for the decisions named in
+// `recount`, or it would become evidence for an expression that was written after it was recorded.
+// If this fails, the ledger mustn't be saved.
 pub fn Intake.add_session(edit self, name: Str, contents: [u8], recount: [Text]) {
   spec earlier = (old @ledger).session_number(digest_of(contents))
   spec number = earlier else (old @ledger.sessions.size + 1)
   spec rows = rows_of(contents.utf8_lossy())
+  spec old_line = if earlier is none {
+    last_old_line(contents.utf8_lossy(), old @ledger.sessions)
+  } else {
+    0
+  }
+
   claim if succeeds {
-    @ledger.sessions
-      == old @ledger.sessions
-        + if earlier is none { [Session { name, sha256: digest_of(contents) }] } else { [] }
+    if earlier is none {
+      fingerprint = recognize(contents.utf8_lossy(), old @ledger.sessions).0
+      @ledger.sessions
+        == old @ledger.sessions + [Session { name, sha256: digest_of(contents), fingerprint }]
+    } else {
+      @ledger.sessions == old @ledger.sessions
+    }
   }
 
   // Each decision that the session is read for gains just its own records, under that session's
-  // number. Every other decision's evidence is left as it was.
+  // number, and none from an old row unless it's recounted. Every other decision's evidence is left
+  // as it was.
   claim every decision, held in old @ledger.evidence {
     if @decisions.has(decision) and (earlier is none or recount.has(decision)) {
       if succeeds {
-        has_taken_in(@ledger.evidence[decision], held, decision, number, rows)
+        after_line = if recount.has(decision) { 0 } else { old_line }
+        has_taken_in(@ledger.evidence[decision], held, decision, number, rows, after_line)
       }
     } else {
       identical(@ledger.evidence[decision], held)
@@ -86,10 +108,10 @@ pub fn Intake.add_session(edit self, name: Str, contents: [u8], recount: [Text])
   claim every decision, expression in @decisions {
     every record: Record {
       if succeeds
-          and (earlier is none or recount.has(decision))
+          and ((earlier is none and record.source.line > old_line) or recount.has(decision))
           and is_in_rows(rows, decision, expression.inputs, record)
           and contradicts(record, expression) {
-        @events.last() is some(:added(_, summary) | :recounted(_, summary))
+        @events.last() is some(:added(_, _, summary) | :recounted(_, summary))
           and summary.reports(decision, record)
           and @has_rejections()
       }
@@ -115,13 +137,16 @@ pub fn Intake.add_session(edit self, name: Str, contents: [u8], recount: [Text])
   if not recording.has_outcome_column(text, @decisions) { fail NoOutcomeColumn {} }
   second_header.check(text, @decisions)
 
-  session = @ledger.add_session(Session { name, sha256: digest })
-  @events.push(:added(session, recording.add_records(edit @ledger, @decisions, session, text)))
+  (fingerprint, old_rows) = recognize(text, @ledger.sessions)
+  session = @ledger.add_session(Session { name, sha256: digest, fingerprint })
+  scope = Scope { last_old_line: old_rows?.lines.last else 0, recount }
+  summary = recording.add_records(edit @ledger, @decisions, session, text, scope)
+  @events.push(:added(session, old_rows, summary))
 }
 
 pub fn Intake.has_rejections(self) -> Bool {
   @events.any(event => match event {
-    :added(_, summary) | :recounted(_, summary) => not summary.rejected.is_empty()
+    :added(_, _, summary) | :recounted(_, summary) => not summary.rejected.is_empty()
     :already_added(_, _) => false
   })
 }

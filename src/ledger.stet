@@ -2,8 +2,12 @@
 import ./decisions { Decisions }
 import ./evidence { Evidence, Record, Verdict }
 
-// A session is known by its contents, since a rig may write every log to the same name.
-pub data Session { name: Text, sha256: Text }
+// A session is known by its contents, since a rig may write every log to the same name. One that
+// was saved before there were fingerprints is known by its bytes alone.
+pub data Session { name: Text, sha256: Text, fingerprint: Fingerprint? = none }
+
+// The size and the hash of a session's cells, as fingerprint.stet writes them out.
+pub data Fingerprint { size: Size, sha256: Text }
 
 pub type Ledger {
   pub readonly sessions: List<Session> = [],

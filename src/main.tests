@@ -194,6 +194,42 @@ test "rows from earlier in the same command are old, and aren't listed again" wi
   })
 }
 
+test "old rows are listed as not counted only for the decisions that are recounted" with scenarios {
+  with_tool(() => {
+    write_file("d.txt", "x = a\ny = a\n")
+    write_file("one.csv", "a,x,y\n0,1,1\n1\n")
+    write_file("two.csv", "a,x,y\n0,1,1\n1\n1,1,1\n")
+    _ = run_command("add d.txt one.csv")
+    is_recount = each(false, true)
+    result = run_command("add d.txt two.csv" + if is_recount { " --recount y" } else { "" })
+    lines: List<Text> = [
+      "Session 2, two.csv: 2 records counted, 2 new cases.",
+      "  Added before, lines 2-3: the rows of session 1",
+      "  Not counted, line 2: y contradicts its expression: a=0 -> 1",
+      "  Not counted, line 3: the row and the header have different numbers of cells",
+    ]
+    expect result.stdout.starts_with(lines[..if is_recount { 4 } else { 2 }].join("\n") + "\n\n")
+    expect result.exit_code == if is_recount { 1 } else { 0 }
+  })
+}
+
+test "a session that was saved without a fingerprint is known by its bytes alone" with scenarios {
+  with_tool(() => {
+    sha256 = "8be024b0e2f8164cedc4fde0665d70ee97d8b0e384b73edb75ad0f70d007a75a"
+    write_file(
+      "evidence.json",
+      `{"sessions":[{"name":"m","sha256":"` + sha256 + `"}],"decisions":[]}`,
+    )
+    write_file("grown.csv", ((read_file("mon.csv") else panic("no such file")).bytes) + "\n")
+    expect run_command("add decisions mon.csv grown.csv").stdout.starts_with("""
+      mon.csv is skipped, since it's the same as session 1.
+      Session 2, grown.csv: 6 records counted, 3 new cases.
+
+      Newly covered:
+      """)
+  })
+}
+
 test "--recount counts old sessions for the decision that it names, and no other" with scenarios {
   with_tool(() => {
     _ = run_command("add decisions mon.csv tue.csv")

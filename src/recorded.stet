@@ -81,16 +81,19 @@ proof fn one_more_row(rows: [Row], row: Row, decision: Text, inputs: [Text], rec
   }
 }
 
-// Whether `now` is `before` with just the records that these rows have for `decision`.
+// Whether `now` is `before` with just the records that these rows have for `decision`, on the
+// lines after `after_line`.
 pub spec fn has_taken_in(
   now: Evidence,
   before: Evidence,
   decision: Text,
   session: Int,
   rows: [Row],
+  after_line: Int,
 ) -> Bool {
   every record: Record {
     if record.source.session == session
+        and record.source.line > after_line
         and is_in_rows(rows, decision, before.expression.inputs, record) {
       now.knows(record)
     } else {

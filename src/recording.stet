@@ -19,6 +19,22 @@ pub type Rejection =
 // A rig repeats a row for as long as nothing moves, so lines are kept as ranges.
 pub data LineRange { first: Size, last: Size } where first <= last
 
+// The rows down to `last_old_line` were added before, and are only read for those in `recount`.
+pub data Scope { last_old_line: Size = 0, recount: List<Text> = [] }
+
+// A decision is read on the lines after this one.
+pub spec fn Scope.after_line(self, decision: Text) -> Int {
+  if @recount.has(decision) { 0 } else { @last_old_line }
+}
+
+fn Scope.includes(self, decision: Text, line: Size) -> Bool {
+  line > @last_old_line or @recount.has(decision)
+}
+
+fn Scope.includes_line(self, line: Size) -> Bool {
+  line > @last_old_line or not @recount.is_empty()
+}
+
 pub data Summary {
   counted: Int = 0,
   new_cases: Int = 0,
@@ -45,11 +61,18 @@ spec fn Summary.extends(self, before: Summary) -> Bool {
   }
 }
 
-// Whether every record in these rows that contradicts its expression is listed, with its line.
-pub spec fn Summary.reports_contradictions(self, decisions: Decisions, rows: [Row]) -> Bool {
+// Whether every record in the scope that contradicts its expression is listed, with its line.
+pub spec fn Summary.reports_contradictions(
+  self,
+  decisions: Decisions,
+  rows: [Row],
+  scope: Scope,
+) -> Bool {
   every name, expression in decisions {
     every record: Record {
-      if is_in_rows(rows, name, expression.inputs, record) and contradicts(record, expression) {
+      if record.source.line > scope.after_line(name)
+          and is_in_rows(rows, name, expression.inputs, record)
+          and contradicts(record, expression) {
         @reports(name, record)
       }
     }
@@ -209,7 +232,13 @@ pub fn has_outcome_column(text: Str, decisions: Decisions) -> Bool {
 
 // Adds the records that session number `session` has for `decisions`. If this fails, the ledger has
 // only some of them, and mustn't be saved.
-pub fn add_records(edit ledger: Ledger, decisions: Decisions, session: Size, text: Str) -> Summary {
+pub fn add_records(
+  edit ledger: Ledger,
+  decisions: Decisions,
+  session: Size,
+  text: Str,
+  scope: Scope = Scope {},
+) -> Summary {
   proved require ledger.defines(decisions)
   claim ledger.extends(old ledger) and ledger.sessions == old ledger.sessions
   claim every name, held in old ledger.evidence {
@@ -218,11 +247,20 @@ pub fn add_records(edit ledger: Ledger, decisions: Decisions, session: Size, tex
 
   claim if succeeds {
     every name, _ in decisions {
-      has_taken_in(ledger.evidence[name], (old ledger.evidence)[name], name, session, rows_of(text))
+      has_taken_in(
+        ledger.evidence[name],
+        (old ledger.evidence)[name],
+        name,
+        session,
+        rows_of(text),
+        scope.after_line(name),
+      )
     }
   }
 
-  claim if succeeds { result.reports_contradictions(decisions, rows_of(text)) }
+  claim if succeeds {
+    result.reports_contradictions(decisions, rows_of(text), scope)
+  }
 
   var reader = csv.reader(text, ','), summary = Summary {}
   if not reader.next() { return summary }
@@ -236,19 +274,17 @@ pub fn add_records(edit ledger: Ledger, decisions: Decisions, session: Size, tex
     invariant ledger.extends(old ledger) and ledger.sessions == old ledger.sessions
     invariant every name, held in old ledger.evidence {
       if decisions.has(name) {
-        has_taken_in(ledger.evidence[name], held, name, session, done)
+        has_taken_in(ledger.evidence[name], held, name, session, done, scope.after_line(name))
       } else {
         identical(ledger.evidence[name], held)
       }
     }
 
-    invariant summary.reports_contradictions(decisions, done)
+    invariant summary.reports_contradictions(decisions, done, scope)
 
     spec done = done + [Row { line: reader.line, cells: reader.row }]
-    add_row(edit ledger, edit summary, layouts, header, reader.row, Source {
-      session,
-      line: reader.line,
-    })
+    source = Source { session, line: reader.line }
+    add_row(edit ledger, edit summary, layouts, header, reader.row, source, scope)
   }
 
   prove done == rows_of(text)
@@ -263,6 +299,7 @@ fn add_row(
   header: [Text],
   row: [Text],
   source: Source,
+  scope: Scope,
 ) {
   proved require every layout in layouts {
     ledger.evidence.get(layout.decision) is some(held)
@@ -271,7 +308,7 @@ fn add_row(
 
   claim ledger.extends(old ledger) and ledger.sessions == old ledger.sessions
   claim every name, held in old ledger.evidence {
-    if layouts.any(layout => layout.decision == name) {
+    if layouts.any(layout => layout.decision == name) and scope.includes(name, source.line) {
       has_taken_in_row(ledger.evidence[name], held, name, header, row, source)
     } else {
       identical(ledger.evidence[name], held)
@@ -280,16 +317,17 @@ fn add_row(
 
   claim summary.extends(old summary)
   claim every name, held in old ledger.evidence {
-    if layouts.any(layout => layout.decision == name) {
+    if layouts.any(layout => layout.decision == name) and scope.includes(name, source.line) {
       summary.reports_row(name, held.expression, header, row, source.line)
     }
   }
 
+  if not scope.includes_line(source.line) { return }
   if row.size != header.size { return summary.reject(:wrong_cell_count, source.line) }
   for at, layout in layouts {
     invariant ledger.extends(old ledger) and ledger.sessions == old ledger.sessions
     invariant every name, held in old ledger.evidence {
-      if layouts[..at].any(each => each.decision == name) {
+      if layouts[..at].any(each => each.decision == name) and scope.includes(name, source.line) {
         has_taken_in_row(ledger.evidence[name], held, name, header, row, source)
       } else {
         identical(ledger.evidence[name], held)
@@ -297,11 +335,12 @@ fn add_row(
     }
 
     invariant every name, held in old ledger.evidence {
-      if layouts[..at].any(each => each.decision == name) {
+      if layouts[..at].any(each => each.decision == name) and scope.includes(name, source.line) {
         summary.reports_row(name, held.expression, header, row, source.line)
       }
     }
 
+    if not scope.includes(layout.decision, source.line) { continue }
     add_record(edit ledger, edit summary, layout, header, row, source)
   }
 }

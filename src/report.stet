@@ -1,6 +1,7 @@
 // The text that the commands print.
 import printf
 import ./evidence { Pair, Record, Source }
+import ./fingerprint { OldRows }
 import ./intake { Event, Intake }
 import ./ledger { Ledger }
 import ./recording { LineRange, Rejection, Summary }
@@ -87,22 +88,33 @@ fn change_lines(intake: Intake, consequence: Str) -> List<Text> {
 
 fn event_lines(ledger: Ledger, event: Event) -> List<Text> {
   match event {
-    :added(session, summary) => summary_lines(ledger, session, "", summary)
-    :recounted(session, summary) => summary_lines(ledger, session, " again", summary)
+    :added(session, old_rows, summary) => summary_lines(ledger, session, "", old_rows, summary)
+    :recounted(session, summary) => summary_lines(ledger, session, " again", none, summary)
     :already_added(name, session) => [
       "{name} is skipped, since it's the same as session {session}.",
     ]
   }
 }
 
-fn summary_lines(ledger: Ledger, session: Size, suffix: Str, summary: Summary) -> List<Text> {
+fn summary_lines(
+  ledger: Ledger,
+  session: Size,
+  suffix: Str,
+  old_rows: OldRows?,
+  summary: Summary,
+) -> List<Text> {
   (records, cases) = (summary.counted.with_noun("record"), summary.new_cases.with_noun("new case"))
   heading = "Session {session}{suffix}, {ledger.session(session).name}: {records} counted, {cases}."
-  rejections = summary.rejected.map((rejection, ranges) => {
-    "Not counted, {ranges_text(ranges)}: {rejection_text(ledger, rejection)}"
-  })
+  var notes = List<Text>()
+  if old_rows is some(rows) {
+    notes.push("Added before, {ranges_text([rows.lines])}: the rows of session {rows.session}")
+  }
 
-  headed(heading, rejections)
+  for rejection, ranges in summary.rejected {
+    notes.push("Not counted, {ranges_text(ranges)}: {rejection_text(ledger, rejection)}")
+  }
+
+  headed(heading, notes)
 }
 
 fn ranges_text(ranges: [LineRange]) -> Text {

@@ -25,6 +25,13 @@ grep -qF 'Covered 300 of 300 conditions.' out
 grep -qF "$(sha256sum long.csv | cut -d ' ' -f 1)" evidence.json
 "$PROGRAM" report many > out
 
+# Once it has grown by a row, only that row is read.
+last_row=$(tail -n 1 long.csv)
+echo "$last_row" >> long.csv
+"$PROGRAM" add many long.csv > out
+grep -qF 'Session 2, long.csv: 100 records counted, 0 new cases.' out
+grep -qF 'Added before, lines 2-100001: the rows of session 1' out
+
 # 64 inputs and 20,000 cases, none of which is near a pair, so every suggestion takes a full search.
 awk 'BEGIN { printf "all = s0"; for (s = 1; s < 64; s++) printf " and s%d", s; print "" }' > wide
 awk 'BEGIN {

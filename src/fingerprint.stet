@@ -1,0 +1,83 @@
+// Knows a session by its cells, so that its rows are found again in a log that has grown or been
+// saved in another way.
+import codec
+import csv
+import sha256 { Sha256 }
+import ./ledger { Fingerprint, Session }
+import ./recording { LineRange, bare }
+
+// UTF-8 has neither of these bytes, so no cell can pass for two.
+const between_cells: u8 = 0xfe
+const after_row: u8 = 0xff
+
+// Fingerprints are saved, so if these bytes change, the sessions in them won't be recognized.
+fn write_plain_row(edit plain: List<u8>, row: [Text]) {
+  for at, cell in row {
+    if at > 0 { plain.push(between_cells) }
+    word = bare(cell)
+    if word.has('\r') {
+      plain.extend(word.replace("\r\n", "\n").replace("\r", "\n"))
+    } else {
+      plain.extend(word)
+    }
+  }
+
+  plain.push(after_row)
+}
+
+fn fingerprint_of(start: Sha256, rest: [u8]) -> Fingerprint {
+  Fingerprint { size: start.size() + rest.size, sha256: codec.hex(start.digest_with(rest)) }
+}
+
+// The lines of a log that hold the rows of an earlier session.
+pub data OldRows { session: Size, lines: LineRange }
+
+// A session that was added while the rig was writing may stop partway through one of the log's
+// rows. That row is new, and the ones above it are old.
+type Match { rows: OldRows, stops_in_row: Bool }
+
+// Each session's number and fingerprint, if it has one.
+fn longest_first(sessions: [Session]) -> List<(Size, Fingerprint)> {
+  var known = List<(Size, Fingerprint)>()
+  for at, session in sessions {
+    if session.fingerprint is some(fingerprint) { known.push((at + 1, fingerprint)) }
+  }
+
+  known.sorted_by(((_, fingerprint)) => -fingerprint.size)
+}
+
+// Returns a log's own fingerprint, and the rows at its start that one of `sessions` had.
+pub fn recognize(text: Str, sessions: [Session]) -> (Fingerprint, OldRows?) {
+  var reader = csv.reader(text, ','), waiting = longest_first(sessions), matches = List<Match>()
+  var above = Sha256.new(), row = List<u8>(), lines: LineRange? = none
+  while reader.next() {
+    // But for its spaces and quotes, this line is empty.
+    if reader.row is [only] and bare(only).is_empty() { continue }
+
+    lines_above = lines
+    is_header = row.is_empty()
+    if not is_header {
+      lines = LineRange { first: lines?.first else reader.line, last: reader.line }
+    }
+
+    above.add(row)
+    row.clear()
+    write_plain_row(edit row, reader.row)
+    while waiting.last() is some((session, earlier)) and earlier.size <= above.size() + row.size {
+      shared = row[..earlier.size - above.size()]
+      stops_in_row = shared.size < row.size - 1
+      old_lines = if stops_in_row { lines_above } else { lines }
+      if old_lines is some(range) and fingerprint_of(above, shared) == earlier {
+        matches.push(Match { rows: OldRows { session, lines: range }, stops_in_row })
+      }
+
+      _ = waiting.pop()
+    }
+  }
+
+  // Until its line has ended, the last row may still grow.
+  if not text[text.trim_end().size..].has('\n') { _ = row.pop() }
+
+  best = matches.min_by(each => (-each.rows.lines.last, each.stops_in_row, each.rows.session))
+  (fingerprint_of(above, row), best?.rows)
+}
