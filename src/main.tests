@@ -79,6 +79,35 @@ test "an input with no column is reported, and costs only its own decision" with
   })
 }
 
+test "a misspelled outcome is reported, and doesn't change the exit code" with scenarios {
+  with_tool(() => {
+    write_file("d.txt", "trip = a\nvent = not a\npurge = c\n")
+    write_file("s.csv", "a,trip,Vent\n0,0,0\n1,1,0\n")
+    expect run_command("add d.txt s.csv") == CommandResult {
+      stdout: """
+        Session 1, s.csv: 2 records counted, 2 new cases.
+          Not read: vent has a column for each input, but none for its outcome
+
+        Newly covered:
+          trip: a
+            a=0 -> 0  (session 1, s.csv:2)
+            a=1 -> 1  (session 1, s.csv:3)
+
+        Not covered:
+          vent: a
+            run a=0 -> 1
+            run a=1 -> 0
+          purge: c
+            run c=0 -> 0
+            run c=1 -> 1
+
+        Covered 1 of 3 conditions.
+
+        """,
+    }
+  })
+}
+
 test "a recount's contradiction sets the exit code, whatever comes after it" with scenarios {
   with_tool(() => {
     write_file("both.csv", "fire,overspeed,cut\n1,1,1\n")
