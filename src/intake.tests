@@ -305,3 +305,34 @@ test "a log that was added while it was being written counts only the rows finis
   unfinished = log[written + 1..].count("\n")
   expect report.after_adding(second).contains("Session 2, log: {unfinished} record")
 }
+
+type Heading = a | b | c | x | y
+
+test "a decision that's wanted and lacks only its outcome's column is named, and no other is" (
+  headings: List<Heading>,
+  recount: List<Decision>,
+  is_repeat: Bool,
+) {
+  columns = Set.of(headings.map(heading => copy heading.name))
+  log = "d,z,X,Y, {columns.keys().join(" , ")}\n"
+  defined = decisions.parse("y = b or c\nz = d\nx = a and b")
+  var intake = Intake.new(Ledger.new(), defined)
+  if is_repeat {
+    intake.add_session("log", log, [])
+    intake = Intake.new(intake.ledger, defined)
+  }
+
+  intake.add_session("log", log, recount.map(decision => copy decision.name))
+  var expected = ""
+  for (decision, inputs) in [(Decision.y, ["b", "c"]), (Decision.x, ["a", "b"])] {
+    if is_repeat and not recount.has(decision) { continue }
+    if inputs.all(input => columns.has(input)) and not columns.has(decision.name) {
+      expected.add(
+        "  Not read: {decision.name} has a column for each input, but none for its outcome\n"
+      )
+    }
+  }
+
+  expect report.after_adding(intake).contains(".\n{expected}\nNot covered:")
+  expect not intake.has_rejections()
+}
