@@ -46,7 +46,7 @@ If the output of `add` was lost, running it again just skips its sessions. `repo
 ## Files
 **The decisions file** has a line `name = expression` for each decision, and `#` starts a comment. The operators, from the tightest, are `not` or `!`, `and` or `&&`, `xor`, and `or` or `||`, with parentheses. Inputs are yes-or-no signals, so record a comparison such as N2 > 55 as a signal of its own.
 
-**A session** is a comma-separated file with a header. It has a column for each input, and one named after each decision, for the outcome that the controller gave. A value is 1, 0, true, false, t or f. A blank outcome means that the decision wasn't evaluated in that row. A session needn't have every decision, and other columns are ignored.
+**A session** is a comma-separated file with a header. It has a column for each input, and one named after each decision, for the outcome that the controller gave. A value is 1, 0, true, false, t or f. A blank outcome means that the decision wasn't evaluated in that row. A session needn't have every decision, and other columns are ignored. In case a heading is misspelled, `add` prints `Not read` for a decision that has a column for each input, but none for its outcome. That doesn't change the exit code.
 
 **Joined logs** have to keep their columns in place. A session is refused if a decision's or an input's column holds a different name in a later row of the header's width, or if a later header has moved that column. A name is a heading, a decision or an input, but never a blank or a value such as `t`. A header that's repeated in the same order is just a row that isn't counted. A second header of wholly unknown names isn't noticed, and nor is one that has no name in any of those columns, so the rows below it are read by the first header.
 

@@ -108,6 +108,20 @@ test "a misspelled outcome is reported, and doesn't change the exit code" with s
   })
 }
 
+test "a session tells what was added before, then not read, then not counted" with scenarios {
+  with_tool(() => {
+    write_file("d.txt", "trip = a\nvent = not a\n")
+    write_file("one.csv", "a,trip,Vent\n0,0,0\n")
+    write_file("two.csv", "a,trip,Vent\n0,0,0\n1,0,0\n")
+    expect run_command("add d.txt one.csv two.csv").stdout.contains("""
+      Session 2, two.csv: 0 records counted, 0 new cases.
+        Added before, line 2: the rows of session 1
+        Not read: vent has a column for each input, but none for its outcome
+        Not counted, line 3: trip contradicts its expression: a=1 -> 0
+      """)
+  })
+}
+
 test "a recount's contradiction sets the exit code, whatever comes after it" with scenarios {
   with_tool(() => {
     write_file("both.csv", "fire,overspeed,cut\n1,1,1\n")

@@ -38,6 +38,7 @@ fn Scope.includes_line(self, line: Size) -> Bool {
 pub data Summary {
   counted: Int = 0,
   new_cases: Int = 0,
+  lacking_outcome: List<Text> = [],  // the decisions that have a column for each input only
   rejected: Map<Rejection, List<LineRange>> = Map(),
 }
 
@@ -175,6 +176,14 @@ fn layouts_for(decisions: Decisions, header: [Text]) -> List<Layout> {
   layouts
 }
 
+// A session needn't have every decision, but the outcome of one of these may have been misspelled.
+fn lacking_only_outcome(decisions: Decisions, header: [Text]) -> List<Text> {
+  columns = columns_by_name(header)
+  decisions.keys().filter(name => {
+    not columns.has(name) and decisions[name].inputs.all(input => columns.has(input))
+  })
+}
+
 // A cell without the spaces around it, or the byte-order mark of a log that was joined on there.
 pub fn bare(cell: Str) -> Str { cell.trim().trim_prefix("\u{feff}").trim_start() }
 
@@ -262,10 +271,11 @@ pub fn add_records(
     result.reports_contradictions(decisions, rows_of(text), scope)
   }
 
-  var reader = csv.reader(text, ','), summary = Summary {}
-  if not reader.next() { return summary }
+  var reader = csv.reader(text, ',')
+  if not reader.next() { return Summary {} }
   header = copy reader.row
   layouts = layouts_for(decisions, header)
+  var summary = Summary { lacking_outcome: lacking_only_outcome(decisions, header) }
   spec var done = [Row { line: reader.line, cells: header }][..]
   while reader.next() {
     invariant done.size > 0

@@ -110,6 +110,10 @@ fn summary_lines(
     notes.push("Added before, {ranges_text([rows.lines])}: the rows of session {rows.session}")
   }
 
+  for decision in summary.lacking_outcome {
+    notes.push("Not read: {decision} has a column for each input, but none for its outcome")
+  }
+
   for rejection, ranges in summary.rejected {
     notes.push("Not counted, {ranges_text(ranges)}: {rejection_text(ledger, rejection)}")
   }
