@@ -288,6 +288,17 @@ test "--recount counts old sessions for the decision that it names, and no other
   })
 }
 
+test "--recount with no session is refused, and saves nothing" with scenarios {
+  with_tool(() => {
+    if each(false, true) { _ = run_command("add decisions mon.csv") }
+    before = read_file("evidence.json")
+    expect run_command("add changed --recount cut")
+      == CommandResult { exit_code: 2, stderr: "condcov: --recount needs the session files\n" }
+
+    expect read_file("evidence.json") == before
+  })
+}
+
 test "--recount can name several decisions" with scenarios {
   with_tool(() => {
     write_file("three", "x = a\ny = a\nz = a\n")
