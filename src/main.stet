@@ -120,6 +120,9 @@ fn add(
   // An old session is recounted for just the decisions that the tester named.
   claim before Intake.add_session(recount: names) { names == recount }
 
+  // A recount never succeeds without having read a session.
+  claim if succeeds and not recount.is_empty() { Intake.add_session returned _ }
+
   defined = read_decisions(decisions_file)
   if recount.first_where(name => not defined.has(name)) is some(unknown) {
     fail Failure { message: "--recount: {decisions_file.text()} has no decision named {unknown}" }
