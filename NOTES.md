@@ -3,7 +3,6 @@
 ## Open questions about the spec
 - **Has a log only grown if it was first added partway through a row?** It doesn't begin with all of that session's rows, cell for cell, but we say yes, or every old row would count for a changed expression. So if a session's last line had no ending, and a log continues it, the rows above are old, and the row that was finished since is new.
 - **Is `t,a,x` a second header under `a,t,x`?** By the ticket's rule it isn't, since `t` or a blank is never a name, but the times would then count as values of `a`. So we also refuse a row in which one decision's or input's column repeats its name, while another's heading has moved to a different column.
-- **What should `--recount` do when no old session is named?** We recount nothing, and don't say so. The alternative is to refuse the command.
 
 ## Rules that must always hold
 1. Every covered condition cites two real records that differ in exactly that input and in outcome.

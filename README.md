@@ -28,7 +28,7 @@ The second command prints:
     Covered 5 of 6 conditions.
 
 ## Commands
-- `add DECISIONS SESSION...` discards the evidence of each decision whose expression has changed, and adds the sessions. It skips a session that it has seen before. To count such a session for a new or corrected decision, add `--recount NAME`.
+- `add DECISIONS SESSION...` discards the evidence of each decision whose expression has changed, and adds the sessions. It skips a session that it has seen before, and the old rows of a log that has grown. To count those for a new or corrected decision, add `--recount NAME`, which is refused if no session file is named.
 - `report DECISIONS` prints each session's SHA-256, every cited pair, the contradictions and the suggestions. It changes nothing.
 
 The evidence is kept in evidence.json, or in the file that `--evidence` names. Keep the session files too, since the citations point into them.

@@ -97,10 +97,13 @@ fn take_in(
     result.ledger.defines(defined) and result.discarded == ledger.discards(defined)
   }
 
+  claim if succeeds and not sessions.is_empty() { Intake.add_session returned _ }
+
   var intake = Intake.new(ledger, defined)
   spec start = intake
-  for file in sessions {
+  for at, file in sessions {
     invariant intake.continues(start)
+    invariant at == 0 or Intake.add_session returned _
 
     add_session(edit intake, file, recount)
   }
@@ -122,6 +125,10 @@ fn add(
 
   // A recount never succeeds without having read a session.
   claim if succeeds and not recount.is_empty() { Intake.add_session returned _ }
+
+  if sessions.is_empty() and not recount.is_empty() {
+    fail Failure { message: "--recount needs the session files" }
+  }
 
   defined = read_decisions(decisions_file)
   if recount.first_where(name => not defined.has(name)) is some(unknown) {
