@@ -282,7 +282,8 @@ test "joined logs count each value for its own input, or are refused if a needed
   order = [0, 1, 2, 3].sorted_by(column => places[column])
   second_header = mark + order.map(column => "{space}{header[column]}{space}").join(",")
   last_row = order.map(column => digit(column is 0 | 2)).join(",")
-  joined = "{header.join(",")}\n0,0,0,0\n{second_header}\n{last_row}\n"
+  ending = each("\n", "")
+  joined = "{header.join(",")}\n0,0,0,0\n0,0,0,0{ending}{second_header}\n{last_row}\n"
 
   var intake = Intake.new(Ledger.new(), decisions.parse("x = {header[0]} or {header[1]}"))
   intake.add_session("log", joined, []) catch _ {
