@@ -1,6 +1,7 @@
 # Notes
 
 ## Open questions about the spec
+- **Is a header that runs on from a row a second header?** That happens when the first log's last line has no ending. The row isn't of the header's width, but the values below it would count for the wrong inputs. So we refuse it if it ends with all of the headings, and a decision's or an input's has moved.
 - **Has a log only grown if it was first added partway through a row?** It doesn't begin with all of that session's rows, cell for cell, but we say yes, or every old row would count for a changed expression. So if a session's last line had no ending, and a log continues it, the rows above are old, and the row that was finished since is new.
 - **Is `t,a,x` a second header under `a,t,x`?** By the ticket's rule it isn't, since `t` or a blank is never a name, but the times would then count as values of `a`. So we also refuse a row in which one decision's or input's column repeats its name, while another's heading has moved to a different column.
 

@@ -37,10 +37,27 @@ fn Header.is_changed_by(self, row: [Text]) -> Bool {
   })
 }
 
+// If a log's last line has no ending, the next log's header runs on from that line's last cell.
+// Returns such a header, if it has just the same headings in some order.
+fn Header.running_on_from(self, row: [Text]) -> List<Text>? {
+  width = @headings.size
+  if row.size != 2 * width - 1 { return none }
+
+  var unused = @headings
+  for cell in row[width..] {
+    _ = unused.swap_remove(try unused.find_where(heading => heading == bare(cell)))
+  }
+
+  if bare(row[width - 1]).ends_with(unused[0]) { unused + row[width..] } else { none }
+}
+
 pub fn check(text: Str, decisions: Decisions) {
   var reader = csv.reader(text, ',')
   header = Header.new(read_header(edit reader), decisions)
   while reader.next() {
-    if header.is_changed_by(reader.row) { fail OtherColumns { line: reader.line } }
+    if header.is_changed_by(reader.row)
+        or (header.running_on_from(reader.row) is some(row) and header.is_changed_by(row)) {
+      fail OtherColumns { line: reader.line }
+    }
   }
 }

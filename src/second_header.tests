@@ -28,3 +28,9 @@ test "a blank, a value and an unknown word aren't names" {
 test "a name is harmless in any other column, and in a row of another width" {
   expect check_row(each("a,b,0,0,0,0,x", "t,step,b,a,c,x", "t,step,b,a,c,x,,")) succeeds
 }
+
+test "a header that runs on from a row is refused only if it reorders the same headings" {
+  expect check_row("0,idle,0,0,0,0,t,step,b,a,c,x,") fails OtherColumns { line: 4 }
+  header = each("t,step,a,b,c,x,", "u,step,b,a,c,x,", "t,note,b,a,c,x,")
+  expect check_row("0,idle,0,0,0,0,{header}") succeeds
+}
