@@ -185,7 +185,11 @@ fn lacking_only_outcome(decisions: Decisions, header: [Text]) -> List<Text> {
 }
 
 // A cell without the spaces around it, or the byte-order mark of a log that was joined on there.
-pub fn bare(cell: Str) -> Str { cell.trim().trim_prefix("\u{feff}").trim_start() }
+pub inline fn bare(cell: Str) -> Str {
+  // Nearly every cell of a long session is one digit.
+  if cell.size == 1 and cell[0].is_digit() { return cell }
+  cell.trim().trim_prefix("\u{feff}").trim_start()
+}
 
 pub fn parse_value(cell: Str) -> Bool? {
   claim result == value_of(cell)
