@@ -298,7 +298,17 @@ pub fn add_records(
 
     spec done = done + [Row { line: reader.line, cells: reader.row }]
     source = Source { session, line: reader.line }
+    spec before = ledger
     add_row(edit ledger, edit summary, layouts, header, reader.row, source, scope)
+
+    // A decision with no layout has no record in any row, so it has taken this one in too.
+    prove every name, held in before.evidence {
+      if decisions.has(name) and source.line > scope.after_line(name) {
+        has_taken_in_row(ledger.evidence[name], held, name, header, reader.row, source)
+      } else {
+        identical(ledger.evidence[name], held)
+      }
+    }
   }
 
   prove done == rows_of(text)
