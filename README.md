@@ -48,7 +48,7 @@ If the output of `add` was lost, running it again just skips its sessions. `repo
 
 **A session** is a comma-separated file with a header. It has a column for each input, and one named after each decision, for the outcome that the controller gave. A value is 1, 0, true, false, t or f. A blank outcome means that the decision wasn't evaluated in that row. A session needn't have every decision, and other columns are ignored. In case a heading is misspelled, `add` prints `Not read` for a decision that has a column for each input, but none for its outcome. That doesn't change the exit code.
 
-**Joined logs** have to keep their columns in place. A session is refused if a decision's or an input's column holds a different name in a later row of the header's width, or if a later header has moved that column. A name is a heading, a decision or an input, but never a blank or a value such as `t`. A header that's repeated in the same order is just a row that isn't counted. A second header of wholly unknown names isn't noticed, and nor is one that has no name in any of those columns, so the rows below it are read by the first header.
+**Joined logs** have to keep their columns in place. A session is refused if a decision's or an input's column holds a different name in a later row of the header's width, or if a later header has moved that column (NOTES.md has the details). A name is a heading, a decision or an input, but never a blank or a value such as `t`. A header that's repeated in the same order is just a row that isn't counted. A second header of wholly unknown names isn't noticed, and nor is one that has no name in any of those columns, so the rows below it are read by the first header.
 
 **A log that has grown or been saved again** is a new session, but if it begins with the header and all the rows of an earlier one, those rows are old. They're only read for the decisions that `--recount` names, and `add` says which they are:
 
@@ -60,10 +60,11 @@ Rows are compared cell for cell, ignoring line endings, empty lines, quoting, su
 The proofs start from the parsed expressions, and from the rows and line numbers that the CSV library gives. They stop before anything is turned into printed text. They're about runs that finish, and take Stet's libraries as given.
 
 - **Citations.** The report has every condition. A covered one has two of its decision's counted records, which differ in exactly that input and in outcome. If the counted records have such a pair, one is found.
-- **Real records.** Each record that a session adds has that session's number, and the line of a row that has its values and its outcome, in the columns with those names. Every readable record is kept, unless one with the same values and outcome already is.
+- **Real records.** Each record that a session adds has that session's number, and the line of a row that has its values and its outcome, in the columns with those names. Every readable record is kept, unless one with the same values and outcome already is, or its row is old and isn't recounted.
 - **Contradictions.** A record is counted if and only if it agrees with today's expression, and it's a new case if and only if no counted record has its values. Each contradiction that's read is listed with its line. Adding a record never loses, alters or invents a case or a contradiction.
 - **Changed decisions.** Taking in the decisions empties the evidence of those that changed, starts new ones empty, and leaves all other evidence exactly as it was. The list of discards has just the changed ones, each with the number of cases that it lost.
-- **Old sessions.** One that was added before changes only the decisions that `--recount` names. Working out the SHA-256 that it's known by is only tested.
+- **Old sessions and rows.** A session that was added before changes only the decisions that `--recount` names, and so do the rows that are found to be old. Every row after them is read for all of the decisions. Working out a session's SHA-256, and finding which rows are old, are only tested.
+- **Recounts.** `add --recount` never succeeds without having read a session file.
 - **Saving.** Evidence that's saved and loaded is exactly as it was, and in the same order. Loading never refuses it.
 - **A whole `add`.** The file that it saves still has every earlier session under the same number, and every record of each decision that didn't change. A decision that's left out of the decisions file is exactly as it was.
 - **Suggestions.** A suggestion of one case makes a covering pair with a counted record, and one of two cases is a covering pair. If one case is enough, one is suggested. "No test can cover it" is only said if that's so. Working out a suggestion can't panic, unless it runs out of stack.
@@ -72,12 +73,16 @@ The proofs start from the parsed expressions, and from the rows and line numbers
 ## What's checked at run time
 Each record in the evidence file is judged again as it's loaded, and has to cite a listed session and a line of its own, from 2 on. Loading doesn't open the session files, so it can't tell if someone has edited in a record or a line that's merely plausible. That no two records of a decision cite the same line is checked before every save too.
 
+A session is checked for a second header before any of its rows is counted, even in a recount. It's proved that the check is made, but what it refuses is only tested.
+
 ## What's only tested
 - That every decision in the file is read, that an expression is parsed as it's written, that a row's line is the one that an editor shows, and that no two rows have the same line.
 - That a well-formed session is accepted, and that each one on the command line is read.
-- The printed text, the exit codes, what's called newly covered, and that the pair which is cited is the first. Generated histories of sessions, edits and recounts are compared with a search of every row.
+- That joined logs are refused if a needed column has moved, with the second log's columns in generated orders.
+- That a log's old rows are found, however it has grown or been saved, and which decisions are listed as not read.
+- The printed text, the exit codes, what's called newly covered, and that the pair which is cited is the first. Generated histories of sessions, grown logs, edits and recounts are compared with a search of every row.
 - The numbers of records and of new cases, the rows that are listed as unreadable, and that no good row is listed. These are compared with a plain model.
 - That a suggestion of two cases is as near as can be. It's compared with a search of every combination, for up to five inputs. That the search seldom gives up is only tested too.
 - That a kill, a power loss, a failing disk or a second run at the same time loses no evidence.
 - That the longest expression that's allowed fits on the stack.
-- Size. A session of 200,000 rows and 200 decisions (160 MB) took 5 seconds and 350 MB of memory.
+- Size. A session of 200,000 rows and 200 decisions (160 MB) took about 4 seconds and 350 MB of memory.

@@ -38,7 +38,7 @@ fn Scope.includes_line(self, line: Size) -> Bool {
 pub data Summary {
   counted: Int = 0,
   new_cases: Int = 0,
-  lacking_outcome: List<Text> = [],  // the decisions that have a column for each input only
+  lacking_outcome: List<Text> = [],  // decisions with every column but their outcome's
   rejected: Map<Rejection, List<LineRange>> = Map(),
 }
 
