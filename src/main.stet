@@ -102,6 +102,7 @@ fn take_in(
   var intake = Intake.new(ledger, defined)
   spec start = intake
   for at, file in sessions {
+    // No session undoes what the ones before it added.
     invariant intake.continues(start)
     invariant at == 0 or Intake.add_session returned _
 

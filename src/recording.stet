@@ -358,6 +358,7 @@ fn add_row(
       }
     }
 
+    // Each contradiction that the row has for those decisions has been listed.
     invariant every name, held in old ledger.evidence {
       if layouts[..at].any(each => each.decision == name) and scope.includes(name, source.line) {
         summary.reports_row(name, held.expression, header, row, source.line)
