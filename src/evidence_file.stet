@@ -51,8 +51,11 @@ spec fn describes_evidence(decisions: [SavedDecision], ledger: Ledger) -> Bool {
 
 // Whether this has all that's in `ledger`, in the same order, and nothing else.
 spec fn Saved.describes(self, ledger: Ledger) -> Bool {
-  ledger.sessions == @sessions.map(each => each.restored())
-    and describes_evidence(@decisions, ledger)
+  ledger.sessions == @sessions.map(each => Session {
+    name: each.name,
+    sha256: each.sha256,
+    fingerprint: each.fingerprint,
+  }) and describes_evidence(@decisions, ledger)
 }
 
 spec fn cites_each_row_once(ledger: Ledger) -> Bool {
