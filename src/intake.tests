@@ -131,8 +131,8 @@ fn Model.earlier_log(self, which: u8) -> RigLog? {
 
 // Returns the records that are read, and the line that tells of any old rows.
 fn Model.add_log(edit self, log: RigLog, recount: Decision?) -> (List<Written>, Text) {
-  if @logs.any(earlier => earlier.text() == log.text()) {
-    return (log.records.filter(each => each.decision == recount), "")
+  if @logs.first_where(earlier => earlier.text() == log.text()) is some(same) {
+    return (same.records.filter(each => each.decision == recount), "")
   }
 
   var old_count = 0, notice = ""
