@@ -2,6 +2,7 @@
 // none of this program's code for reading a session.
 import csv
 import ./evidence { Evidence, Record, Source }
+import ./number { parse_number }
 
 pub data Row { line: Size, cells: List<Text> }
 
@@ -37,7 +38,11 @@ pub spec fn value_of(cell: Str) -> Bool? {
     return false
   }
 
-  none
+  match parse_number(word)?.int() {
+    some(1) => true
+    some(0) => false
+    else => none
+  }
 }
 
 pub spec fn value_under(header: [Text], cells: [Text], name: Text) -> Bool? {

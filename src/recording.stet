@@ -4,6 +4,7 @@ import ./decisions { Decisions }
 import ./evidence { Record, Source, contradicts }
 import ./expression { Expression }
 import ./ledger { Ledger }
+import ./number { parse_number }
 import ./recorded {
   Row, has_taken_in, has_taken_in_row, column_of, is_in_cells, is_in_rows, rows_after, rows_of,
   value_of,
@@ -199,7 +200,9 @@ pub fn parse_value(cell: Str) -> Bool? {
   if word == "0" { return false }
   if word.equals_no_case_ascii("true") or word.equals_no_case_ascii("t") { return true }
   if word.equals_no_case_ascii("false") or word.equals_no_case_ascii("f") { return false }
-  none
+
+  whole = try parse_number(word)?.int()
+  if whole is 0 | 1 { whole == 1 } else { none }
 }
 
 fn Layout.value(self, row: [Text], column: Size, name: Str) -> Bool {

@@ -1,6 +1,7 @@
 // Finds where another log was joined on to a session, with its columns in other places.
 import csv
 import ./decisions { Decisions }
+import ./number { parse_number }
 import ./recording { bare, parse_value, read_header }
 
 pub data OtherColumns { line: Size }
@@ -23,7 +24,10 @@ fn Header.new(row: [Text], decisions: Decisions) -> Header {
 
 fn Header.is_name(self, cell: Str) -> Bool {
   word = bare(cell)
-  parse_value(word) is none and not word.is_blank() and @names.has(word)
+  parse_value(word) is none
+    and not word.is_blank()
+    and @names.has(word)
+    and parse_number(word) is none
 }
 
 fn Header.is_changed_by(self, row: [Text]) -> Bool {

@@ -34,3 +34,10 @@ test "a header that runs on from a row is refused only if it reorders the same h
   header = each("t,step,a,b,c,x,", "u,step,b,a,c,x,", "t,note,b,a,c,x,")
   expect check_row("0,idle,0,0,0,0,{header}") succeeds
 }
+
+test "a number is never a name, even if it's a heading" {
+  defined = decisions.parse("x = a")
+  heading = each("55", "-1.5e3")
+  expect check("a,{heading},x\n{heading},0,1\n", defined) succeeds
+  expect check("a,{heading},x\n{heading},a,x\n", defined) fails OtherColumns { line: 2 }
+}

@@ -1,0 +1,59 @@
+fn number_of(word: Str) -> Number { parse_number(word) else panic("{word} isn't a number") }
+
+test "a number is the same however it's spelled" {
+  expect number_of(each("55.", "+55", "055.0", "5.50e1", ".55E+002", "550e-1")) == number_of("55")
+  expect number_of(each("-0", "+0.", ".0", "-0e-999")) == number_of("0")
+}
+
+test "nothing else is a number" {
+  expect parse_number(each("", "NaN", "inf", "Infinity", "true", "0x1", "1_0", "1,0", "１")) is none
+  expect parse_number(each("1e1000", "1e-0001", "1E+0000", " 1", "1 ", "- 1", "1e 1")) is none
+}
+
+// The ticket's grammar, without any of the program's code.
+fn is_number(word: Str) -> Bool {
+  lower = word.lower_ascii()
+  (mantissa, exponent) = lower.cut('e')
+  digits = unsigned(mantissa).replace_first(".", "")
+  power = unsigned(exponent else "0")
+  digits.size > 0 and 1 <= power.size <= 3 and (digits + power).bytes.all(byte => byte.is_digit())
+}
+
+fn unsigned(word: Str) -> Str {
+  if word.get(0) is some('+' | '-') { word[1..] } else { word }
+}
+
+test "every short word is a number just if the grammar says so" {
+  var words: List<Text> = [""]
+  for _ in 0..6 {
+    words = words.flat_map(word => "07.e+-".char_list().map(next => "{word}{next}"))
+    for word in words { expect (parse_number(word) is not none) == is_number(word) }
+  }
+}
+
+test "numbers are compared exactly, however many digits they have" {
+  zeros = "0".repeat(10_000)
+  rising: List<Text> = [
+    "-1{zeros}",
+    "-9e999",
+    "-40.5",
+    "-4e1",
+    "-1e-999",
+    "0",
+    "0.{zeros}1",
+    "1e-999",
+    "0.1",
+    "0.10000000000000000001",
+    "1",
+    "1.{zeros}1",
+    "9007199254740992",
+    "9007199254740993",
+    "9e999",
+    "1{zeros}",
+  ]
+  for at, first in rising {
+    for other_at, second in rising {
+      expect number_of(first).compare(number_of(second)) == (at - other_at).sign()
+    }
+  }
+}
