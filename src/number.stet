@@ -16,3 +16,16 @@ pub fn parse_number(word: Str) -> Number? {
 
   Unbounded.read(word)
 }
+
+// The shortest form that has no exponent, and a digit before any point.
+pub fn plain_text(number: Number) -> Text {
+  // The library's own text has an exponent if the number is very large or very small.
+  significant = number.text().cut('e').0.replace("-", "").replace(".", "").trim_chars("0")
+  sign = if number.is_negative { "-" } else { "" }
+  (whole, places) = number.size()
+  if places == 0 { return sign + significant.pad_end(max(whole, 1), '0') }
+
+  digits = significant.pad_start(places + 1, '0')
+  point = digits.size - places
+  "{sign}{digits[..point]}.{digits[point..]}"
+}

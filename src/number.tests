@@ -57,3 +57,22 @@ test "numbers are compared exactly, however many digits they have" {
     }
   }
 }
+
+fn shortest(word: Str) -> Text { plain_text(number_of(word)) }
+
+test shortest {
+  "5.50e1"     => "55"
+  ".5"         => "0.5"
+  "-0"         => "0"
+  "+1.2E+003"  => "1200"
+  "-0950.50"   => "-950.5"
+  "-5e-3"      => "-0.005"
+  "100.001"    => "100.001"
+  "1e999"      => "1{"0".repeat(999)}"
+  "-1.25e-999" => "-0.{"0".repeat(998)}125"
+}
+
+test "a number that's printed reads back the same" (digits: i32, exponent: i8) {
+  number = number_of("{digits}e{exponent}")
+  expect number_of(plain_text(number)) == number and not plain_text(number).contains("e")
+}
