@@ -49,7 +49,7 @@ pub fn parse(text: Str) -> Decisions {
     }
 
     // A session has one column of that name, which can't hold both the input and the outcome.
-    if parsed.inputs.any(input => input == name) {
+    if parsed.inputs.any(input => input.signal == name) {
       message = "{name} is its own input, so give its earlier value another name"
       fail Mistake { line, column: 1, message }
     }

@@ -1,11 +1,11 @@
-import ./helpers { Formula }
+import ./helpers { Formula, names_in }
 
 test "decisions keep their order, and comments and blank lines are skipped" {
   found =
     parse("\u{feff}# Fuel\r\ncut = overspeed or fire  # DR-12\r\n\r\n  alarm=cut and not muted")
   expect found.keys() == ["cut", "alarm"]
   expect found["cut"].text == "overspeed or fire"
-  expect found["alarm"].inputs == ["cut", "muted"]
+  expect names_in(found["alarm"]) == ["cut", "muted"]
 }
 
 // All that end a line, according to Unicode.
@@ -47,11 +47,13 @@ test "a mistake is refused, with its line and column" {
   expect parse("two words = a") fails Mistake { message: "expected the name of a decision", .. }
   expect parse("x = a\nx = a") fails Mistake { line: 2, message: "x is defined twice", .. }
   expect parse("latch = set or latch") fails Mistake { line: 1, .. }
+  expect parse("trip = trip > 0") fails Mistake { line: 1, .. }
+  expect parse("x = n2 >= 5 or n2 == ?") fails Mistake { line: 1, column: 22, .. }
   expect parse("# x = a\n") fails Mistake { message: "there are no decisions", .. }
 }
 
 test "a damaged file is read or refused, without a panic" (position: u16, new_char: Char?) {
-  var chars = "x = !a && (b.c or d) # e\ny = x xor not a\n".char_list()
+  var chars = "x = !a && (b.c or d) # e\ny = x xor not a >= -1.5e3\n".char_list()
   at = Int(position) % chars.size
   if new_char is some(char) { chars[at] = char } else { chars.truncate(at) }
   _ = parse(chars.map(char => "{char}").join("")) catch _ { return }

@@ -142,6 +142,8 @@ fn Builder.build(edit self, term: Term, fixed: Size, value: Bool) -> Size {
   match term {
     :input(input) if input == fixed => leaf(value)
     :input(input) => @node(Node { input, if_false: no, if_true: yes })
+    :opposite(input) if input == fixed => leaf(not value)
+    :opposite(input) => @node(Node { input, if_false: yes, if_true: no })
     :negated(inner) => @combine(:exactly_one, @build(inner, fixed, value), yes)
     :joined(operator, left, right) => {
       @combine(operator, @build(left, fixed, value), @build(right, fixed, value))

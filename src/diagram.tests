@@ -1,5 +1,5 @@
 import ./expression
-import ./helpers { Formula, all_values, bits, changes }
+import ./helpers { Formula, all_values, bits, changes, names_in }
 
 fn diagram_of(text: Str, input: Size) -> Diagram {
   where_input_decides(expression.parse(text), input) else panic("the input never decides")
@@ -19,7 +19,7 @@ test "an input that never decides has no diagram" {
 test "the nearest values match a search of every combination" (formula: Formula) {
   parsed = expression.parse(formula.written())
   for input in 0..parsed.inputs.size {
-    deciding = formula.deciding_values(parsed.inputs, input)
+    deciding = formula.deciding_values(names_in(parsed), input)
     found = where_input_decides(parsed, input)
     expect (found is none) == deciding.is_empty()
     diagram = found else continue

@@ -1,8 +1,17 @@
 // A decision's yes-or-no expression: how it's written, and what it means.
 import scan
+import ./comparison { Comparison, Relation }
+import ./number { parse_number }
+
+// One condition: a yes-or-no signal, or a comparison of a signal's reading.
+pub data Input { signal: Text, comparison: Comparison? = none }
 
 // An input is known by its position in `Expression.inputs`.
-pub type Term = input(Size) | negated(Term) | joined(Operator, Term, Term)
+pub type Term =
+  | input(Size)
+  | opposite(Size)  // `n2 <= 55`, where the input is `n2 > 55`
+  | negated(Term)
+  | joined(Operator, Term, Term)
 
 pub type Operator = both | either | exactly_one
 
@@ -18,14 +27,14 @@ pub table Operator.apply(self, left: Bool, right: Bool) -> Bool {
 
 pub type Expression {
   pub readonly text: Text,
-  pub readonly inputs: List<Text>,  // each name once, in order of first appearance
+  pub readonly inputs: List<Input>,  // each once, as it first appears and in that order
   pub readonly root: Term,
 }
   claim @root.is_within(@inputs.size)
   // Only the text is saved, so it has to give the same expression when it's read again.
   claim is_text_of(@text, @inputs, @root)
 
-spec fn is_text_of(text: Str, inputs: [Text], root: Term) -> Bool {
+spec fn is_text_of(text: Str, inputs: [Input], root: Term) -> Bool {
   opaque
 
   text == text.trim()
@@ -37,7 +46,7 @@ spec fn is_text_of(text: Str, inputs: [Text], root: Term) -> Bool {
 // Whether each input's position is below `count`.
 pub spec fn Term.is_within(self, count: Int) -> Bool {
   match self {
-    :input(at) => at < count
+    :input(at) | :opposite(at) => at < count
     :negated(inner) => inner.is_within(count)
     :joined(_, left, right) => left.is_within(count) and right.is_within(count)
   }
@@ -48,7 +57,8 @@ proof fn stays_within(term: Term, count: Int, larger: Int) {
   claim if term.is_within(count) and count <= larger { term.is_within(larger) }
 }
 
-// Spacing, the spelling of operators and parentheses that change nothing don't make a difference.
+// Spacing, the spelling of operators and numbers, and parentheses that change nothing don't make a
+// difference.
 pub fn Expression.is_same_as(self, other: Expression) -> Bool {
   @inputs == other.inputs and @root == other.root
 }
@@ -57,6 +67,7 @@ pub fn Expression.is_same_as(self, other: Expression) -> Bool {
 pub spec fn meaning(term: Term, values: [Bool]) -> Bool {
   match term {
     :input(at) => at < values.size and values[at]
+    :opposite(at) => not (at < values.size and values[at])
     :negated(inner) => not meaning(inner, values)
     :joined(:both, left, right) => meaning(left, values) and meaning(right, values)
     :joined(:either, left, right) => meaning(left, values) or meaning(right, values)
@@ -71,12 +82,14 @@ pub fn Term.evaluate(self, values: [Bool]) -> Bool {
 
   match self {
     :input(at) => values[at]
+    :opposite(at) => not values[at]
     :negated(inner) => not inner.evaluate(values)
     :joined(operator, left, right) => operator.apply(left.evaluate(values), right.evaluate(values))
   }
 }
 
 const name_bytes = ascii_set_where(c => c is 'a'..='z' | 'A'..='Z' | '0'..='9' | '_' | '.')
+const limit_bytes = ascii_set_where(c => name_bytes.has(c) or c is '+' | '-')
 const reserved_words: List<Text> = ["and", "or", "xor", "not", "true", "false"]
 
 pub fn is_name(word: Str) -> Bool {
@@ -106,12 +119,12 @@ pub fn parse(text: Str) -> Expression {
 
 pub proof fn text_reads_back(expression: Expression) { claim parse(expression.text) == expression }
 
-fn structure_of(text: Str) -> (List<Text>, Term)? {
+fn structure_of(text: Str) -> (List<Input>, Term)? {
   parse_trimmed(text) catch _ { return none }
 }
 
-// The precedence is that of IEC 61131-3: `not` binds tightest, and then `and`, `xor` and `or`.
-fn parse_trimmed(text: Str) -> (List<Text>, Term) {
+// A comparison binds tightest. Then the order is that of IEC 61131-3: `not`, `and`, `xor` and `or`.
+fn parse_trimmed(text: Str) -> (List<Input>, Term) {
   var parser = Parser { scanner: scan.new(text) }
   root = parser.disjunction() catch TooDeep(_) { fail parser.error("this is nested too deeply") }
   if parser.scanner.skip_to_token() is not none {
@@ -121,7 +134,11 @@ fn parse_trimmed(text: Str) -> (List<Text>, Term) {
   (parser.positions.keys(), root)
 }
 
-type Parser { scanner: scan.Scanner, positions: Map<Text, Size> = Map() }
+type Parser {
+  scanner: scan.Scanner,
+  positions: Map<Input, Size> = Map(),
+  is_compared: Map<Text, Bool> = Map(),  // by the signal's name
+}
   claim every _, position in @positions { position < @positions.size }
 
 fn Parser.error(self, message: Str) -> SyntaxError {
@@ -181,12 +198,47 @@ fn Parser.operand(edit self) -> Term {
     return inner
   }
 
+  @condition()
+}
+
+fn Parser.condition(edit self) -> Term {
+  claim if succeeds {
+    result.is_within(@positions.size) and old @positions.size <= @positions.size
+  }
+
   offset = @scanner.offset()
-  name = @scanner.eat_word(name_bytes)
-  if not is_name(name) {
+  signal = @scanner.eat_word(name_bytes)
+  if not is_name(signal) {
     fail SyntaxError { offset, message: "expected the name of an input" }
   }
 
+  comparison = @comparison()
+  is_compared = comparison is not none
+  if @is_compared.get_or_insert(signal, is_compared) != is_compared {
+    fail SyntaxError { offset, message: "{signal} is used both by itself and in a comparison" }
+  }
+
+  if comparison is some(written)
+      and @positions.get(Input { signal, comparison: written.opposite() }) is some(position) {
+    return :opposite(position)
+  }
+
   next_position = @positions.size
-  :input(@positions.get_or_insert(name, next_position))
+  :input(@positions.get_or_insert(Input { signal, comparison }, next_position))
+}
+
+// What follows a signal's name, if it's compared.
+fn Parser.comparison(edit self) -> Comparison? {
+  for relation in Relation.all {
+    if not @scanner.eat_token(relation.symbol) { continue }
+
+    _ = @scanner.skip_to_token()
+    offset = @scanner.offset()
+    limit = parse_number(@scanner.eat_word(limit_bytes))
+      else fail SyntaxError { offset, message: "expected a number" }
+
+    return Comparison { relation, limit }
+  }
+
+  none
 }

@@ -1,4 +1,8 @@
 // What the tests of several modules share.
+import ./expression { Expression }
+
+// The signal of each input.
+pub fn names_in(parsed: Expression) -> List<Text> { parsed.inputs.map(input => input.signal) }
 
 // Reads "101" as [true, false, true].
 pub fn bits(digits: Str) -> List<Bool> { digits.bytes.map(digit => digit == '1') }

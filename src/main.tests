@@ -554,3 +554,24 @@ test "two commands at once act as if one ran after the other" (
 ) with scenarios {
   with_tool(() => check_concurrent(first.arguments, second.arguments))
 }
+
+test "a signal that's both bare and compared is a mistake in the decisions file" with scenarios {
+  with_tool(() => {
+    write_file("mixed.txt", "crank = mode or mode > 2\n")
+    expect run_command("report mixed.txt") == CommandResult {
+      exit_code: 2,
+      stderr: "condcov: mixed.txt:1:17: mode is used both by itself and in a comparison\n",
+    }
+  })
+}
+
+test "joined logs whose compared columns have moved are refused" with scenarios {
+  with_tool(() => {
+    write_file("d.txt", "trip = n1 > 101 or n2 > 104\n")
+    write_file("joined.csv", "n1,n2,trip\n90,90,0\nn2,n1,trip\n110,90,1\n")
+    expect run_command("add d.txt joined.csv") == CommandResult {
+      exit_code: 2,
+      stderr: "condcov: joined.csv: line 3 is a second header, with other columns\n",
+    }
+  })
+}

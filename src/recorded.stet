@@ -2,6 +2,7 @@
 // none of this program's code for reading a session.
 import csv
 import ./evidence { Evidence, Record, Source }
+import ./expression { Input }
 import ./number { parse_number }
 
 pub data Row { line: Size, cells: List<Text> }
@@ -45,17 +46,29 @@ pub spec fn value_of(cell: Str) -> Bool? {
   }
 }
 
-pub spec fn value_under(header: [Text], cells: [Text], name: Text) -> Bool? {
+// The value that a cell of its signal's column gives `input`.
+pub spec fn truth_of(input: Input, cell: Str) -> Bool? {
+  opaque
+
+  comparison = input.comparison else return value_of(cell)
+  comparison.holds_for(try parse_number(cell.trim()))
+}
+
+spec fn value_under(header: [Text], cells: [Text], name: Text) -> Bool? {
   value_of(try cells.get(try column_of(header, name)))
 }
 
-// Whether `cells` has the record's outcome under the decision's name, and each value under its
-// input's.
+spec fn truth_under(header: [Text], cells: [Text], input: Input) -> Bool? {
+  truth_of(input, try cells.get(try column_of(header, input.signal)))
+}
+
+// Whether `cells` has the record's outcome under the decision's name, and what gives each value
+// under its input's signal.
 pub spec fn is_in_cells(
   header: [Text],
   cells: [Text],
   decision: Text,
-  inputs: [Text],
+  inputs: [Input],
   record: Record,
 ) -> Bool {
   opaque
@@ -63,11 +76,11 @@ pub spec fn is_in_cells(
   cells.size == header.size
     and value_under(header, cells, decision) == record.outcome
     and record.values.size == inputs.size
-    and every at, input in inputs { value_under(header, cells, input) == record.values[at] }
+    and every at, input in inputs { truth_under(header, cells, input) == record.values[at] }
 }
 
 // Whether a row below the header starts on the line that `record` cites, and has that record.
-pub spec fn is_in_rows(rows: [Row], decision: Text, inputs: [Text], record: Record) -> Bool {
+pub spec fn is_in_rows(rows: [Row], decision: Text, inputs: [Input], record: Record) -> Bool {
   opaque
 
   any at in 1..rows.size {
@@ -76,7 +89,7 @@ pub spec fn is_in_rows(rows: [Row], decision: Text, inputs: [Text], record: Reco
   }
 }
 
-proof fn one_more_row(rows: [Row], row: Row, decision: Text, inputs: [Text], record: Record) {
+proof fn one_more_row(rows: [Row], row: Row, decision: Text, inputs: [Input], record: Record) {
   about is_in_rows(rows + [row], decision, inputs, record)
   claim if rows.size > 0 {
     is_in_rows(rows + [row], decision, inputs, record)

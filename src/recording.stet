@@ -2,12 +2,12 @@
 import csv
 import ./decisions { Decisions }
 import ./evidence { Record, Source, contradicts }
-import ./expression { Expression }
+import ./expression { Expression, Input }
 import ./ledger { Ledger }
 import ./number { parse_number }
 import ./recorded {
   Row, has_taken_in, has_taken_in_row, column_of, is_in_cells, is_in_rows, rows_after, rows_of,
-  value_of,
+  truth_of, value_of,
 }
 
 // Why a record, or a whole row, wasn't counted.
@@ -15,6 +15,7 @@ pub type Rejection =
   | wrong_cell_count
   | missing_column(decision: Text, column: Text)
   | bad_value(decision: Text, column: Text)
+  | bad_number(decision: Text, column: Text)
   | contradiction(decision: Text, values: List<Bool>, outcome: Bool)
 
 // A rig repeats a row for as long as nothing moves, so lines are kept as ranges.
@@ -118,13 +119,15 @@ fn Summary.reject(edit self, rejection: Rejection, line: Size) {
 pub data RepeatedColumn { name: Text }
 
 // Where one decision's values are in a row.
-type Layout { decision: Text, outcome: Size, inputs: List<Input> }
-type Input { name: Text, column: Size? }
+type Layout { decision: Text, outcome: Size, inputs: List<Place> }
+type Place { input: Input, column: Size? }
 
-spec fn Layout.fits(self, header: [Text], inputs: [Text]) -> Bool {
+spec fn Layout.fits(self, header: [Text], inputs: [Input]) -> Bool {
   column_of(header, @decision) == @outcome
     and @inputs.size == inputs.size
-    and every at, input in inputs { column_of(header, input) == @inputs[at].column }
+    and every at, input in inputs {
+      @inputs[at].input == input and column_of(header, input.signal) == @inputs[at].column
+    }
 }
 
 // Where a name first comes in the header, and whether it comes again.
@@ -170,7 +173,8 @@ fn layouts_for(decisions: Decisions, header: [Text]) -> List<Layout> {
   var layouts = List<Layout>()
   for decision, expression in decisions {
     outcome = find_column(columns, decision) else continue
-    inputs = expression.inputs.map(name => Input { name, column: find_column(columns, name) })
+    inputs =
+      expression.inputs.map(input => Place { input, column: find_column(columns, input.signal) })
     layouts.push(Layout { decision, outcome, inputs })
   }
 
@@ -181,7 +185,7 @@ fn layouts_for(decisions: Decisions, header: [Text]) -> List<Layout> {
 fn lacking_only_outcome(decisions: Decisions, header: [Text]) -> List<Text> {
   columns = columns_by_name(header)
   decisions.keys().filter(name => {
-    not columns.has(name) and decisions[name].inputs.all(input => columns.has(input))
+    not columns.has(name) and decisions[name].inputs.all(input => columns.has(input.signal))
   })
 }
 
@@ -209,14 +213,22 @@ fn Layout.value(self, row: [Text], column: Size, name: Str) -> Bool {
   parse_value(row[column]) else fail Rejection.bad_value(@decision, name)
 }
 
+fn Layout.truth(self, row: [Text], place: Place) -> Bool {
+  signal = place.input.signal
+  column = place.column else fail Rejection.missing_column(@decision, signal)
+  comparison = place.input.comparison else return @value(row, column, signal)
+  reading = parse_number(row[column].trim()) else fail Rejection.bad_number(@decision, signal)
+  comparison.holds_for(reading)
+}
+
 spec fn Layout.finds(self, row: [Text], record: Record) -> Bool {
   row.get(@outcome) is some(outcome)
     and value_of(outcome) == record.outcome
     and record.values.size == @inputs.size
-    and every at, input in @inputs {
-      input.column is some(column)
+    and every at, place in @inputs {
+      place.column is some(column)
         and row.get(column) is some(cell)
-        and value_of(cell) == record.values[at]
+        and truth_of(place.input, cell) == record.values[at]
     }
 }
 
@@ -229,11 +241,7 @@ fn Layout.record(self, row: [Text], source: Source) -> Record? {
 
   if row[@outcome].is_blank() { return none }
 
-  values = @inputs.map(input => {
-    column = input.column else fail Rejection.missing_column(@decision, input.name)
-    @value(row, column, input.name)
-  })
-
+  values = @inputs.map(place => @truth(row, place))
   Record { values, outcome: @value(row, @outcome, @decision), source }
 }
 

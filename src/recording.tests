@@ -4,8 +4,8 @@ import ./ledger { Session }
 
 const two_decisions = "x = a and b\ny = b or c"
 
-fn added(text: Str) -> (Ledger, Summary) {
-  defined = decisions.parse(two_decisions)
+fn added(text: Str, written: Str = two_decisions) -> (Ledger, Summary) {
+  defined = decisions.parse(written)
   var ledger = Ledger.new()
   _ = ledger.define(defined)
   for number in 1..=7 {
@@ -79,6 +79,26 @@ test "a value that can't be read costs only the records that need it" {
     (:bad_value("y", "y"), [lines(3, 3)]),
     (:wrong_cell_count, [lines(4, 5)]),
   ]
+}
+
+test "readings on the same sides of every limit are one case" {
+  (ledger, summary) =
+    added("n2,x\n8.50,0\n12,1\n54.99,1\n\" 5.5e1 \",0\n", "x = n2 >= 12 and n2 < 55")
+  expect summary == Summary { counted: 4, new_cases: 3 }
+  expect ledger.evidence["x"].cases.keys() == [bits("01"), bits("11"), bits("10")]
+}
+
+test "what isn't a number costs only the records that compare it" {
+  (_, summary) = added("a,x,y\n{each("", "NaN", "true", "1e0000")},1,\nT,1,1\n", "x = a > 0\ny = a")
+  expect summary.counted == 1
+  expect summary.rejected.into_list() == [(:bad_number("x", "a"), [lines(2, 3)])]
+}
+
+test "a compared signal needs one column, as any input does" {
+  written = "x = n2 > 5 and n2 < 9"
+  expect added("x\n0\n", written).1.rejected.keys() == [:missing_column("x", "n2")]
+  expect added("n2,n2,x\n", written) fails RepeatedColumn { name: "n2" }
+  expect added("n2,X\n", written).1.lacking_outcome == ["x"]
 }
 
 test "an input that wasn't recorded is never assumed" {

@@ -1,6 +1,7 @@
 // The text that the commands print.
 import printf
 import ./evidence { Pair, Record, Source }
+import ./expression { Input }
 import ./fingerprint { OldRows }
 import ./intake { Event, Intake }
 import ./ledger { Ledger }
@@ -66,9 +67,16 @@ fn digit(value: Bool) -> Str {
   if value { "1" } else { "0" }
 }
 
-fn case_text(inputs: [Text], values: [Bool], outcome: Bool) -> Text {
+fn input_name(input: Input) -> Text { input.signal + (input.comparison?.text() else "") }
+
+fn value_text(input: Input, value: Bool) -> Text {
+  comparison = input.comparison else return "{input.signal}={digit(value)}"
+  input.signal + if value { comparison.text() } else { comparison.opposite().text() }
+}
+
+fn case_text(inputs: [Input], values: [Bool], outcome: Bool) -> Text {
   var text = ""
-  for at, input in inputs { text.add("{input}={digit(values[at])} ") }
+  for at, input in inputs { text.add("{value_text(input, values[at])} ") }
   text + "-> {digit(outcome)}"
 }
 
@@ -76,7 +84,7 @@ fn citation(ledger: Ledger, source: Source) -> Text {
   "session {source.session}, {ledger.session(source.session).name}:{source.line}"
 }
 
-fn record_line(ledger: Ledger, inputs: [Text], record: Record) -> Text {
+fn record_line(ledger: Ledger, inputs: [Input], record: Record) -> Text {
   "{case_text(inputs, record.values, record.outcome)}  ({citation(ledger, record.source)})"
 }
 
@@ -136,6 +144,7 @@ fn rejection_text(ledger: Ledger, rejection: Rejection) -> Text {
     :wrong_cell_count => "the row and the header have different numbers of cells"
     :missing_column(decision, column) => "{decision} needs a column named {column}"
     :bad_value(decision, column) => "{decision} needs 0, 1, true or false in the column {column}"
+    :bad_number(decision, column) => "{decision} needs a number in the column {column}"
     :contradiction(decision, values, outcome) => {
       inputs = ledger.evidence[decision].expression.inputs
       "{decision} contradicts its expression: {case_text(inputs, values, outcome)}"
@@ -202,7 +211,7 @@ fn condition_lines(ledger: Ledger, conditions: [Condition]) -> List<Text> {
       none => suggestion_lines(ledger, condition)
     }
 
-    headed("{condition.decision}: {inputs[condition.input]}", details)
+    headed("{condition.decision}: {input_name(inputs[condition.input])}", details)
   })
 }
 
@@ -218,13 +227,13 @@ fn suggestion_lines(ledger: Ledger, condition: Condition) -> List<Text> {
   }
 }
 
-fn run_line(ledger: Ledger, inputs: [Text], case: Case, near: Record?) -> Text {
+fn run_line(ledger: Ledger, inputs: [Input], case: Case, near: Record?) -> Text {
   line = "run {case_text(inputs, case.values, case.outcome)}"
   record = near else return line
 
   var changes = List<Text>()
   for at, value in case.values {
-    if value != record.values[at] { changes.push("{inputs[at]}={digit(value)}") }
+    if value != record.values[at] { changes.push(value_text(inputs[at], value)) }
   }
 
   "{line}  (as {citation(ledger, record.source)}, but {changes.join(" ")})"

@@ -11,7 +11,7 @@ type Header { headings: List<Text>, columns: List<Size>, names: Set<Text> }
 
 fn Header.new(row: [Text], decisions: Decisions) -> Header {
   var signals = Set.of(decisions.keys())
-  for _, expression in decisions { signals.extend(expression.inputs) }
+  for _, expression in decisions { signals.extend(expression.inputs.map(input => input.signal)) }
 
   headings = row.map(cell => copy bare(cell))
   var columns = List<Size>()

@@ -1,6 +1,6 @@
 import ./evidence { Source }
 import ./expression
-import ./helpers { Formula, bits, changes }
+import ./helpers { Formula, bits, changes, names_in }
 
 fn run(edit held: Evidence, case: Case) -> evidence.Verdict {
   source = Source { session: 1, line: held.cases.size + 2 }
@@ -46,7 +46,7 @@ test "a suggestion is new, as short and near as can be, and covers its condition
   rows: List<[Bool; 5]>,
 ) {
   var held = Evidence.new(expression.parse(formula.written()))
-  names = copy held.expression.inputs
+  names = names_in(held.expression)
   for row in rows {
     values = row[..names.size]
     _ = run(edit held, Case { values, outcome: formula.holds(names, values) })
