@@ -1,5 +1,6 @@
 // What has been recorded for one expression, and the pairs of records that cover its conditions.
-import ./expression { Expression, meaning }
+import ./expression { Expression, Input, compared_signals, meaning }
+import ./number { Number, parse_number }
 
 // Where a record came from. Sessions are numbered from 1, in the order that they were added.
 pub data Source { session: Size, line: RowLine }
@@ -7,8 +8,45 @@ pub data Source { session: Size, line: RowLine }
 // Lines are numbered from 1, and the header comes before every row.
 pub type RowLine = Size where it >= 2
 
-// `values` has one value for each of the expression's inputs.
-pub data Record { values: List<Bool>, outcome: Bool, source: Source }
+pub data Record {
+  values: List<Bool>,  // one for each of the expression's inputs
+  outcome: Bool,
+  source: Source,
+  readings: List<Text> = [],  // one for each of its compared signals, as it was logged
+}
+
+pub spec fn Record.reading(self, inputs: [Input], signal: Text) -> Number? {
+  parse_number(try @readings.get(try compared_signals(inputs).find(signal)))
+}
+
+// Whether each comparison has the value that its signal's reading gives it.
+pub spec fn Record.follows_readings(self, inputs: [Input]) -> Bool {
+  opaque
+
+  @values.size == inputs.size
+    and @readings.size == compared_signals(inputs).size
+    and every at, input in inputs {
+      if input.comparison is some(comparison) {
+        @reading(inputs, input.signal) is some(reading)
+          and comparison.holds_for(reading) == @values[at]
+      }
+    }
+}
+
+pub fn Record.fits(self, inputs: [Input]) -> Bool {
+  claim result == @follows_readings(inputs)
+
+  signals = compared_signals(inputs)
+  if @values.size != inputs.size or @readings.size != signals.size { return false }
+  for at, input in inputs {
+    comparison = input.comparison else continue
+    position = signals.find(input.signal) else return false
+    reading = parse_number(@readings[position]) else return false
+    if comparison.holds_for(reading) != @values[at] { return false }
+  }
+
+  true
+}
 
 pub spec fn contradicts(record: Record, expression: Expression) -> Bool {
   record.outcome != meaning(expression.root, record.values)
@@ -32,6 +70,9 @@ pub type Evidence {
       and values.size == @expression.inputs.size
       and record.outcome != meaning(@expression.root, values)
   }
+  // The readings that a record is shown with are on the sides of the limits that its values say.
+  claim every _, record in @cases { record.follows_readings(@expression.inputs) }
+  claim every _, record in @contradictions { record.follows_readings(@expression.inputs) }
 
 pub fn Evidence.new(take expression: Expression) -> Evidence { Evidence { expression } }
 
@@ -92,6 +133,7 @@ pub spec fn Evidence.extends(self, before: Evidence) -> Bool {
 
 pub fn Evidence.add(edit self, record: Record) -> Verdict {
   require record.values.size == @expression.inputs.size
+  proved require record.follows_readings(@expression.inputs)
   claim result == (old self).verdict_on(record)
   claim @is_after_adding(old self, record)
   claim @knows(record)

@@ -17,7 +17,8 @@ data SavedDecision {
 }
 
 // `values` has a 0 or a 1 for each input, in the order that the expression first names them.
-data SavedRecord { values: Text, outcome: Bool, session: Size, line: Size }
+// `readings` has each compared signal's in the same way, and is left out if there are none.
+data SavedRecord { values: Text, readings: List<Text>?, outcome: Bool, session: Size, line: Size }
 
 Saved is Json { is_saved = true }
 
@@ -30,6 +31,7 @@ spec fn SavedRecord.describes(self, record: Record) -> Bool {
     and every at, value in record.values {
       @values[at] == if value { '1' } else { '0' }
     }
+    and (@readings else []) == record.readings
     and (@outcome, @session, @line) == (record.outcome, record.source.session, record.source.line)
 }
 
@@ -85,6 +87,7 @@ fn saved_record(record: Record) -> SavedRecord {
 
   SavedRecord {
     values,
+    readings: if record.readings.is_empty() { none } else { record.readings },
     outcome: record.outcome,
     session: record.source.session,
     line: record.source.line,
@@ -128,7 +131,7 @@ pub fn decode(contents: [u8]) -> Ledger {
 }
 
 // Every record is judged again as it's read, so that an edit to the file can't get one counted that
-// contradicts its expression.
+// contradicts its expression or its own readings.
 fn ledger_from(saved: Saved) -> Ledger {
   claim if succeeds { saved.describes(result) }
   claim every original: Ledger {
@@ -220,6 +223,7 @@ spec fn can_restore(
   any record: Record {
     saved.describes(record)
       and record.values.size == held.expression.inputs.size
+      and record.follows_readings(held.expression.inputs)
       and 1 <= record.source.session <= session_count
       and held.verdict_on(record) == expected
       and not held.knows(record)
@@ -304,14 +308,16 @@ fn restore(edit ledger: Ledger, decision: Text, saved: SavedRecord, expected: Ve
     reason: "{decision}: line {saved.line} of session {saved.session} can't hold a record",
   }
 
-  is_well_formed = saved.values.size == ledger.evidence[decision].expression.inputs.size
-    and saved.values.bytes.all(digit => digit is '0' | '1')
-    and 1 <= saved.session <= ledger.sessions.size
   record = Record {
     values: saved.values.bytes.map(digit => digit == '1'),
     outcome: saved.outcome,
     source: Source { session: saved.session, line },
+    readings: saved.readings else [],
   }
+
+  is_well_formed = record.fits(ledger.evidence[decision].expression.inputs)
+    and saved.values.bytes.all(digit => digit is '0' | '1')
+    and 1 <= saved.session <= ledger.sessions.size
 
   // Unlike a case, a contradiction gets the same verdict the second time, and would be dropped.
   is_repeat =

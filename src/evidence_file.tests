@@ -61,3 +61,32 @@ test "a file that isn't whole, or doesn't add up, is refused" {
   )
   expect decode(sample.replace(from, to)) fails Damaged { .. }
 }
+
+// Later versions have to go on reading this too.
+const with_readings = `{"sessions":[{"name":"mon.csv","sha256":"aa"}],"decisions":[{"name":"x",`
+  + `"expression":"n2 >= 12 and a and egt < 9e2 and n2 < 55","cases":[{"values":"0111",`
+  + `"readings":["8.50","+6E2"],"outcome":false,"session":1,"line":2}],"contradictions":[`
+  + `{"values":"1110","readings":["55","0"],"outcome":true,"session":1,"line":3}]}]}`
+
+test "readings are read as they were logged, and written the same way" {
+  ledger = decode(with_readings)
+  expect ledger.evidence["x"].cases.value_at(0).readings == ["8.50", "+6E2"]
+  expect encode(ledger) == json.pretty(with_readings) + "\n"
+}
+
+test "a record whose readings don't give its case is refused" {
+  (from, to) = each(
+    (`"8.50"`, `"12"`),
+    (`"+6E2"`, `"900"`),
+    (`"55"`, `"54.99999999999999999999"`),  // in a contradiction
+    (`"8.50"`, `"NaN"`),
+    (`"8.50"`, `"8.50 "`),
+    (`"8.50","+6E2"`, `"+6E2","8.50"`),
+    (`"8.50","+6E2"`, `"8.50"`),
+    (`"8.50","+6E2"`, `"8.50","+6E2","1"`),
+    (`"readings":["8.50","+6E2"],`, ""),
+    ("n2 >= 12", "n2 >= 8"),
+  )
+  expect decode(with_readings.replace(from, to)) fails Damaged { .. }
+  expect decode(sample.replace(`"10"`, `"10","readings":["1"]`)) fails Damaged { .. }
+}

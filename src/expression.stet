@@ -6,6 +6,11 @@ import ./number { parse_number }
 // One condition: a yes-or-no signal, or a comparison of a signal's reading.
 pub data Input { signal: Text, comparison: Comparison? = none }
 
+// Each once, in the order that they first appear.
+pub fn compared_signals(inputs: [Input]) -> List<Text> {
+  Set.of(inputs.filter(input => input.comparison is not none).map(input => input.signal)).keys()
+}
+
 // An input is known by its position in `Expression.inputs`.
 pub type Term =
   | input(Size)

@@ -149,6 +149,7 @@ pub spec fn Ledger.differs_only_in(self, before: Ledger, decision: Text) -> Bool
 
 pub fn Ledger.add_record(edit self, decision: Text, record: Record) -> Verdict {
   require @evidence.has(decision), 1 <= record.source.session <= @sessions.size
+  proved require record.follows_readings(@evidence[decision].expression.inputs)
   claim result == (old @evidence)[decision].verdict_on(record)
 
   // The record reaches its own decision's evidence, and nothing else changes.

@@ -2,7 +2,7 @@
 // none of this program's code for reading a session.
 import csv
 import ./evidence { Evidence, Record, Source }
-import ./expression { Input }
+import ./expression { Input, compared_signals }
 import ./number { parse_number }
 
 pub data Row { line: Size, cells: List<Text> }
@@ -58,12 +58,16 @@ spec fn value_under(header: [Text], cells: [Text], name: Text) -> Bool? {
   value_of(try cells.get(try column_of(header, name)))
 }
 
+spec fn reading_under(header: [Text], cells: [Text], signal: Text) -> Str? {
+  (try cells.get(try column_of(header, signal))).trim()
+}
+
 spec fn truth_under(header: [Text], cells: [Text], input: Input) -> Bool? {
   truth_of(input, try cells.get(try column_of(header, input.signal)))
 }
 
-// Whether `cells` has the record's outcome under the decision's name, and what gives each value
-// under its input's signal.
+// Whether `cells` has the record's outcome under the decision's name, and each reading, and what
+// gives each value, under its signal's.
 pub spec fn is_in_cells(
   header: [Text],
   cells: [Text],
@@ -77,6 +81,10 @@ pub spec fn is_in_cells(
     and value_under(header, cells, decision) == record.outcome
     and record.values.size == inputs.size
     and every at, input in inputs { truth_under(header, cells, input) == record.values[at] }
+    and record.readings.size == compared_signals(inputs).size
+    and every at, signal in compared_signals(inputs) {
+      reading_under(header, cells, signal) == record.readings[at]
+    }
 }
 
 // Whether a row below the header starts on the line that `record` cites, and has that record.

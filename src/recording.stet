@@ -2,7 +2,7 @@
 import csv
 import ./decisions { Decisions }
 import ./evidence { Record, Source, contradicts }
-import ./expression { Expression, Input }
+import ./expression { Expression, Input, compared_signals }
 import ./ledger { Ledger }
 import ./number { parse_number }
 import ./recorded {
@@ -119,7 +119,7 @@ fn Summary.reject(edit self, rejection: Rejection, line: Size) {
 pub data RepeatedColumn { name: Text }
 
 // Where one decision's values are in a row.
-type Layout { decision: Text, outcome: Size, inputs: List<Place> }
+type Layout { decision: Text, outcome: Size, inputs: List<Place>, readings: List<Size?> }
 type Place { input: Input, column: Size? }
 
 spec fn Layout.fits(self, header: [Text], inputs: [Input]) -> Bool {
@@ -128,6 +128,8 @@ spec fn Layout.fits(self, header: [Text], inputs: [Input]) -> Bool {
     and every at, input in inputs {
       @inputs[at].input == input and column_of(header, input.signal) == @inputs[at].column
     }
+    and @readings.size == compared_signals(inputs).size
+    and every at, signal in compared_signals(inputs) { column_of(header, signal) == @readings[at] }
 }
 
 // Where a name first comes in the header, and whether it comes again.
@@ -175,7 +177,8 @@ fn layouts_for(decisions: Decisions, header: [Text]) -> List<Layout> {
     outcome = find_column(columns, decision) else continue
     inputs =
       expression.inputs.map(input => Place { input, column: find_column(columns, input.signal) })
-    layouts.push(Layout { decision, outcome, inputs })
+    readings = compared_signals(expression.inputs).map(signal => find_column(columns, signal))
+    layouts.push(Layout { decision, outcome, inputs, readings })
   }
 
   layouts
@@ -230,6 +233,10 @@ spec fn Layout.finds(self, row: [Text], record: Record) -> Bool {
         and row.get(column) is some(cell)
         and truth_of(place.input, cell) == record.values[at]
     }
+    and record.readings.size == @readings.size
+    and every at, found in @readings {
+      found is some(column) and row.get(column) is some(cell) and cell.trim() == record.readings[at]
+    }
 }
 
 // Returns none if the outcome is blank, which means that the decision wasn't evaluated.
@@ -242,7 +249,11 @@ fn Layout.record(self, row: [Text], source: Source) -> Record? {
   if row[@outcome].is_blank() { return none }
 
   values = @inputs.map(place => @truth(row, place))
-  Record { values, outcome: @value(row, @outcome, @decision), source }
+  readings = @readings.map(column => {
+    copy row[column else panic("each input has been read from its column")].trim()
+  })
+
+  Record { values, outcome: @value(row, @outcome, @decision), source, readings }
 }
 
 pub fn read_header(edit reader: csv.Reader) -> List<Text> {

@@ -81,11 +81,13 @@ test "a value that can't be read costs only the records that need it" {
   ]
 }
 
-test "readings on the same sides of every limit are one case" {
+test "readings on the same sides of every limit are one case, which keeps the first" {
   (ledger, summary) =
     added("n2,x\n8.50,0\n12,1\n54.99,1\n\" 5.5e1 \",0\n", "x = n2 >= 12 and n2 < 55")
   expect summary == Summary { counted: 4, new_cases: 3 }
   expect ledger.evidence["x"].cases.keys() == [bits("01"), bits("11"), bits("10")]
+  expect ledger.evidence["x"].cases.map((_, record) => record.readings.join(" "))
+    == ["8.50", "12", "5.5e1"]
 }
 
 test "what isn't a number costs only the records that compare it" {

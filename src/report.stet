@@ -1,7 +1,7 @@
 // The text that the commands print.
 import printf
 import ./evidence { Pair, Record, Source }
-import ./expression { Input }
+import ./expression { Input, compared_signals }
 import ./fingerprint { OldRows }
 import ./intake { Event, Intake }
 import ./ledger { Ledger }
@@ -85,7 +85,12 @@ fn citation(ledger: Ledger, source: Source) -> Text {
 }
 
 fn record_line(ledger: Ledger, inputs: [Input], record: Record) -> Text {
-  "{case_text(inputs, record.values, record.outcome)}  ({citation(ledger, record.source)})"
+  var origin = citation(ledger, record.source)
+  for at, signal in compared_signals(inputs) {
+    origin.add("{if at == 0 { "," } else { "" }} {signal}={record.readings[at]}")
+  }
+
+  "{case_text(inputs, record.values, record.outcome)}  ({origin})"
 }
 
 fn change_lines(intake: Intake, consequence: Str) -> List<Text> {
