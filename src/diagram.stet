@@ -69,6 +69,8 @@ spec fn combines(nodes: [Node], made: Size, operator: Operator, left: Size, righ
 // Some expressions that repeat many inputs have diagrams too large for any machine.
 pub data TooComplex {}
 
+pub const default_max_steps = 1_000_000
+
 type Builder {
   input_count: Size,
   max_steps: Size,
@@ -191,7 +193,7 @@ pub spec fn decides(term: Term, input: Size, values: [Bool]) -> Bool {
 pub fn where_input_decides(
   expression: Expression,
   input: Size,
-  max_steps: Size = 1_000_000,
+  max_steps: Size = default_max_steps,
 ) -> Diagram? {
   claim if succeeds and result is some(found) { found.input_count == expression.inputs.size }
   claim every values: List<Bool> {

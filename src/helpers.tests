@@ -72,3 +72,60 @@ pub fn Formula.deciding_values(self, names: [Text], input: Size) -> List<List<Bo
     @holds(names, values) != @holds(names, other)
   })
 }
+
+// A comparison for tests to generate. It has few signals and limits, so that they often meet, and
+// it works out its value without any of the program's code.
+pub data Check { signal: Gauge, sign: Sign, limit: Limit }
+pub type Gauge = p | q
+pub type Limit = Int where -1 <= it <= 1
+
+pub table Sign | written: Str | opposite: Sign {
+  lt           | "<"          | :ge
+  le           | "<="         | :gt
+  gt           | ">"          | :le
+  ge           | ">="         | :lt
+  eq           | "=="         | :ne
+  ne           | "!="         | :eq
+}
+
+pub fn Check.written(self) -> Text { "{@signal.name}{@sign.written}{@limit}" }
+
+pub fn Check.opposite(self) -> Check { Check { ..self, sign: @sign.opposite } }
+
+// A reading in halves, which is enough to be at, between and beyond the limits.
+pub type Halves = Int where -3 <= it <= 3
+
+// `readings` has one for each gauge.
+pub fn Check.holds(self, readings: [Halves]) -> Bool {
+  (reading, limit) = (readings[Int(@signal)], 2 * @limit)
+  match @sign {
+    :lt => reading < limit
+    :le => reading <= limit
+    :gt => reading > limit
+    :ge => reading >= limit
+    :eq => reading == limit
+    :ne => reading != limit
+  }
+}
+
+// Leaves out each that repeats an earlier one, or is its opposite.
+pub fn conditions_among(checks: [Check]) -> List<Check> {
+  var conditions = List<Check>()
+  for check in checks {
+    if not conditions.has(check.opposite()) { conditions.push_unique(check) }
+  }
+
+  conditions
+}
+
+// The values that the conditions among `checks` have, for all of the readings.
+pub fn possible_values(checks: [Check]) -> Set<List<Bool>> {
+  var possible = Set<List<Bool>>()
+  for p in -3..=3 {
+    for q in -3..=3 {
+      possible.add(conditions_among(checks).map(check => check.holds([p, q])))
+    }
+  }
+
+  possible
+}
