@@ -189,16 +189,27 @@ pub spec fn decides(term: Term, input: Size, values: [Bool]) -> Bool {
       != meaning(term, values.with_item_at(input, true))
 }
 
-// The values at which flipping `input` changes the outcome, or none if it never does.
+// Whether each rule holds for these values, whichever value `input` has.
+pub spec fn obeys(rules: [Term], input: Size, values: [Bool]) -> Bool {
+  input < values.size and every rule in rules {
+    meaning(rule, values.with_item_at(input, false))
+      and meaning(rule, values.with_item_at(input, true))
+  }
+}
+
+// The values at which flipping `input` changes the outcome and breaks no rule, if there are any.
 pub fn where_input_decides(
   expression: Expression,
   input: Size,
+  rules: [Term] = [],
   max_steps: Size = default_max_steps,
 ) -> Diagram? {
+  proved require every rule in rules { rule.is_within(expression.inputs.size) }
   claim if succeeds and result is some(found) { found.input_count == expression.inputs.size }
   claim every values: List<Bool> {
     if succeeds and input < values.size {
-      decides(expression.root, input, values) == (result is some(found) and found.has(values))
+      (decides(expression.root, input, values) and obeys(rules, input, values))
+        == (result is some(found) and found.has(values))
     }
   }
 
@@ -206,11 +217,16 @@ pub fn where_input_decides(
   input_count = expression.inputs.size
   var builder = Builder { input_count, max_steps }
   (when_false, when_true) = (builder.build(term, input, false), builder.build(term, input, true))
-  difference = builder.combine(:exactly_one, when_false, when_true)
+  var deciding = builder.combine(:exactly_one, when_false, when_true)
+  for rule in rules {
+    obeying =
+      builder.combine(:both, builder.build(rule, input, false), builder.build(rule, input, true))
+    deciding = builder.combine(:both, deciding, obeying)
+  }
 
   // A search visits every node, so the ones that were only needed along the way are left behind.
   var compact = Builder { input_count, max_steps }, copies = Map<Size, Size>()
-  root = compact.copy_from(builder.nodes, difference, edit copies)
+  root = compact.copy_from(builder.nodes, deciding, edit copies)
   if root == no { return none }
   Diagram { input_count, nodes: compact.nodes, root }
 }

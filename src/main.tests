@@ -746,3 +746,47 @@ test "readings are compared exactly, and opposite comparisons are one condition"
     }
   })
 }
+
+test "only cases that some readings could give are suggested" with scenarios {
+  with_tool(() => {
+    write_file(
+      "d.txt",
+      """
+        trip = n2 > 104 or n2 > 95 and hot
+        warn = n2 > 95 or n2 > 104
+        crank = mode == 1 or mode == 3
+
+        """,
+    )
+    write_file("s.csv", "n2,hot,mode,trip,warn,crank\n80,0,1,0,0,1\n")
+
+    expect run_command("add d.txt s.csv") == CommandResult {
+      stdout: """
+        Session 1, s.csv: 3 records counted, 3 new cases.
+
+        Not covered:
+          trip: n2>104
+            run n2<=104 n2>95 hot=0 -> 0  (as session 1, s.csv:2, but n2>95)
+            run n2>104 n2>95 hot=0 -> 1  (as session 1, s.csv:2, but n2>104 n2>95)
+          trip: n2>95
+            run n2<=104 n2<=95 hot=1 -> 0  (as session 1, s.csv:2, but hot=1)
+            run n2<=104 n2>95 hot=1 -> 1  (as session 1, s.csv:2, but n2>95 hot=1)
+          trip: hot
+            run n2<=104 n2>95 hot=0 -> 0  (as session 1, s.csv:2, but n2>95)
+            run n2<=104 n2>95 hot=1 -> 1  (as session 1, s.csv:2, but n2>95 hot=1)
+          warn: n2>95
+            run n2>95 n2<=104 -> 1  (as session 1, s.csv:2, but n2>95)
+          warn: n2>104
+            no test can cover it, since no readings let it change the outcome alone
+          crank: mode==1
+            run mode!=1 mode!=3 -> 0  (as session 1, s.csv:2, but mode!=1)
+          crank: mode==3
+            run mode!=1 mode!=3 -> 0  (as session 1, s.csv:2, but mode!=1)
+            run mode!=1 mode==3 -> 1  (as session 1, s.csv:2, but mode!=1 mode==3)
+
+        Covered 0 of 7 conditions.
+
+        """,
+    }
+  })
+}

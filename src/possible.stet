@@ -20,6 +20,23 @@ fn Reading.meets(self, comparison: Comparison) -> Bool {
   comparison.relation.holds_on(@side_of(comparison.limit))
 }
 
+// Whether this reading of `signal` gives each of its comparisons the value that `values` has.
+pub spec fn Reading.gives(self, inputs: [Input], signal: Text, values: [Bool]) -> Bool {
+  every at, input in inputs {
+    if input.signal == signal and input.comparison is some(comparison) {
+      values.get(at) == @meets(comparison)
+    }
+  }
+}
+
+pub spec fn has_reading(inputs: [Input], signal: Text, values: [Bool]) -> Bool {
+  any reading: Reading { reading.gives(inputs, signal, values) }
+}
+
+pub spec fn is_possible(inputs: [Input], values: [Bool]) -> Bool {
+  every input in inputs { has_reading(inputs, input.signal, values) }
+}
+
 // The comparisons of one signal, each with its input's position.
 pub type Signal { comparisons: List<(Size, Comparison)> }
 

@@ -228,6 +228,7 @@ fn suggestion_lines(ledger: Ledger, condition: Condition) -> List<Text> {
     :two_cases(near, first, second) =>
       [first, second].map(case => run_line(ledger, inputs, case, near))
     :never_decides => ["no test can cover it, since it never changes the expression's outcome"]
+    :no_readings => ["no test can cover it, since no readings let it change the outcome alone"]
     :too_complex => ["no suggestion, since the expression is too complex to search"]
   }
 }

@@ -1,7 +1,8 @@
 // What to run next for a condition that isn't covered.
 import ./diagram { Diagram, TooComplex, decides }
 import ./evidence { Evidence, Record, differ_only_in, flipped }
-import ./expression { Expression, Term, meaning }
+import ./expression { Expression, Term, compared_signals, meaning }
+import ./possible { Signal, is_possible }
 
 // Values to run, and the outcome that the expression gives for them.
 pub data Case { values: List<Bool>, outcome: Bool }
@@ -10,6 +11,7 @@ pub type Suggestion =
   | one_case(partner: Record, Case)
   | two_cases(near: Record?, Case, Case)  // `near` is none if there are no cases yet
   | never_decides
+  | no_readings  // it decides, but in no pair of possible cases
   | too_complex
 
 // Whether running both would give two records that count, and that cover `input`.
@@ -66,9 +68,17 @@ pub fn suggest(held: Evidence, input: Size) -> Suggestion {
       }
   }
 
-  // If one case is enough, one is suggested.
+  // The tester is never asked for readings that can't be.
+  claim if result is :one_case(_, case) { is_possible(held.expression.inputs, case.values) }
+  claim if result is :two_cases(_, first, second) {
+    is_possible(held.expression.inputs, first.values)
+      and is_possible(held.expression.inputs, second.values)
+  }
+
+  // If one possible case is enough, one is suggested.
   claim every values, partner in held.cases {
     result is :one_case(_, _)
+      or not is_possible(held.expression.inputs, flipped(values, input))
       or meaning(held.expression.root, flipped(values, input)) == partner.outcome
   }
 
@@ -79,31 +89,53 @@ pub fn suggest(held: Evidence, input: Size) -> Suggestion {
     }
   }
 
+  claim if result is :no_readings {
+    every first: Case {
+      every second: Case {
+        not (would_cover(held.expression, first, second, input)
+          and is_possible(held.expression.inputs, first.values)
+          and is_possible(held.expression.inputs, second.values))
+      }
+    }
+  }
+
+  // A record has readings for the other signals, so only this one can make its neighbor impossible.
+  own = Signal.new(held.expression.inputs, held.expression.inputs[input].signal)
   for _, partner in held.cases {
     case = case_at(held.expression, flipped(partner.values, input))
-    if case.outcome != partner.outcome { return :one_case(partner, case) }
+    if case.outcome != partner.outcome and own.allows(case.values) {
+      return :one_case(partner, case)
+    }
   }
 
-  found = diagram.where_input_decides(held.expression, input) catch TooComplex(_) {
-    return :too_complex
-  }
-
-  deciding = found else return :never_decides
-  near = nearest_record(held, deciding)
-  start = if near is some(record) {
-    record.values
-  } else {
-    List.filled(held.expression.inputs.size, false)
-  }
-
-  first = case_at(held.expression, deciding.nearest(start))
-  second = case_at(held.expression, flipped(first.values, input))
-  proof deciding_is_differing(held.expression.root, first.values, second.values, input)
-  :two_cases(near, first, second)
+  suggest_two(held, input) catch TooComplex(_) { :too_complex }
 }
 
-// Of the records that are equally near, returns the earliest. None is in `deciding`, or one case
-// would have been enough, so a distance of 1 can't be beaten.
+// A signal's rule is only added once the nearest pair has broken it. Together, the rules of many
+// signals can make a diagram far too large, and few are needed near a case that was run.
+fn suggest_two(held: Evidence, input: Size) -> Suggestion {
+  inputs = held.expression.inputs
+  signals = compared_signals(inputs).map(name => Signal.new(inputs, name))
+  var rules = List<Term>()
+  loop {
+    deciding = diagram.where_input_decides(held.expression, input, rules)
+      else return if rules.is_empty() { :never_decides } else { :no_readings }
+
+    near = nearest_record(held, deciding)
+    start = if near is some(record) { record.values } else { List.filled(inputs.size, false) }
+    first = case_at(held.expression, deciding.nearest(start))
+    second = case_at(held.expression, flipped(first.values, input))
+    proof deciding_is_differing(held.expression.root, first.values, second.values, input)
+
+    broken =
+      signals.filter(signal => not signal.allows(first.values) or not signal.allows(second.values))
+    if broken.is_empty() { return :two_cases(near, first, second) }
+    for signal in broken { rules.push(signal.rule()) }
+  }
+}
+
+// Of the records that are equally near, returns the earliest. None is half of a possible pair, or
+// one case would have been enough, so a distance of 1 can't be beaten.
 fn nearest_record(held: Evidence, deciding: Diagram) -> Record? {
   require deciding.input_count == held.expression.inputs.size
   claim (result is none) == held.cases.is_empty()
@@ -113,7 +145,7 @@ fn nearest_record(held: Evidence, deciding: Diagram) -> Record? {
   for values, record in held.cases {
     distance = deciding.distance(values)
     if distance < shortest { (nearest, shortest) = (record, distance) }
-    if shortest == 1 { break }
+    if shortest <= 1 { break }
   }
 
   nearest

@@ -35,6 +35,12 @@ test "an input that can't change the outcome is called that" {
   expect suggest(after_running("a or a and b", ["00", "11"]), 1) == :never_decides
 }
 
+test "one that could, but for no readings, is told from it" {
+  expect suggest(after_running("n2 > 95 or n2 > 104", []), 1) == :no_readings
+  expect suggest(after_running("a and n2 < 60 and n2 > 80", []), 0) == :no_readings
+  expect suggest(after_running("n2 > 95 or n2 > 95 and n2 > 104", []), 1) == :never_decides
+}
+
 test "a search that gives up isn't mistaken for an input that never matters" {
   any_valid = List.filled_by(24, n => "v{n}").join(" or ")
   any_failed = List.filled_by(24, n => "v{n} and f{n}").join(" or ")
@@ -68,6 +74,7 @@ fn check_suggestion(held: Evidence, input: Size, deciding: [List<Bool>]) {
       expect run(edit after, first) == :new_case and run(edit after, second) == :new_case
     }
     :never_decides => expect deciding.is_empty()
+    :no_readings => panic("there are no comparisons")
     :too_complex => panic("five inputs aren't too many")
   }
 
