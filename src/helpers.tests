@@ -16,6 +16,8 @@ pub fn all_values(count: Size) -> List<List<Bool>> {
 // out its outcome without any of the program's code.
 pub type Name = a | b | c | d | e
 
+const letters: List<Text> = ["a", "b", "c", "d", "e"]
+
 pub type Formula =
   | name(Name)
   | opposite(Formula)
@@ -23,13 +25,14 @@ pub type Formula =
   | any_of(Formula, Formula)
   | one_of(Formula, Formula)
 
-pub fn Formula.written(self) -> Text {
+// Each name is written as the word at its position.
+pub fn Formula.written(self, words: [Text] = letters) -> Text {
   match self {
-    :name(name) => name.name
-    :opposite(inner) => "not {inner.written()}"
-    :all_of(left, right) => "({left.written()} and {right.written()})"
-    :any_of(left, right) => "({left.written()} or {right.written()})"
-    :one_of(left, right) => "({left.written()} xor {right.written()})"
+    :name(name) => words[Int(name)]
+    :opposite(inner) => "not {inner.written(words)}"
+    :all_of(left, right) => "({left.written(words)} and {right.written(words)})"
+    :any_of(left, right) => "({left.written(words)} or {right.written(words)})"
+    :one_of(left, right) => "({left.written(words)} xor {right.written(words)})"
   }
 }
 
@@ -108,11 +111,11 @@ pub fn Check.holds(self, readings: [Halves]) -> Bool {
   }
 }
 
-// Leaves out each that repeats an earlier one, or is its opposite.
-pub fn conditions_among(checks: [Check]) -> List<Check> {
-  var conditions = List<Check>()
+// Leaves out each that repeats an earlier one, or is its opposite. None is a yes-or-no signal.
+fn conditions_among(checks: [Check?]) -> List<Check?> {
+  var conditions = List<Check?>()
   for check in checks {
-    if not conditions.has(check.opposite()) { conditions.push_unique(check) }
+    if not conditions.has(check?.opposite()) { conditions.push_unique(check) }
   }
 
   conditions
@@ -120,12 +123,48 @@ pub fn conditions_among(checks: [Check]) -> List<Check> {
 
 // The values that the conditions among `checks` have, for all of the readings.
 pub fn possible_values(checks: [Check]) -> Set<List<Bool>> {
-  var possible = Set<List<Bool>>()
-  for p in -3..=3 {
-    for q in -3..=3 {
-      possible.add(conditions_among(checks).map(check => check.holds([p, q])))
-    }
-  }
-
-  possible
+  conditions = conditions_among(checks.map(check => some(check)))
+  Set.of(all_states().map(state => state.values_of(conditions)))
 }
+
+// A formula in which a to d stand for comparisons, and e is a yes-or-no signal.
+pub data Law { formula: Formula, checks: [Check; 4] }
+
+// All that a law reads at one moment.
+pub data State { readings: [Halves; 2], e: Bool }
+
+pub fn all_states() -> List<State> {
+  List.filled_by(7 * 7 * 2, n => State { readings: [n % 7 - 3, n / 7 % 7 - 3], e: n >= 7 * 7 })
+}
+
+pub fn Law.written(self) -> Text {
+  var words = @checks.map(check => check.written())
+  words.push("e")
+  @formula.written(words)
+}
+
+// The comparison that each name stands for, from left to right, or none for e.
+pub fn Law.mentions(self) -> List<Check?> {
+  @formula.names().map(name => {
+    at = letters.find(name) else panic("no such name")
+    if at < @checks.size { @checks[at] } else { none }
+  })
+}
+
+pub fn Law.conditions(self) -> List<Check?> { conditions_among(@mentions()) }
+
+pub fn State.values_of(self, conditions: [Check?]) -> List<Bool> {
+  conditions.map(condition => condition?.holds(@readings) else @e)
+}
+
+pub fn Law.outcome_in(self, state: State) -> Bool {
+  @formula.holds(letters, @checks.map(check => check.holds(state.readings)) + [state.e])
+}
+
+// The gauges that it compares, each once, from left to right.
+pub fn Law.gauges(self) -> List<Gauge> {
+  Set.of(@mentions().filter_map(mention => mention?.signal)).keys()
+}
+
+// The reading as a rig might log it, such as -15e-1.
+pub fn State.logged(self, gauge: Gauge) -> Text { "{5 * @readings[Int(gauge)]}e-1" }

@@ -1,6 +1,6 @@
 import ./evidence { Source }
 import ./expression
-import ./helpers { Formula, bits, changes, names_in }
+import ./helpers { Formula, Law, Sign, State, all_states, all_values, bits, changes, names_in }
 
 fn run(edit held: Evidence, case: Case) -> evidence.Verdict {
   source = Source { session: 1, line: held.cases.size + 2 }
@@ -79,4 +79,85 @@ fn check_suggestion(held: Evidence, input: Size, deciding: [List<Bool>]) {
   }
 
   expect (after.pair(input) is none) == deciding.is_empty()
+}
+
+test "with comparisons, a suggestion is the nearest that a search of every reading finds" (
+  law: Law,
+  ran: List<State>,
+) {
+  conditions = law.conditions()
+  outcomes = Map.of(all_states(), state => (state.values_of(conditions), law.outcome_in(state)))
+  var held = Evidence.new(expression.parse(law.written()))
+  expect held.expression.inputs.size == conditions.size
+  check_possible_suggestions(held, outcomes)
+  for at, state in ran {
+    record = Record {
+      values: state.values_of(conditions),
+      outcome: law.outcome_in(state),
+      source: Source { session: 1, line: at + 2 },
+      readings: law.gauges().map(gauge => state.logged(gauge)),
+    }
+
+    if held.add(record) == :new_case { check_possible_suggestions(held, outcomes) }
+  }
+}
+
+// `outcomes` has each possible case.
+fn check_possible_suggestions(held: Evidence, outcomes: Map<List<Bool>, Bool>) {
+  for input in 0..held.expression.inputs.size {
+    if held.pair(input) is not none { continue }
+
+    halves =
+      outcomes.keys().filter(values => outcomes.get(flipped(values, input)) == not outcomes[values])
+    shortest = held.cases.keys().flat_map(ran => halves.map(values => changes(ran, values))).min()
+    could_decide = all_values(held.expression.inputs.size).any(values => {
+      held.expression.root.evaluate(values) != held.expression.root.evaluate(flipped(values, input))
+    })
+
+    match suggest(held, input) {
+      :one_case(partner, only) => {
+        expect halves.has(only.values) and only.outcome == outcomes[only.values]
+        expect partner == held.cases[flipped(only.values, input)]
+      }
+      :two_cases(near, first, second) => {
+        expect halves.has(first.values) and second.values == flipped(first.values, input)
+        expect first.outcome == outcomes[first.values] and second.outcome == outcomes[second.values]
+        expect shortest != 0
+          and near.map(record => changes(record.values, first.values)) == shortest
+      }
+      :no_readings => expect halves.is_empty() and could_decide
+      :never_decides => expect not could_decide
+      :too_complex => panic("five inputs aren't too many")
+    }
+  }
+}
+
+test "the search doesn't give up on twenty comparisons of five signals" (
+  signs: [Sign; 20],
+  limits: [u8; 20],
+  joins: [u8; 20],
+) {
+  // The signals take turns, which is the hardest order for a diagram.
+  var text = ""
+  for at, sign in signs {
+    if at > 0 { text.add([" and ", " or ", " xor "][Int(joins[at]) % 3]) }
+    text.add("s{at % 5} {sign.written} {limits[at]}.{at}")
+  }
+
+  held = after_running(text, [])
+  for input in 0..held.expression.inputs.size { expect suggest(held, input) != :too_complex }
+}
+
+test "nor on many signals that are each compared twice, or on a mode that picks among many" {
+  text = each(
+    "({any_of(30, n => "s{n} > 90")}) and ({any_of(30, n => "s{n} < 10")}) and armed",
+    any_of(30, n => "s{n} > 10 and s{n} < 90"),
+    any_of(30, n => "mode == {n} and a{n}"),
+  )
+  held = after_running(text, [])
+  for input in 0..held.expression.inputs.size { expect suggest(held, input) is :two_cases(_, _, _) }
+}
+
+fn any_of(count: Size, part: fn(Size) -> Text) -> Text {
+  List.filled_by(count, n => part(n)).join(" or ")
 }
