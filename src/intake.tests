@@ -2,7 +2,7 @@
 // plain list of every row that was written.
 import ./decisions
 import ./evidence_file
-import ./helpers { Formula, changes }
+import ./helpers { Check, Formula, Gauge, Law, Limit, State, changes }
 import ./report
 
 const signals: List<Text> = ["a", "b", "c", "d", "e"]
@@ -336,4 +336,111 @@ test "a decision that's wanted and lacks only its outcome's column is named, and
 
   expect report.after_adding(intake).contains(".\n{expected}\nNot covered:")
   expect not intake.has_rejections()
+}
+
+// One row's record for a decision that has comparisons.
+data Measured { state: State, outcome: Bool, citation: Text }
+
+type Trial = run(List<(State, Behavior)>) | move_limit(Decision, which: u8, Limit)
+
+fn Measured.line(self, law: Law) -> Text {
+  case = law.conditions().map(condition => match condition {
+    some(check) => if check.holds(@state.readings) {
+      check.written()
+    } else {
+      check.opposite().written()
+    }
+    none => "e={digit(@state.e)}"
+  })
+
+  readings = law.gauges().map(gauge => "{gauge.name}={@state.logged(gauge)}").join(" ")
+  "{case.join(" ")} -> {digit(@outcome)}  ({@citation}{if readings == "" { "" } else { ", " }}{readings})\n"
+}
+
+// The first record of each case, among those that agree with the law or those that don't.
+fn first_of_each_case(records: [Measured], law: Law, agrees: Bool) -> List<Measured> {
+  var seen = Set<List<Bool>>()
+  records.filter(each => {
+    (each.outcome == law.outcome_in(each.state)) == agrees
+      and seen.add(each.state.values_of(law.conditions()))
+  })
+}
+
+fn first_measured_pair(cases: [Measured], law: Law, input: Size) -> Text? {
+  for at, later in cases {
+    for earlier in cases[..at] {
+      (first, second) =
+        (earlier.state.values_of(law.conditions()), later.state.values_of(law.conditions()))
+      if changes(first, second) == 1
+          and first[input] != second[input]
+          and earlier.outcome != later.outcome {
+        return "    {earlier.line(law)}    {later.line(law)}"
+      }
+    }
+  }
+
+  none
+}
+
+fn check_citations(output: Str, laws: [Law], records: [List<Measured>]) {
+  var covered = Map<Text, Text>(), contradictions = ""
+  for decision in Decision.all {
+    (law, own) = (laws[Int(decision)], records[Int(decision)])
+    for at, condition in law.conditions() {
+      lines = first_measured_pair(first_of_each_case(own, law, true), law, at) else continue
+      covered["{decision.name}: {condition?.written() else "e"}"] = lines
+    }
+
+    for record in first_of_each_case(own, law, false) {
+      contradictions.add("  {decision.name}: {record.line(law)}")
+    }
+  }
+
+  expect printed_section(output, "Covered:") == section("Covered:", covered)
+  expect (printed_section(output, contradictions_title) else "{contradictions_title}\n")
+    == "{contradictions_title}\n{contradictions}"
+}
+
+test "with comparisons, what's cited and discarded matches a search of all the readings" (
+  first_laws: [Law; 2],
+  trials: List<Trial>,
+) {
+  var laws = first_laws, records: [List<Measured>; 2] = [[], []], ledger = Ledger.new()
+  _ = ledger.define(decisions.parse("x = {laws[0].written()}\ny = {laws[1].written()}"))
+  for trial in trials {
+    var discarded = List<Discarded>()
+    if trial is :move_limit(decision, which, limit) {
+      (at, before) = (Int(decision), laws[Int(decision)])
+      laws[at].checks[Int(which) % 4].limit = limit
+      if laws[at].written() != before.written() {
+        case_count = first_of_each_case(records[at], before, true).size
+        discarded.push(Discarded { decision: decision.name, case_count })
+        records[at] = []
+      }
+    }
+
+    var intake =
+      Intake.new(ledger, decisions.parse("x = {laws[0].written()}\ny = {laws[1].written()}"))
+    expect intake.discarded == discarded
+    if trial is :run(rows) {
+      session = ledger.sessions.size + 1
+      var log = "run {session},q,e,p,x,y\n"
+      for row, (state, behavior) in rows {
+        log.add(", {state.logged(:q)} ,{digit(state.e)}.000,\"{state.logged(:p)}\"")
+        for at, law in laws {
+          outcome = law.outcome_in(state) != (behavior == :wrong)
+          log.add(if behavior == :idle { "," } else { ",{digit(outcome)}" })
+          citation = "session {session}, log:{row + 2}"
+          if behavior != :idle { records[at].push(Measured { state, outcome, citation }) }
+        }
+
+        log.add("\n")
+      }
+
+      intake.add_session("log", log, [])
+    }
+
+    check_citations(report.in_full(intake), laws, records)
+    ledger = evidence_file.decode(evidence_file.encode(intake.ledger))
+  }
 }
