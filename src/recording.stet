@@ -199,9 +199,16 @@ pub inline fn bare(cell: Str) -> Str {
   cell.trim().trim_prefix("\u{feff}").trim_start()
 }
 
-pub fn parse_value(cell: Str) -> Bool? {
+pub inline fn parse_value(cell: Str) -> Bool? {
   claim result == value_of(cell)
 
+  // Nearly every yes-or-no cell of a long session is one of these.
+  if cell == "1" { return true }
+  if cell == "0" { return false }
+  parse_spelled_value(cell)
+}
+
+fn parse_spelled_value(cell: Str) -> Bool? {
   word = cell.trim()
   if word == "1" { return true }
   if word == "0" { return false }
