@@ -9,6 +9,17 @@ pub fn side_of(reading: Number, limit: Number) -> Side {
   if order < 0 { :below } else if order == 0 { :at } else { :above }
 }
 
+pub proof fn numbers_are_ordered(first: Number, second: Number, third: Number) {
+  claim (side_of(first, second) is :at) == (first == second)
+  claim (side_of(first, second) is :below) == (side_of(second, first) is :above)
+  claim if side_of(first, second) is :below and side_of(second, third) is :below {
+    side_of(first, third) is :below
+  }
+
+  prove (first.compare(second) < 0) == (second.compare(first) > 0)
+  prove if first.compare(second) < 0 and second.compare(third) < 0 { first.compare(third) < 0 }
+}
+
 // The parser tries these in order, so `<=` has to come before `<`.
 pub table Relation | symbol: Str | opposite: Relation {
   at_most          | "<="        | :greater

@@ -218,7 +218,15 @@ pub fn where_input_decides(
   var builder = Builder { input_count, max_steps }
   (when_false, when_true) = (builder.build(term, input, false), builder.build(term, input, true))
   var deciding = builder.combine(:exactly_one, when_false, when_true)
-  for rule in rules {
+  for done, rule in rules {
+    invariant builder.input_count == input_count and deciding < builder.nodes.size
+    invariant every values: List<Bool> {
+      if input < values.size {
+        accepts(builder.nodes, deciding, values)
+          == (decides(term, input, values) and obeys(rules[..done], input, values))
+      }
+    }
+
     obeying =
       builder.combine(:both, builder.build(rule, input, false), builder.build(rule, input, true))
     deciding = builder.combine(:both, deciding, obeying)

@@ -1,5 +1,5 @@
 // What has been recorded for one expression, and the pairs of records that cover its conditions.
-import ./expression { Expression, Input, compared_signals, meaning }
+import ./expression { Expression, Input, compared_in, compared_signals, meaning }
 import ./number { Number, parse_number }
 
 // Where a record came from. Sessions are numbered from 1, in the order that they were added.
@@ -16,7 +16,7 @@ pub data Record {
 }
 
 pub spec fn Record.reading(self, inputs: [Input], signal: Text) -> Number? {
-  parse_number(try @readings.get(try compared_signals(inputs).find(signal)))
+  parse_number(try @readings.get(try compared_in(inputs).find(signal)))
 }
 
 // Whether each comparison has the value that its signal's reading gives it.
@@ -24,7 +24,7 @@ pub spec fn Record.follows_readings(self, inputs: [Input]) -> Bool {
   opaque
 
   @values.size == inputs.size
-    and @readings.size == compared_signals(inputs).size
+    and @readings.size == compared_in(inputs).size
     and every at, input in inputs {
       if input.comparison is some(comparison) {
         @reading(inputs, input.signal) is some(reading)

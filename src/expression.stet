@@ -6,9 +6,35 @@ import ./number { parse_number }
 // One condition: a yes-or-no signal, or a comparison of a signal's reading.
 pub data Input { signal: Text, comparison: Comparison? = none }
 
-// Each once, in the order that they first appear.
+// The signals that are compared, each once, in the order that they first appear.
+pub spec fn compared_in(inputs: [Input]) -> [Text] {
+  opaque
+
+  claim every input in inputs { input.comparison is none or result.has(input.signal) }
+  claim every signal in result {
+    any input in inputs { input.signal == signal and input.comparison is not none }
+  }
+
+  last = inputs.last() else return []
+  earlier = compared_in(inputs[..inputs.size - 1])
+  if last.comparison is none or earlier.has(last.signal) {
+    earlier
+  } else {
+    earlier + [last.signal]
+  }
+}
+
 pub fn compared_signals(inputs: [Input]) -> List<Text> {
-  Set.of(inputs.filter(input => input.comparison is not none).map(input => input.signal)).keys()
+  claim result == compared_in(inputs)
+
+  var signals = List<Text>()
+  for at, input in inputs {
+    invariant signals == compared_in(inputs[..at])
+
+    if input.comparison is not none { signals.push_unique(input.signal) }
+  }
+
+  signals
 }
 
 // An input is known by its position in `Expression.inputs`.

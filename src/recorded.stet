@@ -2,7 +2,7 @@
 // none of this program's code for reading a session.
 import csv
 import ./evidence { Evidence, Record, Source }
-import ./expression { Input, compared_signals }
+import ./expression { Input, compared_in }
 import ./number { parse_number }
 
 pub data Row { line: Size, cells: List<Text> }
@@ -39,6 +39,7 @@ pub spec fn value_of(cell: Str) -> Bool? {
     return false
   }
 
+  if cell.is_blank() { return none }
   match parse_number(word)?.int() {
     some(1) => true
     some(0) => false
@@ -81,10 +82,47 @@ pub spec fn is_in_cells(
     and value_under(header, cells, decision) == record.outcome
     and record.values.size == inputs.size
     and every at, input in inputs { truth_under(header, cells, input) == record.values[at] }
-    and record.readings.size == compared_signals(inputs).size
-    and every at, signal in compared_signals(inputs) {
+    and record.readings.size == compared_in(inputs).size
+    and every at, signal in compared_in(inputs) {
       reading_under(header, cells, signal) == record.readings[at]
     }
+}
+
+proof fn a_record_needs_its_column(
+  header: [Text],
+  cells: [Text],
+  decision: Text,
+  inputs: [Input],
+  record: Record,
+) {
+  about is_in_cells(header, cells, decision, inputs, record)
+  claim if is_in_cells(header, cells, decision, inputs, record) {
+    column_of(header, decision) is not none
+  }
+}
+
+pub proof fn logged_follows_readings(
+  header: [Text],
+  cells: [Text],
+  decision: Text,
+  inputs: [Input],
+  record: Record,
+) {
+  require is_in_cells(header, cells, decision, inputs, record)
+  claim record.follows_readings(inputs)
+
+  prove every at, input in inputs {
+    if input.comparison is some(comparison) {
+      record.reading(inputs, input.signal) is some(reading)
+        and comparison.holds_for(reading) == record.values[at]
+    }
+  } by {
+    prove truth_under(header, cells, input) == record.values[at]
+    prove compared_in(inputs).has(input.signal)
+    if compared_in(inputs).find(input.signal) is some(position) {
+      prove reading_under(header, cells, input.signal) == record.readings[position]
+    }
+  }
 }
 
 // Whether a row below the header starts on the line that `record` cites, and has that record.

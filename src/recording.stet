@@ -2,12 +2,12 @@
 import csv
 import ./decisions { Decisions }
 import ./evidence { Record, Source, contradicts }
-import ./expression { Expression, Input, compared_signals }
+import ./expression { Expression, Input, compared_in, compared_signals }
 import ./ledger { Ledger }
 import ./number { parse_number }
 import ./recorded {
-  Row, has_taken_in, has_taken_in_row, column_of, is_in_cells, is_in_rows, rows_after, rows_of,
-  truth_of, value_of,
+  Row, has_taken_in, has_taken_in_row, column_of, is_in_cells, is_in_rows, logged_follows_readings,
+  rows_after, rows_of, truth_of, value_of,
 }
 
 // Why a record, or a whole row, wasn't counted.
@@ -128,8 +128,8 @@ spec fn Layout.fits(self, header: [Text], inputs: [Input]) -> Bool {
     and every at, input in inputs {
       @inputs[at].input == input and column_of(header, input.signal) == @inputs[at].column
     }
-    and @readings.size == compared_signals(inputs).size
-    and every at, signal in compared_signals(inputs) { column_of(header, signal) == @readings[at] }
+    and @readings.size == compared_in(inputs).size
+    and every at, signal in compared_in(inputs) { column_of(header, signal) == @readings[at] }
 }
 
 // Where a name first comes in the header, and whether it comes again.
@@ -214,6 +214,7 @@ fn parse_spelled_value(cell: Str) -> Bool? {
   if word == "0" { return false }
   if word.equals_no_case_ascii("true") or word.equals_no_case_ascii("t") { return true }
   if word.equals_no_case_ascii("false") or word.equals_no_case_ascii("f") { return false }
+  if cell.is_blank() { return none }
 
   whole = try parse_number(word)?.int()
   if whole is 0 | 1 { whole == 1 } else { none }
@@ -223,7 +224,13 @@ fn Layout.value(self, row: [Text], column: Size, name: Str) -> Bool {
   parse_value(row[column]) else fail Rejection.bad_value(@decision, name)
 }
 
+spec fn Place.truth_in(self, row: [Text]) -> Bool? { truth_of(@input, try row.get(try @column)) }
+
+spec fn reading_in(row: [Text], column: Size?) -> Str? { (try row.get(try column)).trim() }
+
 fn Layout.truth(self, row: [Text], place: Place) -> Bool {
+  claim if succeeds { place.truth_in(row) == result } else { place.truth_in(row) is none }
+
   signal = place.input.signal
   column = place.column else fail Rejection.missing_column(@decision, signal)
   comparison = place.input.comparison else return @value(row, column, signal)
@@ -235,15 +242,16 @@ spec fn Layout.finds(self, row: [Text], record: Record) -> Bool {
   row.get(@outcome) is some(outcome)
     and value_of(outcome) == record.outcome
     and record.values.size == @inputs.size
-    and every at, place in @inputs {
-      place.column is some(column)
-        and row.get(column) is some(cell)
-        and truth_of(place.input, cell) == record.values[at]
-    }
+    and every at, place in @inputs { place.truth_in(row) == record.values[at] }
     and record.readings.size == @readings.size
-    and every at, found in @readings {
-      found is some(column) and row.get(column) is some(cell) and cell.trim() == record.readings[at]
-    }
+    and every at, column in @readings { reading_in(row, column) == record.readings[at] }
+}
+
+proof fn finding_is_having(layout: Layout, header: [Text], row: [Text], inputs: [Input]) {
+  require layout.fits(header, inputs), row.size == header.size
+  claim every record: Record {
+    layout.finds(row, record) == is_in_cells(header, row, layout.decision, inputs, record)
+  }
 }
 
 // Returns none if the outcome is blank, which means that the decision wasn't evaluated.
@@ -338,6 +346,16 @@ pub fn add_records(
         identical(ledger.evidence[name], held)
       }
     }
+
+    prove every name, expression in decisions {
+      if source.line > scope.after_line(name) {
+        summary.reports_row(name, expression, header, reader.row, source.line)
+      }
+    } by {
+      prove before.evidence.get(name) is some(held)
+        and held.expression.inputs == expression.inputs
+        and held.expression.root == expression.root
+    }
   }
 
   prove done == rows_of(text)
@@ -425,11 +443,15 @@ fn add_record(
   claim summary.extends(old summary)
   claim summary.reports_row(name, (old ledger.evidence)[name].expression, header, row, source.line)
 
+  proof finding_is_having(layout, header, row, ledger.evidence[name].expression.inputs)
   found = layout.record(row, source) catch rejection {
     return summary.reject(rejection, source.line)
   }
 
   record = found else return
+  spec inputs = ledger.evidence[name].expression.inputs
+  prove is_in_cells(header, row, name, inputs, record)
+  proof logged_follows_readings(header, row, name, inputs, record)
   match ledger.add_record(layout.decision, record) {
     :new_case => {
       summary.counted += 1

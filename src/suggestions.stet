@@ -1,8 +1,8 @@
 // What to run next for a condition that isn't covered.
-import ./diagram { Diagram, TooComplex, decides }
+import ./diagram { Diagram, TooComplex, decides, obeys }
 import ./evidence { Evidence, Record, differ_only_in, flipped }
-import ./expression { Expression, Term, compared_signals, meaning }
-import ./possible { Signal, is_possible }
+import ./expression { Expression, Input, Term, meaning }
+import ./possible { Signal, flip_is_possible, is_possible, logged_is_possible, signals_of }
 
 // Values to run, and the outcome that the expression gives for them.
 pub data Case { values: List<Bool>, outcome: Bool }
@@ -36,6 +36,55 @@ proof fn covering_needs_deciding(expression: Expression, first: Case, second: Ca
   }
 
   deciding_is_differing(expression.root, first.values, second.values, input)
+}
+
+spec fn is_possible_pair(expression: Expression, first: Case, second: Case, input: Size) -> Bool {
+  would_cover(expression, first, second, input)
+    and is_possible(expression.inputs, first.values)
+    and is_possible(expression.inputs, second.values)
+}
+
+spec fn holds_if_possible(rule: Term, inputs: [Input]) -> Bool {
+  rule.is_within(inputs.size) and every values: List<Bool> {
+    if values.size == inputs.size and is_possible(inputs, values) { meaning(rule, values) }
+  }
+}
+
+proof fn possible_pairs_obey(
+  expression: Expression,
+  first: Case,
+  second: Case,
+  input: Size,
+  rules: [Term],
+) {
+  about is_possible_pair(expression, first, second, input), obeys(rules, input, first.values)
+  claim if is_possible_pair(expression, first, second, input)
+      and every rule in rules { holds_if_possible(rule, expression.inputs) } {
+    obeys(rules, input, first.values)
+  } by {
+    prove first.values.with_item_at(input, first.values[input]) == first.values
+    prove first.values.with_item_at(input, not first.values[input]) == second.values
+  }
+}
+
+proof fn covering_needs_a_possible_pair(held: Evidence, input: Size) {
+  require input < held.expression.inputs.size
+  claim if held.covers(input) {
+    any first: Case {
+      any second: Case { is_possible_pair(held.expression, first, second, input) }
+    }
+  }
+
+  if held.pair(input) is some(pair) {
+    logged_is_possible(held.expression.inputs, pair.earlier)
+    logged_is_possible(held.expression.inputs, pair.later)
+    prove is_possible_pair(
+      held.expression,
+      Case { values: pair.earlier.values, outcome: pair.earlier.outcome },
+      Case { values: pair.later.values, outcome: pair.later.outcome },
+      input,
+    )
+  }
 }
 
 fn case_at(expression: Expression, take values: List<Bool>) -> Case {
@@ -91,16 +140,33 @@ pub fn suggest(held: Evidence, input: Size) -> Suggestion {
 
   claim if result is :no_readings {
     every first: Case {
-      every second: Case {
-        not (would_cover(held.expression, first, second, input)
-          and is_possible(held.expression.inputs, first.values)
-          and is_possible(held.expression.inputs, second.values))
-      }
+      every second: Case { not is_possible_pair(held.expression, first, second, input) }
+    }
+  }
+
+  // Whatever is logged from now on, it won't prove either of those wrong.
+  claim if result is :never_decides | :no_readings {
+    every later: Evidence {
+      later.expression != held.expression or not later.covers(input)
+    }
+  } by {
+    prove every later: Evidence {
+      if later.expression == held.expression { not later.covers(input) }
+    } by {
+      covering_needs_a_possible_pair(later, input)
     }
   }
 
   // A record has readings for the other signals, so only this one can make its neighbor impossible.
-  own = Signal.new(held.expression.inputs, held.expression.inputs[input].signal)
+  inputs = held.expression.inputs
+  own = Signal.new(inputs, inputs[input].signal)
+  prove every values, partner in held.cases {
+    is_possible(inputs, flipped(values, input)) == own.has_reading(flipped(values, input))
+  } by {
+    logged_is_possible(inputs, partner)
+    flip_is_possible(inputs, values, flipped(values, input), input)
+  }
+
   for _, partner in held.cases {
     case = case_at(held.expression, flipped(partner.values, input))
     if case.outcome != partner.outcome and own.allows(case.values) {
@@ -114,10 +180,32 @@ pub fn suggest(held: Evidence, input: Size) -> Suggestion {
 // A signal's rule is only added once the nearest pair has broken it. Together, the rules of many
 // signals can make a diagram far too large, and few are needed near a case that was run.
 fn suggest_two(held: Evidence, input: Size) -> Suggestion {
+  require input < held.expression.inputs.size
+  claim never panics except ["deep recursion"]
+  claim if succeeds {
+    match result {
+      :two_cases(near, first, second) => is_possible_pair(held.expression, first, second, input)
+        and if near is some(record) {
+          held.cases.get(record.values) == record
+        } else {
+          held.cases.is_empty()
+        }
+      :never_decides => every first: Case {
+        every second: Case { not would_cover(held.expression, first, second, input) }
+      }
+      :no_readings => every first: Case {
+        every second: Case { not is_possible_pair(held.expression, first, second, input) }
+      }
+      :one_case(_, _) | :too_complex => false
+    }
+  }
+
   inputs = held.expression.inputs
-  signals = compared_signals(inputs).map(name => Signal.new(inputs, name))
+  signals = signals_of(inputs)
   var rules = List<Term>()
   loop {
+    invariant every rule in rules { holds_if_possible(rule, inputs) }
+
     deciding = diagram.where_input_decides(held.expression, input, rules)
       else return if rules.is_empty() { :never_decides } else { :no_readings }
 
@@ -127,10 +215,19 @@ fn suggest_two(held: Evidence, input: Size) -> Suggestion {
     second = case_at(held.expression, flipped(first.values, input))
     proof deciding_is_differing(held.expression.root, first.values, second.values, input)
 
-    broken =
-      signals.filter(signal => not signal.allows(first.values) or not signal.allows(second.values))
-    if broken.is_empty() { return :two_cases(near, first, second) }
-    for signal in broken { rules.push(signal.rule()) }
+    var can_be_run = true
+    for at, signal in signals {
+      invariant every rule in rules { holds_if_possible(rule, inputs) }
+      invariant can_be_run == every each in signals[..at] {
+        each.has_reading(first.values) and each.has_reading(second.values)
+      }
+
+      if signal.allows(first.values) and signal.allows(second.values) { continue }
+      rules.push(signal.rule())
+      can_be_run = false
+    }
+
+    if can_be_run { return :two_cases(near, first, second) }
   }
 }
 
