@@ -28,9 +28,7 @@ pub fn compared_signals(inputs: [Input]) -> List<Text> {
   claim result == compared_in(inputs)
 
   var signals = List<Text>()
-  for at, input in inputs {
-    invariant signals == compared_in(inputs[..at])
-
+  for input in inputs {
     if input.comparison is not none { signals.push_unique(input.signal) }
   }
 

@@ -89,12 +89,6 @@ pub fn Signal.new(inputs: [Input], name: Text) -> Signal {
     }
   }
 
-  prove every values: List<Bool> {
-    every reading: Reading {
-      agrees(comparisons, reading, values) == reading.gives(inputs, name, values)
-    }
-  }
-
   Signal { input_count: inputs.size, comparisons }
 }
 
@@ -166,7 +160,6 @@ pub fn Signal.allows(self, values: [Bool]) -> Bool {
       agrees(@comparisons, reading.lowered_to(floor), values)
     }
   } by {
-    prove reading.side_of(floor) is not :below
     prove every each in @comparisons {
       values.get(each.0) == reading.lowered_to(floor).meets(each.1)
     } by {
@@ -248,7 +241,6 @@ pub fn Signal.rule(self, max_steps: Size = diagram.default_max_steps) -> Term {
     }
   } by {
     prove @allows(values) == @has_reading(values)
-    prove if @allows(values) { @has_reading_near(@comparisons, values) }
   }
 
   rule

@@ -20,16 +20,6 @@ pub proof fn flip_is_possible(inputs: [Input], before: [Bool], after: [Bool], at
   require at < inputs.size, is_possible(inputs, before), differ_only_in(before, after, at)
   claim is_possible(inputs, after) == has_reading(inputs, inputs[at].signal, after)
 
-  prove every input in inputs {
-    if input.signal != inputs[at].signal and has_reading(inputs, input.signal, before) {
-      has_reading(inputs, input.signal, after)
-    }
-  } by {
-    prove every reading: Reading {
-      reading.gives(inputs, input.signal, before) == reading.gives(inputs, input.signal, after)
-    }
-  }
-
   if every input in inputs {
     input.signal != inputs[at].signal or input.comparison is none
   } {

@@ -110,19 +110,6 @@ pub proof fn logged_follows_readings(
 ) {
   require is_in_cells(header, cells, decision, inputs, record)
   claim record.follows_readings(inputs)
-
-  prove every at, input in inputs {
-    if input.comparison is some(comparison) {
-      record.reading(inputs, input.signal) is some(reading)
-        and comparison.holds_for(reading) == record.values[at]
-    }
-  } by {
-    prove truth_under(header, cells, input) == record.values[at]
-    prove compared_in(inputs).has(input.signal)
-    if compared_in(inputs).find(input.signal) is some(position) {
-      prove reading_under(header, cells, input.signal) == record.readings[position]
-    }
-  }
 }
 
 // Whether a row below the header starts on the line that `record` cites, and has that record.

@@ -62,7 +62,6 @@ proof fn possible_pairs_obey(
       and every rule in rules { holds_if_possible(rule, expression.inputs) } {
     obeys(rules, input, first.values)
   } by {
-    prove first.values.with_item_at(input, first.values[input]) == first.values
     prove first.values.with_item_at(input, not first.values[input]) == second.values
   }
 }
@@ -76,6 +75,7 @@ proof fn covering_needs_a_possible_pair(held: Evidence, input: Size) {
   }
 
   if held.pair(input) is some(pair) {
+    // Both records were logged, so their own readings show that their cases are possible.
     logged_is_possible(held.expression.inputs, pair.earlier)
     logged_is_possible(held.expression.inputs, pair.later)
     prove is_possible_pair(
@@ -217,7 +217,6 @@ fn suggest_two(held: Evidence, input: Size) -> Suggestion {
 
     var can_be_run = true
     for at, signal in signals {
-      invariant every rule in rules { holds_if_possible(rule, inputs) }
       invariant can_be_run == every each in signals[..at] {
         each.has_reading(first.values) and each.has_reading(second.values)
       }
