@@ -7,7 +7,12 @@ fn record(digits: Str, outcome: Bool, session: Size = 1) -> Record {
 
 fn evidence_for(text: Str, records: [Record]) -> Evidence {
   var evidence = Evidence.new(expression.parse(text))
-  for each in records { _ = evidence.add(each) }
+  for each in records {
+    // The program's own callers prove this, so `add` doesn't test it.
+    if not each.fits(evidence.expression.inputs) { panic("the record isn't for this expression") }
+    _ = evidence.add(each)
+  }
+
   evidence
 }
 

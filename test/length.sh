@@ -20,7 +20,7 @@ run() {
 
 printf 'a,b,x\n0,0,0\n' > log.csv
 
-for piece in '&&b' '||b' '&&!b' ' xor b' '||(a&&b)'; do
+for piece in '&&b' '||b' '&&!b' ' xor b' '||(a&&b)' '&&b>0' '||b>1&&b<=1'; do
   rm -f evidence.json
   write_decision "$piece" 1000000
   [ "$(run add decisions)" = 0 ]
@@ -35,3 +35,11 @@ for piece in '&&b' '||b' '&&!b' ' xor b' '||(a&&b)'; do
     cmp evidence.json before.json
   done
 done
+
+# A limit may take up all of that length, and a reading that differs in its last digit is another.
+rm evidence.json
+zeros=$(awk 'BEGIN { for (n = 0; n < 999994; n++) printf "0" }')
+echo "x = a>1.${zeros}15" > decisions
+printf 'a,x\n1.%s15,0\n1.%s16,1\n' "$zeros" "$zeros" > log.csv
+[ "$(run add decisions log.csv)" = 0 ]
+[ "$(run report decisions)" = 0 ]

@@ -57,3 +57,26 @@ awk 'BEGIN {
 "$PROGRAM" add tangled --evidence tangled.json > out
 grep -qF 'no suggestion, since the expression is too complex to search' out
 [ "$(grep -c 'no test can cover it' out)" = 0 ]
+
+# Twenty comparisons of five signals, for 100,000 rows. No reading reaches 60, and the limits at
+# 20 and 80 are masked by those at 40 and 60.
+awk 'BEGIN {
+  split("> 20,>= 40,< 60,<= 80", limits, ",")
+  for (n = 0; n < 20; n++) printf "%s s%d %s", (n ? " and" : "steady ="), n % 5, limits[int(n / 5) + 1]
+  print ""
+}' > banded
+awk 'BEGIN {
+  srand(1)
+  print "s0,s1,s2,s3,s4,steady"
+  for (row = 0; row < 100000; row++) {
+    steady = 1
+    for (s = 0; s < 5; s++) { v = int(rand() * 6000); printf "%.2f,", v / 100; steady = steady && v >= 4000 }
+    print steady ".000"
+  }
+}' > banded.csv
+
+"$PROGRAM" add banded banded.csv --evidence banded.json > out
+grep -qF '100,000 records counted, 243 new cases.' out
+grep -qF 'Covered 5 of 20 conditions.' out
+[ "$(grep -c '^    run ' out)" = 5 ]
+[ "$(grep -c 'no readings let it change the outcome alone' out)" = 10 ]
