@@ -46,7 +46,7 @@
 - A run that would save two records of a decision for one line, as a recount may after such an edit, is refused and saves nothing.
 - Each condition's suggestion is worked out by itself, so two conditions may share a case. It uses only possible cases, in which some reading of each signal makes all of its comparisons come out as printed. It's one case if that's enough, and otherwise two, with the fewest conditions changed from a counted case.
 - The suggestions of `add` and `report` treat different signals as independent, even one that's another decision's outcome, and any number as a possible reading, so the rig may not be able to run them.
-- A search for two cases gives up after a million steps, and says so. That takes an expression that repeats many inputs or signals, and doesn't affect what's covered.
+- A search for two cases gives up after a million steps, and says so. That takes an expression that repeats many inputs or signals, or compares one signal with hundreds of limits, and doesn't affect what's covered.
 - A condition that can never change the outcome is reported as such, and counts as not covered. So does one that could, but in no pair of possible cases, which has a message of its own.
 - A line of the decisions file, and so a comment, ends at LF, CR, CR LF or any other of Unicode's line breaks. A session's lines have to end in LF or CR LF.
 - Names are case-sensitive, and have ASCII letters, digits, `_` and `.`, beginning with a letter or `_`. Operators and values may be in any case.

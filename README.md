@@ -1,6 +1,6 @@
 # condcov
 
-Collects test evidence across rig sessions, to show that each input of a control decision can change its outcome by itself (unique-cause MC/DC). An input is covered when two records differ in only that input, and in outcome.
+Collects test evidence across rig sessions, to show that each condition of a control decision can change its outcome by itself (unique-cause MC/DC). A condition is a yes-or-no input, or a comparison of a reading with a limit. It's covered when two records differ in only that condition, and in outcome.
 
 Build it with `stet build`, which writes tmp/main. Then try the files in example/:
 
@@ -27,6 +27,37 @@ The second command prints:
 
     Covered 5 of 6 conditions.
 
+## Comparisons
+example/limits.txt has the decision `ignite = n2 >= 12 and n2 < 55 and start`, and example/rig.csv logs `n2` as a number:
+
+    tmp/main add example/limits.txt example/rig.csv --evidence tmp/limits.json
+
+That prints:
+
+    Session 1, example/rig.csv: 3 records counted, 2 new cases.
+      Not counted, line 5: ignite needs a number in the column n2
+
+    Newly covered:
+      ignite: n2>=12
+        n2<12 n2<55 start=1 -> 0  (session 1, example/rig.csv:2, n2=8.50)
+        n2>=12 n2<55 start=1 -> 1  (session 1, example/rig.csv:3, n2=12)
+
+    Not covered:
+      ignite: n2<55
+        run n2>=12 n2>=55 start=1 -> 0  (as session 1, example/rig.csv:3, but n2>=55)
+      ignite: start
+        run n2>=12 n2<55 start=0 -> 0  (as session 1, example/rig.csv:3, but start=0)
+
+    Covered 1 of 3 conditions.
+
+A false comparison is printed as its opposite. Readings on the same sides of every limit are one case, which is cited by its first record. Moving a limit discards that decision's evidence, and respelling it, as `55` to `5.5e1`, doesn't.
+
+Only possible cases are suggested, so never `n2<60 n2>80`. If no pair of them shows a condition's effect, as for `n2 > 104` in `n2 > 95 or n2 > 104`, it's not covered, and the output says that no readings let it change the outcome alone. What counts as possible has two limits:
+- **Any number is a possible reading,** even of a mode. So a suggestion may need a mode between 1 and 2.
+- **Different signals are independent.** So a suggestion may need a stopped fan and a core at full speed.
+
+The search for two cases may give up, and then says so. That takes an expression that repeats many inputs or signals far apart, or compares one signal with hundreds of limits.
+
 ## Commands
 - `add DECISIONS SESSION...` discards the evidence of each decision whose expression has changed, and adds the sessions. It skips a session that it has seen before, and the old rows of a log that has grown. To count those for a new or corrected decision, add `--recount NAME`, which is refused if no session file is named.
 - `report DECISIONS` prints each session's SHA-256, every cited pair, the contradictions and the suggestions. It changes nothing.
@@ -44,11 +75,13 @@ The evidence is kept in evidence.json, or in the file that `--evidence` names. K
 If the output of `add` was lost, running it again just skips its sessions. `report` shows their contradictions, and `--recount` lists every record that wasn't counted.
 
 ## Files
-**The decisions file** has a line `name = expression` for each decision, and `#` starts a comment. The operators, from the tightest, are `not` or `!`, `and` or `&&`, `xor`, and `or` or `||`, with parentheses. Inputs are yes-or-no signals, so record a comparison such as N2 > 55 as a signal of its own.
+**The decisions file** has a line `name = expression` for each decision, and `#` starts a comment. The operators, from the tightest, are `not` or `!`, `and` or `&&`, `xor`, and `or` or `||`, with parentheses. A comparison is a signal, one of `<`, `<=`, `>`, `>=`, `==` and `!=`, and a number, and binds tighter than `not`. Repeated or opposite ones, such as `n2 > 55` and `n2 <= 55.0`, are one condition. Other forms, such as `55 < n2` or `n1 > n2`, are refused, and so is an expression that uses a signal both bare and compared.
 
-**A session** is a comma-separated file with a header. It has a column for each input, and one named after each decision, for the outcome that the controller gave. A value is 1, 0, true, false, t or f. A blank outcome means that the decision wasn't evaluated in that row. A session needn't have every decision, and other columns are ignored. In case a heading is misspelled, `add` prints `Not read` for a decision that has a column for each input, but none for its outcome. That doesn't change the exit code.
+**A number** has an optional sign, digits with an optional point (`5.`, `.5`), and an optional exponent of up to three digits (`1.2E+003`). Numbers are compared exactly, however many digits they have.
 
-**Joined logs** have to keep their columns in place. A session is refused if a decision's or an input's column holds a different name in a later row of the header's width, or if a later header has moved that column (NOTES.md has the details). A name is a heading, a decision or an input, but never a blank or a value such as `t`. A header that's repeated in the same order is just a row that isn't counted. A second header of wholly unknown names isn't noticed, and nor is one that has no name in any of those columns, so the rows below it are read by the first header.
+**A session** is a comma-separated file with a header. It has a column for each input, which includes each compared signal, and one named after each decision, for the outcome that the controller gave. A yes-or-no value is true, false, t, f, or any number that equals 1 or 0. A compared column holds numbers, and anything else there, such as a blank or `NaN`, costs only the records that need it. A blank outcome means that the decision wasn't evaluated in that row. A session needn't have every decision, and other columns are ignored. In case a heading is misspelled, `add` prints `Not read` for a decision that has a column for each input, but none for its outcome. That doesn't change the exit code.
+
+**Joined logs** have to keep their columns in place. A session is refused if a decision's or an input's column holds a different name in a later row of the header's width, or if a later header has moved that column (NOTES.md has the details). A name is a heading, a decision or an input, but never a blank, a number or a value such as `t`. A header that's repeated in the same order is just a row that isn't counted. A second header of wholly unknown names isn't noticed, and nor is one that has no name in any of those columns, so the rows below it are read by the first header.
 
 **A log that has grown or been saved again** is a new session, but if it begins with the header and all the rows of an earlier one, those rows are old. They're only read for the decisions that `--recount` names, and `add` says which they are:
 
@@ -57,32 +90,34 @@ If the output of `add` was lost, running it again just skips its sessions. `repo
 Rows are compared cell for cell, ignoring line endings, empty lines, quoting, surrounding spaces and a byte-order mark. If several sessions match, it's the one with the most rows, and then the earliest. A log whose old rows were edited, cut or reordered is wholly new, even if a spreadsheet only wrote `0.50` as `0.5`, or `°` in another encoding. A session that an earlier version added has no `fingerprint` in the evidence file, and is known by its bytes alone.
 
 ## What's proved
-The proofs start from the parsed expressions, and from the rows and line numbers that the CSV library gives. They stop before anything is turned into printed text. They're about runs that finish, and take Stet's libraries as given.
+The proofs start from the parsed expressions, and from the rows and line numbers that the CSV library gives. They stop before anything is turned into printed text. They're about runs that finish, and take Stet's libraries as given. They also take as given that there's a number below every limit, and one between any two.
 
-- **Citations.** The report has every condition. A covered one has two of its decision's counted records, which differ in exactly that input and in outcome. If the counted records have such a pair, one is found.
-- **Real records.** Each record that a session adds has that session's number, and the line of a row that has its values and its outcome, in the columns with those names. Every readable record is kept, unless one with the same values and outcome already is, or its row is old and isn't recounted.
+- **Citations.** The report has every condition. A covered one has two of its decision's counted records, which differ in exactly that condition and in outcome. If the counted records have such a pair, one is found.
+- **Real records.** Each record that a session adds has that session's number, and the line of a row that has its values, its readings and its outcome, in the columns with those names. Every readable record is kept, unless one with the same values and outcome already is, or its row is old and isn't recounted.
+- **Readings.** Every record that's kept has a reading for each compared signal, which gives each comparison the value that the record has. So a comparison's pair has readings on opposite sides of it. Reading a number, and which side of a limit it's on, are only tested.
 - **Contradictions.** A record is counted if and only if it agrees with today's expression, and it's a new case if and only if no counted record has its values. Each contradiction that's read is listed with its line. Adding a record never loses, alters or invents a case or a contradiction.
 - **Changed decisions.** Taking in the decisions empties the evidence of those that changed, starts new ones empty, and leaves all other evidence exactly as it was. The list of discards has just the changed ones, each with the number of cases that it lost.
 - **Old sessions and rows.** A session that was added before changes only the decisions that `--recount` names, and so do the rows that are found to be old. Every row after them is read for all of the decisions. Working out a session's SHA-256, and finding which rows are old, are only tested.
 - **Recounts.** `add --recount` never succeeds without having read a session file.
 - **Saving.** Evidence that's saved and loaded is exactly as it was, and in the same order. Loading never refuses it.
 - **A whole `add`.** The file that it saves still has every earlier session under the same number, and every record of each decision that didn't change. A decision that's left out of the decisions file is exactly as it was.
-- **Suggestions.** A suggestion of one case makes a covering pair with a counted record, and one of two cases is a covering pair. If one case is enough, one is suggested. "No test can cover it" is only said if that's so. Working out a suggestion can't panic, unless it runs out of stack.
+- **Suggestions.** A suggestion of one case makes a covering pair with a counted record, and one of two cases is a covering pair. Every suggested case is possible. If one possible case is enough, one is suggested. "No test can cover it" is only said if no records could ever cover it, and "it never changes the expression's outcome" only if that's so even of impossible cases. Working out a suggestion can't panic, unless it runs out of stack.
 - `add` updates one file at most, and `report` writes none.
 
 ## What's checked at run time
-Each record in the evidence file is judged again as it's loaded, and has to cite a listed session and a line of its own, from 2 on. Loading doesn't open the session files, so it can't tell if someone has edited in a record or a line that's merely plausible. That no two records of a decision cite the same line is checked before every save too.
+Each record in the evidence file is judged again as it's loaded, against its expression and its own readings, and has to cite a listed session and a line of its own, from 2 on. Loading doesn't open the session files, so it can't tell if someone has edited in a record, a reading or a line that's merely plausible. That no two records of a decision cite the same line is checked before every save too.
 
 A session is checked for a second header before any of its rows is counted, even in a recount. It's proved that the check is made, but what it refuses is only tested.
 
 ## What's only tested
 - That every decision in the file is read, that an expression is parsed as it's written, that a row's line is the one that an editor shows, and that no two rows have the same line.
+- Which words are numbers, that they're compared exactly, and that a moved limit is a change to the expression while a respelled one isn't.
 - That a well-formed session is accepted, and that each one on the command line is read.
 - That joined logs are refused if a needed column has moved, with the second log's columns in generated orders.
 - That a log's old rows are found, however it has grown or been saved, and which decisions are listed as not read.
-- The printed text, the exit codes, what's called newly covered, and that the pair which is cited is the first. Generated histories of sessions, grown logs, edits and recounts are compared with a search of every row.
+- The printed text, the exit codes, what's called newly covered, and that the pair which is cited is the first. Generated histories of sessions, grown logs, edits, moved limits and recounts are compared with a search of every row.
 - The numbers of records and of new cases, the rows that are listed as unreadable, and that no good row is listed. These are compared with a plain model.
-- That a suggestion of two cases is as near as can be. It's compared with a search of every combination, for up to five inputs. That the search seldom gives up is only tested too.
+- That a suggestion of two cases is as near as can be. It's compared with a search of every combination and reading, for up to five conditions, and so is the choice between the two reasons why no test can cover one. That the search ends and seldom gives up is only tested too, on twenty comparisons of five signals among others.
 - That a kill, a power loss, a failing disk or a second run at the same time loses no evidence.
 - That the longest expression that's allowed fits on the stack.
-- Size. A session of 200,000 rows and 200 decisions (160 MB) took about 4 seconds and 350 MB of memory.
+- Size. A session of 200,000 rows and 200 decisions (160 MB) took about 4 seconds and 350 MB of memory. With 600 comparisons in place of the yes-or-no inputs (320 MB), it took about 15 seconds.
