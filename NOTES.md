@@ -1,6 +1,7 @@
 # Notes
 
 ## Open questions about the spec
+- **Is `5,6,a,x` a second header under `a,x,5,6`?** By the ticket's rule it isn't, since a number is never a name, but the values below it would count for the wrong inputs, against rule 7. So we still refuse a row in which a needed column holds a number that's a heading, if all of the needed headings are in the row too.
 - **Is a reading that was cut short a reading?** If a log is added while the rig is partway through a row's last cell, `104` may be there as `10`. Nothing tells that from a finished log with no last newline, so the row counts as it stands, and is cited with the reading that the file had then.
 - **Does rewriting a second `n2 <= 55` as `not n2 > 55` change the expression?** Both are the same condition, but a comparison's operator has changed, so we say yes, and the evidence is discarded.
 

@@ -272,6 +272,7 @@ const headers: List<List<Text>> = [
   ["a", "b", "x", ""],
   ["a", "f", "x", "T"],
   ["t", "f", "x", "step"],
+  ["a", "b", "x", "2.5"],
 ]
 
 test "joined logs count each value for its own input, or are refused if a needed column moved" (

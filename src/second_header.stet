@@ -22,20 +22,26 @@ fn Header.new(row: [Text], decisions: Decisions) -> Header {
   Header { headings, columns, names: signals.union(Set.of(headings)) }
 }
 
-fn Header.is_name(self, cell: Str) -> Bool {
+// Whether this is a name, or a number that's a heading.
+fn Header.knows(self, cell: Str) -> Bool {
   word = bare(cell)
-  parse_value(word) is none
-    and not word.is_blank()
-    and @names.has(word)
-    and parse_number(word) is none
+  parse_value(word) is none and not word.is_blank() and @names.has(word)
 }
 
+fn Header.is_name(self, cell: Str) -> Bool { @knows(cell) and parse_number(bare(cell)) is none }
+
 fn Header.is_changed_by(self, row: [Text]) -> Bool {
-  if row.size != @headings.size or not @columns.any(at => @is_name(row[at])) { return false }
+  if row.size != @headings.size or not @columns.any(at => @knows(row[at])) { return false }
+
+  // A number may be a reading, so it takes all of the needed headings to tell such a header from a
+  // row.
+  words = Set.of(row.map(cell => copy bare(cell)))
+  if not @columns.any(at => @is_name(row[at])) {
+    return @columns.all(at => words.has(@headings[at]))
+  }
 
   // A column that has swapped with a blank heading, or with one such as `t`, holds no name, so look
   // for its own heading in the rest of the row too.
-  words = Set.of(row.map(cell => copy bare(cell)))
   @columns.any(at => {
     bare(row[at]) != @headings[at] and (@is_name(row[at]) or words.has(@headings[at]))
   })

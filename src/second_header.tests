@@ -41,3 +41,9 @@ test "a number is never a name, even if it's a heading" {
   expect check("a,{heading},x\n{heading},0,1\n", defined) succeeds
   expect check("a,{heading},x\n{heading},a,x\n", defined) fails OtherColumns { line: 2 }
 }
+
+test "a header that leaves only numbers in the needed columns is refused if it has all their headings" {
+  defined = decisions.parse(each("x = a", "x = a > 3"))
+  expect check("a,x,5,6\n5,6,a,x\n", defined) fails OtherColumns { line: 2 }
+  expect check("a,x,5,6\n5,1,a,\n", defined) succeeds
+}
