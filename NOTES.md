@@ -1,9 +1,7 @@
 # Notes
 
 ## Open questions about the spec
-- **Is `5,6,a,x` a second header under `a,x,5,6`?** By the ticket's rule it isn't, since a number is never a name, but the values below it would count for the wrong inputs, against rule 7. So we still refuse a row in which a needed column holds a number that's a heading, if all of the needed headings are in the row too.
-- **Is a reading that was cut short a reading?** If a log is added while the rig is partway through a row's last cell, `104` may be there as `10`. Nothing tells that from a finished log with no last newline, so the row counts as it stands, and is cited with the reading that the file had then.
-- **Does rewriting a second `n2 <= 55` as `not n2 > 55` change the expression?** Both are the same condition, but a comparison's operator has changed, so we say yes, and the evidence is discarded.
+- **What should be set when a margin reaches another limit of the same signal?** With `--margin n2=10`, the ticket's rule ends `run n2<=104 n2>95 hot=1` with `set n2=105`. That runs another case, and wouldn't cover `n2>95`, against rule 5. So a line has no set point if that would make one of its own comparisons false. A nearer one would have less margin than the tester asked for, so we don't offer one.
 
 ## Rules that must always hold
 1. Every covered condition cites two real records that differ in exactly that condition and in outcome.
@@ -18,9 +16,11 @@
 10. A covered comparison cites two real records whose readings, as shown, fall on opposite sides of it, with opposite outcomes, and agree on every other condition.
 11. Every suggested case is possible, and a condition is only called uncoverable if no readings could cover it.
 12. Moving a limit discards that decision's evidence, and no other's.
+13. A margin that's accepted never changes what's counted, covered or saved, or the exit code.
+14. Set points are never rounded, however many digits they need.
 
 ## Other rules
-- An expression has changed if its names or its structure have, even if it means the same, as `b and a` does for `a and b`, or `a and (b and c)` for `a and b and c`. So has one in which a comparison's signal, operator or limit has. Spacing, comments, the spelling of operators and numbers, and parentheses that don't change the grouping don't count.
+- An expression has changed if its names or its structure have, even if it means the same, as `b and a` does for `a and b`, or `a and (b and c)` for `a and b and c`. So has one in which a comparison's signal, operator or limit has, even if it's the same condition, as when a second `n2 <= 55` is rewritten as `not n2 > 55`. Spacing, comments, the spelling of operators and numbers, and parentheses that don't change the grouping don't count.
 - A session that was added before an expression changed isn't evidence for the new expression, unless `--recount` names the decision.
 - A decision that's left out of the decisions file keeps its evidence.
 - An input that an expression names twice is one condition. So are repeated or opposite comparisons, which are named as first written.
@@ -29,8 +29,10 @@
 - A comparison is printed with no spaces, and with its limit in plain shortest form. In a case, and after "but", a false one is printed as its opposite.
 - A record in a pair, or among `report`'s contradictions, ends with each compared signal's reading, once, in the expression's order, as logged but without quotes or surrounding spaces.
 - A compared signal is an input in every rule about columns and second headers, where a number is never a name.
+- Even so, a row is a second header if a needed column holds a number that's a heading, and all of the needed headings are in the row too, as in `5,6,a,x` under `a,x,5,6`.
 - A header that runs on from a row, as when the first log's last line has no ending, is a second header. It's refused if the row ends with all of the headings, and a decision's or an input's has moved.
 - A row is a second header if one decision's or input's column repeats its name, while another's heading has moved to a different column, as in `t,a,x` under `a,t,x`.
+- A last row with no line ending counts as it stands, even if the rig was partway through its last cell, and is cited with the reading that the file had then.
 - If a session's last line had no ending, and a log continues it, that log has only grown. The rows above are old, and the row that was finished since is new.
 - A contradiction doesn't spoil the records that agree with the expression. It stays in the report until the expression changes.
 - `report` doesn't open the session files, so a plausible record that's edited into the evidence file counts.
@@ -47,6 +49,8 @@
 - A run that would save two records of a decision for one line, as a recount may after such an edit, is refused and saves nothing.
 - Each condition's suggestion is worked out by itself, so two conditions may share a case. It uses only possible cases, in which some reading of each signal makes all of its comparisons come out as printed. It's one case if that's enough, and otherwise two, with the fewest conditions changed from a counted case.
 - The suggestions of `add` and `report` treat different signals as independent, even one that's another decision's outcome, and any number as a possible reading, so the rig may not be able to run them.
+- A `run` line has a set point only for the condition to be covered, and only if that compares a signal with a margin. By the comparison as the line prints it, that's the limit plus the margin for `>`, `>=` and `!=`, minus it for `<` and `<=`, and the limit itself for `==`. Other decisions' limits play no part.
+- `--margin` takes `SIGNAL=NUMBER` with no spaces, where the number is above 0. It's refused for a signal that's given twice, or that no decision in the decisions file compares, even if one that's kept in the evidence does.
 - A search for two cases gives up after a million steps, and says so. That takes an expression that repeats many inputs or signals, or compares one signal with hundreds of limits, and doesn't affect what's covered.
 - A condition that can never change the outcome is reported as such, and counts as not covered. So does one that could, but in no pair of possible cases, which has a message of its own.
 - A line of the decisions file, and so a comment, ends at LF, CR, CR LF or any other of Unicode's line breaks. A session's lines have to end in LF or CR LF.

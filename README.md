@@ -81,6 +81,8 @@ If the output of `add` was lost, running it again just skips its sessions. `repo
 
 **A session** is a comma-separated file with a header. It has a column for each input, which includes each compared signal, and one named after each decision, for the outcome that the controller gave. A yes-or-no value is true, false, t, f, or any number that equals 1 or 0. A compared column holds numbers, and anything else there, such as a blank or `NaN`, costs only the records that need it. A blank outcome means that the decision wasn't evaluated in that row. A session needn't have every decision, and other columns are ignored. In case a heading is misspelled, `add` prints `Not read` for a decision that has a column for each input, but none for its outcome. That doesn't change the exit code.
 
+**Wait for the rig to finish a log before you add it.** If it's added while the rig is writing, its last reading may be cut short, as `104` to `10`. Nothing tells that from a finished log with no last newline, so the row counts as it stands.
+
 **Joined logs** have to keep their columns in place. A session is refused if a decision's or an input's column holds a different name in a later row of the header's width, or if a later header has moved that column (NOTES.md has the details). A name is a heading, a decision or an input, but never a blank, a number or a value such as `t`. A header that's repeated in the same order is just a row that isn't counted. A second header of wholly unknown names isn't noticed, and nor, as a rule, is one that has no name in any of those columns, so the rows below it are read by the first header.
 
 **A log that has grown or been saved again** is a new session, but if it begins with the header and all the rows of an earlier one, those rows are old. They're only read for the decisions that `--recount` names, and `add` says which they are:
