@@ -1,5 +1,7 @@
 // A reading or a limit, which is exact however many digits it has.
+import big
 import decimal { Unbounded }
+import system
 
 pub type Number = Unbounded
 
@@ -28,4 +30,27 @@ pub fn plain_text(number: Number) -> Text {
   digits = significant.pad_start(places + 1, '0')
   point = digits.size - places
   "{sign}{digits[..point]}.{digits[point..]}"
+}
+
+pub fn sum(first: Number, second: Number) -> Number {
+  places = max(places_of(first), places_of(second))
+  from_units(units(first, places).add(units(second, places)), places)
+}
+
+pub fn difference(first: Number, second: Number) -> Number {
+  places = max(places_of(first), places_of(second))
+  from_units(units(first, places).sub(units(second, places)), places)
+}
+
+fn places_of(number: Number) -> Int { number.size().1 }
+
+// The number with its point moved `places` to the right, which has to make it whole.
+fn units(number: Number, places: Int) -> big.Integer {
+  digits = plain_text(number).replace(".", "") + "0".repeat(places - places_of(number))
+  big.Integer.parse_decimal(digits, system.no_limit) else panic("plain text has no exponent")
+}
+
+fn from_units(count: big.Integer, places: Int) -> Number {
+  // This exponent may be longer than `parse_number` allows.
+  Unbounded.read("{count.decimal()}e-{places}") else panic("digits and an exponent are a number")
 }

@@ -76,3 +76,38 @@ test "a number that's printed reads back the same" (digits: i32, exponent: i8) {
   number = number_of("{digits}e{exponent}")
   expect number_of(plain_text(number)) == number and not plain_text(number).contains("e")
 }
+
+fn sum_and_difference(first: Str, second: Str) -> (Text, Text) {
+  (left, right) = (number_of(first), number_of(second))
+  (plain_text(sum(left, right)), plain_text(difference(left, right)))
+}
+
+test "sums and differences carry, borrow and cross zero" {
+  expect sum_and_difference(".1", ".20") == ("0.3", "-0.1")
+  expect sum_and_difference("-4e1", "4E+001") == ("0", "-80")
+  expect sum_and_difference("0.25", "0.25") == ("0.5", "0")
+  expect sum_and_difference("-0", "5e-3") == ("0.005", "-0.005")
+  expect sum_and_difference("99.99", "0.01") == ("100", "99.98")
+  expect sum_and_difference("-1e2", "0.01") == ("-99.99", "-100.01")
+}
+
+test "sums and differences are never rounded" {
+  size = each(19, 39, 999, 10_000)
+  (zeros, nines) = ("0".repeat(size), "9".repeat(size))
+  expect sum_and_difference("1{zeros}", ".{zeros}1") == ("1{zeros}.{zeros}1", "{nines}.{nines}9")
+  expect sum_and_difference("-{nines}.{nines}9", ".{zeros}1") == ("-{nines}.{nines}8", "-1{zeros}")
+}
+
+type Shift = Int where 0 <= it <= 9
+
+test "sums and differences match those of integers, at any scale" (
+  first: (i32, Shift),
+  second: (i32, Shift),
+  exponent: i8,
+) {
+  left = number_of("{first.0}e{first.1 + exponent}")
+  right = number_of("{second.0}e{second.1 + exponent}")
+  (left_units, right_units) = (first.0 * 10.pow(first.1), second.0 * 10.pow(second.1))
+  expect sum(left, right) == number_of("{left_units + right_units}e{exponent}")
+  expect difference(left, right) == number_of("{left_units - right_units}e{exponent}")
+}
