@@ -1,0 +1,38 @@
+// How far clear of its limits the tester wants each signal set, since the rig drifts.
+import ./comparison { side_of }
+import ./decisions { Decisions }
+import ./number { Number, parse_number }
+
+// Each margin by its signal's name.
+pub type Margins = Map<Text, Number>
+
+pub data Refused { reason: Text }
+
+// Reads the values of `--margin`, such as `n2=0.5`.
+pub fn parse(arguments: [Text], defined: Decisions) -> Margins {
+  var margins = Map<Text, Number>()
+  for argument in arguments {
+    (signal, value) = argument.cut('=')
+    margin = parse_number(value else "")
+      else fail Refused { reason: "expected SIGNAL=NUMBER, but got `{argument}`" }
+
+    if side_of(margin, Number.of_int(0)) is not :above {
+      fail Refused { reason: "the margin for `{signal}` has to be above 0" }
+    }
+
+    if not is_compared(signal, defined) {
+      fail Refused { reason: "no decision compares `{signal}` with a limit" }
+    }
+
+    if margins.has(signal) { fail Refused { reason: "`{signal}` is given twice" } }
+    margins[signal] = margin
+  }
+
+  margins
+}
+
+fn is_compared(signal: Str, defined: Decisions) -> Bool {
+  defined.any((_, expression) => {
+    expression.inputs.any(input => input.signal == signal and input.comparison is not none)
+  })
+}
