@@ -7,6 +7,7 @@ import ./decisions { Decisions }
 import ./evidence_file
 import ./intake { Intake }
 import ./ledger { Ledger, is_changed }
+import ./margins { Margins }
 import ./recording
 import ./report
 import ./second_header
@@ -18,6 +19,7 @@ claim never uses io.update except [add]
 // Collects evidence, across rig sessions, that each input of a decision can change its outcome.
 data Options {
   evidence: cli.File?,  // where the evidence is kept (default: evidence.json)
+  margin: List<Text>,   // suggest set points this far clear of the signal's limits
   command: Command,
 }
 
@@ -30,7 +32,10 @@ data AddOptions {
 }
 
 AddOptions is cli.Cli { recount as "--recount DECISION" }
-Options is cli.Cli { evidence as "-e --evidence FILE", command as "COMMAND" }
+
+Options is cli.Cli {
+  evidence as "-e --evidence FILE", margin as "--margin SIGNAL=NUMBER", command as "COMMAND"
+}
 
 // `needs_attention` makes the exit code 1.
 type Output { text: Text, needs_attention: Bool }
@@ -41,6 +46,10 @@ fn read_decisions(file: cli.File) -> Decisions {
   decisions.parse(io.read(file.path()).utf8_lossy()) catch decisions.Mistake(e) {
     fail Failure { message: "{file.text()}:{e.line}:{e.column}: {e.message}" }
   }
+}
+
+fn read_margins(arguments: [Text], defined: Decisions) -> Margins {
+  margins.parse(arguments, defined) catch e { fail Failure { message: "--margin: {e.reason}" } }
 }
 
 // Only a missing file means that there's no evidence yet. A damaged one is left as it is.
@@ -118,6 +127,7 @@ fn add(
   decisions_file: cli.File,
   sessions: [cli.File],
   recount: [Text],
+  margin_arguments: [Text],
 ) -> Output {
   claim io.update.calls.size <= 1
 
@@ -136,6 +146,7 @@ fn add(
     fail Failure { message: "--recount: {decisions_file.text()} has no decision named {unknown}" }
   }
 
+  margins = read_margins(margin_arguments, defined)
   var finished: Intake? = none
   io.update(evidence_path, contents => {
     // The next run won't refuse the file.
@@ -163,22 +174,24 @@ fn add(
   })
 
   saved = finished else panic("an update that succeeds has called its closure")
-  Output { text: report.after_adding(saved), needs_attention: saved.has_rejections() }
+  Output { text: report.after_adding(saved, margins), needs_attention: saved.has_rejections() }
 }
 
-fn show_report(evidence_path: Path, decisions_file: cli.File) -> Output {
+fn show_report(evidence_path: Path, decisions_file: cli.File, margin_arguments: [Text]) -> Output {
   claim never uses files except [files.read]
 
   defined = read_decisions(decisions_file)
+  margins = read_margins(margin_arguments, defined)
   intake = Intake.new(read_ledger(evidence_path), defined)
-  Output { text: report.in_full(intake), needs_attention: not intake.is_fully_covered() }
+  Output { text: report.in_full(intake, margins), needs_attention: not intake.is_fully_covered() }
 }
 
 fn run(options: Options) -> Output {
   evidence_path: Path = if options.evidence is some(file) { file.path() } else { "evidence.json" }
   match options.command {
-    :add(file, sessions, add_options) => add(evidence_path, file, sessions, add_options.recount)
-    :report(file) => show_report(evidence_path, file)
+    :add(file, sessions, add_options) =>
+      add(evidence_path, file, sessions, add_options.recount, options.margin)
+    :report(file) => show_report(evidence_path, file, options.margin)
   }
 }
 

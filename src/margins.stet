@@ -1,7 +1,8 @@
 // How far clear of its limits the tester wants each signal set, since the rig drifts.
-import ./comparison { side_of }
+import ./comparison { Comparison, side_of }
 import ./decisions { Decisions }
-import ./number { Number, parse_number }
+import ./expression { Input }
+import ./number { Number, difference, parse_number, sum }
 
 // Each margin by its signal's name.
 pub type Margins = Map<Text, Number>
@@ -35,4 +36,21 @@ fn is_compared(signal: Str, defined: Decisions) -> Bool {
   defined.any((_, expression) => {
     expression.inputs.any(input => input.signal == signal and input.comparison is not none)
   })
+}
+
+// What to set the signal of the condition at `input` to, in the case that has these values.
+pub fn set_point(margins: Margins, inputs: [Input], values: [Bool], input: Size) -> Number? {
+  require input < inputs.size, values.size == inputs.size
+
+  comparison = try inputs[input].comparison
+  margin = try margins.get(inputs[input].signal)
+  clear_of_limit(if values[input] { comparison } else { comparison.opposite() }, margin)
+}
+
+fn clear_of_limit(wanted: Comparison, margin: Number) -> Number {
+  match wanted.relation {
+    :greater | :at_least | :unequal => sum(wanted.limit, margin)
+    :less | :at_most => difference(wanted.limit, margin)
+    :equal => wanted.limit
+  }
 }

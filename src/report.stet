@@ -5,10 +5,12 @@ import ./expression { Input, compared_signals }
 import ./fingerprint { OldRows }
 import ./intake { Event, Intake }
 import ./ledger { Ledger }
+import ./margins { Margins, set_point }
+import ./number { plain_text }
 import ./recording { LineRange, Rejection, Summary }
 import ./suggestions { Case }
 
-pub fn after_adding(intake: Intake) -> Text {
+pub fn after_adding(intake: Intake, margins: Margins = Map()) -> Text {
   var changes = change_lines(intake, "which discards")
   for event in intake.events { changes.append(event_lines(intake.ledger, event)) }
 
@@ -19,13 +21,13 @@ pub fn after_adding(intake: Intake) -> Text {
 
   paragraphs([
     changes,
-    section("Newly covered:", condition_lines(intake.ledger, newly_covered)),
-    missing_section(intake.ledger, conditions),
+    section("Newly covered:", condition_lines(intake.ledger, newly_covered, margins)),
+    missing_section(intake.ledger, conditions, margins),
     [total_line(conditions)],
   ])
 }
 
-pub fn in_full(intake: Intake) -> Text {
+pub fn in_full(intake: Intake, margins: Margins = Map()) -> Text {
   ledger = intake.ledger
   conditions = conditions_of(intake)
   absent = ledger.evidence.keys().filter(name => not intake.decisions.has(name))
@@ -38,9 +40,12 @@ pub fn in_full(intake: Intake) -> Text {
     },
     section("Decisions:", intake.decisions.map((name, expression) => "{name} = {expression.text}")),
     section("Kept, but not in the decisions file:", absent),
-    section("Covered:", condition_lines(ledger, conditions.filter(each => each.pair is not none))),
+    section(
+      "Covered:",
+      condition_lines(ledger, conditions.filter(each => each.pair is not none), margins),
+    ),
     section("Contradictions, which aren't counted:", contradiction_lines(intake)),
-    missing_section(ledger, conditions),
+    missing_section(ledger, conditions, margins),
     [total_line(conditions)],
   ])
 }
@@ -205,7 +210,7 @@ fn conditions_of(intake: Intake) -> List<Condition> {
   conditions
 }
 
-fn condition_lines(ledger: Ledger, conditions: [Condition]) -> List<Text> {
+fn condition_lines(ledger: Ledger, conditions: [Condition], margins: Margins) -> List<Text> {
   conditions.flat_map(condition => {
     inputs = ledger.evidence[condition.decision].expression.inputs
     details: List<Text> = match condition.pair {
@@ -213,40 +218,54 @@ fn condition_lines(ledger: Ledger, conditions: [Condition]) -> List<Text> {
         record_line(ledger, inputs, pair.earlier),
         record_line(ledger, inputs, pair.later),
       ]
-      none => suggestion_lines(ledger, condition)
+      none => suggestion_lines(ledger, condition, margins)
     }
 
     headed("{condition.decision}: {input_name(inputs[condition.input])}", details)
   })
 }
 
-fn suggestion_lines(ledger: Ledger, condition: Condition) -> List<Text> {
-  held = ledger.evidence[condition.decision]
-  inputs = held.expression.inputs
-  match suggestions.suggest(held, condition.input) {
-    :one_case(partner, case) => [run_line(ledger, inputs, case, partner)]
+fn suggestion_lines(ledger: Ledger, condition: Condition, margins: Margins) -> List<Text> {
+  match suggestions.suggest(ledger.evidence[condition.decision], condition.input) {
+    :one_case(partner, case) => [run_line(ledger, condition, case, partner, margins)]
     :two_cases(near, first, second) =>
-      [first, second].map(case => run_line(ledger, inputs, case, near))
+      [first, second].map(case => run_line(ledger, condition, case, near, margins))
     :never_decides => ["no test can cover it, since it never changes the expression's outcome"]
     :no_readings => ["no test can cover it, since no readings let it change the outcome alone"]
     :too_complex => ["no suggestion, since the expression is too complex to search"]
   }
 }
 
-fn run_line(ledger: Ledger, inputs: [Input], case: Case, near: Record?) -> Text {
-  line = "run {case_text(inputs, case.values, case.outcome)}"
-  record = near else return line
+fn run_line(
+  ledger: Ledger,
+  condition: Condition,
+  case: Case,
+  near: Record?,
+  margins: Margins,
+) -> Text {
+  inputs = ledger.evidence[condition.decision].expression.inputs
+  var line = "run {case_text(inputs, case.values, case.outcome)}"
+  if near is some(record) {
+    var changes = List<Text>()
+    for at, value in case.values {
+      if value != record.values[at] { changes.push(value_text(inputs[at], value)) }
+    }
 
-  var changes = List<Text>()
-  for at, value in case.values {
-    if value != record.values[at] { changes.push(value_text(inputs[at], value)) }
+    line.add("  (as {citation(ledger, record.source)}, but {changes.join(" ")})")
   }
 
-  "{line}  (as {citation(ledger, record.source)}, but {changes.join(" ")})"
+  if set_point(margins, inputs, case.values, condition.input) is some(point) {
+    line.add("  set {inputs[condition.input].signal}={plain_text(point)}")
+  }
+
+  line
 }
 
-fn missing_section(ledger: Ledger, conditions: [Condition]) -> List<Text> {
-  section("Not covered:", condition_lines(ledger, conditions.filter(each => each.pair is none)))
+fn missing_section(ledger: Ledger, conditions: [Condition], margins: Margins) -> List<Text> {
+  section(
+    "Not covered:",
+    condition_lines(ledger, conditions.filter(each => each.pair is none), margins),
+  )
 }
 
 fn total_line(conditions: [Condition]) -> Text {
