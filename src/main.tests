@@ -950,3 +950,33 @@ test "a margin that's refused saves nothing" with scenarios {
     }
   })
 }
+
+test "a set point is left out if it would run another case than its line's" with scenarios {
+  with_tool(() => {
+    write_file("d.txt", "trip = n2 > 104 or n2 > 95 and hot\nwarn = n2 > 95\n")
+    expect run_command("add d.txt --margin n2=9") == CommandResult {
+      stdout: """
+        Not covered:
+          trip: n2>104
+            run n2<=104 n2>95 hot=0 -> 0
+            run n2>104 n2>95 hot=0 -> 1  set n2=113
+          trip: n2>95
+            run n2<=104 n2<=95 hot=1 -> 0  set n2=86
+            run n2<=104 n2>95 hot=1 -> 1  set n2=104
+          trip: hot
+            run n2<=104 n2>95 hot=0 -> 0
+            run n2<=104 n2>95 hot=1 -> 1
+          warn: n2>95
+            run n2<=95 -> 0  set n2=86
+            run n2>95 -> 1  set n2=104
+
+        Covered 0 of 4 conditions.
+
+        """,
+    }
+
+    wider = run_command("add d.txt --margin n2=10").stdout
+    expect wider.contains("run n2<=104 n2>95 hot=1 -> 1\n  trip: hot\n")
+    expect wider.contains("run n2>95 -> 1  set n2=105\n")
+  })
+}

@@ -42,9 +42,22 @@ fn is_compared(signal: Str, defined: Decisions) -> Bool {
 pub fn set_point(margins: Margins, inputs: [Input], values: [Bool], input: Size) -> Number? {
   require input < inputs.size, values.size == inputs.size
 
+  signal = inputs[input].signal
   comparison = try inputs[input].comparison
-  margin = try margins.get(inputs[input].signal)
-  clear_of_limit(if values[input] { comparison } else { comparison.opposite() }, margin)
+  margin = try margins.get(signal)
+  point = clear_of_limit(if values[input] { comparison } else { comparison.opposite() }, margin)
+
+  // A point on the wrong side of another limit would run a different case, which needn't cover
+  // the condition.
+  for at, other in inputs {
+    if other.signal == signal
+        and other.comparison is some(bound)
+        and bound.holds_for(point) != values[at] {
+      return none
+    }
+  }
+
+  point
 }
 
 fn clear_of_limit(wanted: Comparison, margin: Number) -> Number {
