@@ -195,8 +195,20 @@ fn run(options: Options) -> Output {
   }
 }
 
+// `report d.txt --margin n2 0.5` has an operand too many, which stops it before the margin is read.
+fn report_usage(error: cli.Error) -> u8 {
+  if error.reason is :too_many and Env.args().any(argument => argument.starts_with("--margin")) {
+    return io.report(
+      2,
+      "condcov: too many arguments. --margin takes one SIGNAL=NUMBER, with no spaces",
+    )
+  }
+
+  cli.report(error)
+}
+
 fn main() -> u8 {
-  options = cli.read<Options>("condcov") catch e { return cli.report(e) }
+  options = cli.read<Options>("condcov") catch e { return report_usage(e) }
   output = run(options) catch e {
     message = match e {
       Failure(failure) => failure.message

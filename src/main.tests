@@ -980,3 +980,22 @@ test "a set point is left out if it would run another case than its line's" with
     expect wider.contains("run n2>95 -> 1  set n2=105\n")
   })
 }
+
+test "both commands name --margin when they refuse one, and discard nothing" with scenarios {
+  with_tool(() => {
+    write_file("old.txt", "x = n2 > 1\nhot = egt > 950\n")
+    write_file("new.txt", "x = n2 > 2\n")
+    write_file("s.csv", "n2,egt,x,hot\n0,0,0,0\n")
+    expect run_command("add old.txt s.csv").exit_code == 0
+    before = read_file("evidence.json")
+    for command in ["add new.txt s.csv", "report new.txt"] {
+      for margin in ["", "n2", "n2 0.5", "n2= 0.5", "n2 = 0.5", "n2=-1", "egt=1"] {
+        result = run_command("{command} --margin {margin}")
+        expect result.exit_code == 2 and result.stdout == "" and result.stderr.contains("--margin")
+      }
+    }
+
+    expect read_file("evidence.json") == before
+    expect run_command("report new.txt s.csv").stderr.contains("too many arguments for DECISIONS")
+  })
+}
