@@ -999,3 +999,33 @@ test "both commands name --margin when they refuse one, and discard nothing" wit
     expect run_command("report new.txt s.csv").stderr.contains("too many arguments for DECISIONS")
   })
 }
+
+table Step    | arguments: Str {
+  add_low     | "add d.txt low.csv"
+  add_high    | "add d.txt high.csv"
+  add_faulty  | "add d.txt faulty.csv"
+  add_missing | "add d.txt low.csv absent.csv"
+  move_limit  | "add moved.txt high.csv --recount ignite"
+  show        | "report d.txt"
+  show_moved  | "report moved.txt"
+}
+
+test "a margin changes nothing that's saved or printed but the set points, nor the exit code" (
+  steps: [Step; 4],
+  margin: (u8, i8),
+) with scenarios {
+  with_tool(() => {
+    write_file("d.txt", "ignite = n2 >= 12 and n2 < 55\n")
+    write_file("moved.txt", "ignite = n2 >= 12 and n2 < 56\n")
+    write_file("low.csv", "n2,ignite\n11.9,0\n12,1\n")
+    write_file("high.csv", "n2,ignite\n54.9,1\n55,0\n")
+    write_file("faulty.csv", "n2,ignite\nNaN,1\n55,1\n")
+    for step in steps {
+      plain = run_command(step.arguments)
+      result = run_command("{step.arguments} -e other.json --margin n2={margin.0}.5e{margin.1}")
+      stdout = result.stdout.lines().map(line => "{line.cut_text("  set n2=").0}\n").join("")
+      expect CommandResult { ..result, stdout } == plain
+      expect read_file("other.json") == read_file("evidence.json")
+    }
+  })
+}
