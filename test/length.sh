@@ -43,3 +43,9 @@ echo "x = a>1.${zeros}15" > decisions
 printf 'a,x\n1.%s15,0\n1.%s16,1\n' "$zeros" "$zeros" > log.csv
 [ "$(run add decisions log.csv)" = 0 ]
 [ "$(run report decisions)" = 0 ]
+
+# Its set points keep every digit, on both sides of the point.
+[ "$(run report decisions --evidence none.json --margin a=1e999)" = 1 ]
+nines=$(echo "$zeros" | tr 0 9)
+printf '%s\n' "-$(echo "$nines" | cut -c 1-998)8.${nines}85" "1$(echo "$zeros" | cut -c 1-998)1.${zeros}15" > expected
+grep -F '  set a=' out | awk -F '  set a=' '{ print $2 }' | cmp - expected
