@@ -131,6 +131,14 @@ fn add(
 ) -> Output {
   claim io.update.calls.size <= 1
 
+  // A margin that's refused saves nothing.
+  claim before io.update(_, _) { margins.parse(arguments: margin_arguments) returned _ }
+
+  // The exit code comes from `take_in`, which never sees a margin.
+  claim if succeeds {
+    any take_in returned taken { result.needs_attention == taken.has_rejections() }
+  }
+
   // An old session is recounted for just the decisions that the tester named.
   claim before Intake.add_session(recount: names) { names == recount }
 

@@ -3,6 +3,7 @@ import ./comparison { Comparison, side_of }
 import ./decisions { Decisions }
 import ./expression { Input }
 import ./number { Number, difference, parse_number, sum }
+import ./possible { Reading }
 
 // Each margin by its signal's name.
 pub type Margins = Map<Text, Number>
@@ -11,6 +12,12 @@ pub data Refused { reason: Text }
 
 // Reads the values of `--margin`, such as `n2=0.5`.
 pub fn parse(arguments: [Text], defined: Decisions) -> Margins {
+  claim if succeeds {
+    result.size == arguments.size and every signal, margin in result {
+      margin.compare(Number.of_int(0)) > 0 and is_compared(signal, defined)
+    }
+  }
+
   var margins = Map<Text, Number>()
   for argument in arguments {
     (signal, value) = argument.cut('=')
@@ -41,6 +48,15 @@ fn is_compared(signal: Str, defined: Decisions) -> Bool {
 // What to set the signal of the condition at `input` to, in the case that has these values.
 pub fn set_point(margins: Margins, inputs: [Input], values: [Bool], input: Size) -> Number? {
   require input < inputs.size, values.size == inputs.size
+
+  claim if result is not none {
+    inputs[input].comparison is not none and margins.has(inputs[input].signal)
+  }
+
+  // Setting the signal as it says never runs a different case.
+  claim if result is some(point) {
+    Reading.exactly(point).gives(inputs, inputs[input].signal, values)
+  }
 
   signal = inputs[input].signal
   comparison = try inputs[input].comparison
