@@ -58,6 +58,29 @@ Only possible cases are suggested, so never `n2<60 n2>80`. If no pair of them sh
 
 The search for two cases may give up, and then says so. That takes an expression that repeats many inputs or signals far apart, or compares one signal with hundreds of limits.
 
+## Set points
+A rig drifts, so a signal has to be set a little clear of its limit. Give `add` or `report` a `--margin SIGNAL=NUMBER` for each signal that you want set points for:
+
+    tmp/main report example/limits.txt --evidence tmp/limits.json --margin n2=0.5
+
+Where the condition to be covered compares that signal, its `run` lines then say what to set:
+
+    Not covered:
+      ignite: n2<55
+        run n2>=12 n2>=55 start=1 -> 0  (as session 1, example/rig.csv:3, but n2>=55)  set n2=55.5
+      ignite: start
+        run n2>=12 n2<55 start=0 -> 0  (as session 1, example/rig.csv:3, but start=0)
+
+| The condition, as the line prints it | Set point |
+|-|-|
+| `>`, `>=` or `!=` | the limit plus the margin |
+| `<` or `<=` | the limit minus the margin |
+| `==` | the limit itself |
+
+Set points are never rounded. **A line has none if it would make another of the line's comparisons false,** as `n2=105` would in `run n2<=104 n2>95`, since that would run a different case. Try a smaller margin, unless the line allows only one reading. A set point keeps the margin from its own limit alone, so it may be near or on another.
+
+A margin is any number above 0, and lasts for that run. Any other value or form is refused with exit code 2, and so is a signal that's given twice, or that no decision in the file compares.
+
 ## Commands
 - `add DECISIONS SESSION...` discards the evidence of each decision whose expression has changed, and adds the sessions. It skips a session that it has seen before, and the old rows of a log that has grown. To count those for a new or corrected decision, add `--recount NAME`, which is refused if no session file is named.
 - `report DECISIONS` prints each session's SHA-256, every cited pair, the contradictions and the suggestions. It changes nothing.
@@ -103,13 +126,16 @@ The proofs start from the parsed expressions, and from the rows and line numbers
 - **Recounts.** `add --recount` never succeeds without having read a session file.
 - **Saving.** Evidence that's saved and loaded is exactly as it was, and in the same order. Loading never refuses it.
 - **A whole `add`.** The file that it saves still has every earlier session under the same number, and every record of each decision that didn't change. A decision that's left out of the decisions file is exactly as it was.
-- **Suggestions.** A suggestion of one case makes a covering pair with a counted record, and one of two cases is a covering pair. Every suggested case is possible. If one possible case is enough, one is suggested. "No test can cover it" is only said if no records could ever cover it, and "it never changes the expression's outcome" only if that's so even of impossible cases. Working out a suggestion can't panic, unless it runs out of stack.
+- **Suggestions.** A suggestion of one case makes a covering pair with a counted record, and one of two cases is a covering pair. Every suggested case is possible. If one possible case is enough, one is suggested. "No test can cover it" is only said if no records could ever cover it, and "it never changes the expression's outcome" only if that's so even of impossible cases. Working out a suggestion's cases can't panic, unless it runs out of stack.
+- **Margins.** `add` saves nothing unless its margins were accepted. What it saves, and whether it finds that records were left out, are worked out without them.
 - `add` updates one file at most, and `report` writes none.
 
 ## What's checked at run time
 Each record in the evidence file is judged again as it's loaded, against its expression and its own readings, and has to cite a listed session and a line of its own, from 2 on. Loading doesn't open the session files, so it can't tell if someone has edited in a record, a reading or a line that's merely plausible. That no two records of a decision cite the same line is checked before every save too.
 
 A session is checked for a second header before any of its rows is counted, even in a recount. It's proved that the check is made, but what it refuses is only tested.
+
+Each set point is checked against all of its line's comparisons of that signal, and left out if it fails one. It's proved that none gets past that check.
 
 ## What's only tested
 - That every decision in the file is read, that an expression is parsed as it's written, that a row's line is the one that an editor shows, and that no two rows have the same line.
@@ -120,6 +146,8 @@ A session is checked for a second header before any of its rows is counted, even
 - The printed text, the exit codes, what's called newly covered, and that the pair which is cited is the first. Generated histories of sessions, grown logs, edits, moved limits and recounts are compared with a search of every row.
 - The numbers of records and of new cases, the rows that are listed as unreadable, and that no good row is listed. These are compared with a plain model.
 - That a suggestion of two cases is as near as can be. It's compared with a search of every combination and reading, for up to five conditions, and so is the choice between the two reasons why no test can cover one. That the search ends and seldom gives up is only tested too, on twenty comparisons of five signals among others.
+- Which margins are refused, that a set point is exactly the margin from its limit and on the right side, and that every line that should have one does. Generated decisions and margins are compared with a plain model, and sums with those of integers.
+- That a whole run with a margin has the same exit code, evidence file and output as one without, apart from the set points.
 - That a kill, a power loss, a failing disk or a second run at the same time loses no evidence.
 - That the longest expression that's allowed fits on the stack.
 - Size. A session of 200,000 rows and 200 decisions (160 MB) took about 4 seconds and 350 MB of memory. With 600 comparisons in place of the yes-or-no inputs (320 MB), it took about 15 seconds.
