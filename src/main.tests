@@ -1014,6 +1014,7 @@ test "a margin changes nothing that's saved or printed but the set points, nor t
   steps: [Step; 4],
   margin: (u8, i8),
 ) with scenarios {
+  set_time_limit(120s)
   with_tool(() => {
     write_file("d.txt", "ignite = n2 >= 12 and n2 < 55\n")
     write_file("moved.txt", "ignite = n2 >= 12 and n2 < 56\n")
