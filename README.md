@@ -115,19 +115,19 @@ If the output of `add` was lost, running it again just skips its sessions. `repo
 Rows are compared cell for cell, ignoring line endings, empty lines, quoting, surrounding spaces and a byte-order mark. If several sessions match, it's the one with the most rows, and then the earliest. A log whose old rows were edited, cut or reordered is wholly new, even if a spreadsheet only wrote `0.50` as `0.5`, or `°` in another encoding. A session that an earlier version added has no `fingerprint` in the evidence file, and is known by its bytes alone.
 
 ## What's proved
-The proofs start from the parsed expressions, and from the rows and line numbers that the CSV library gives. They stop before anything is turned into printed text. They're about runs that finish, and take Stet's libraries as given. They also take as given that there's a number below every limit, and one between any two.
+The proofs start from the parsed expressions, and from the rows and line numbers that the CSV library gives. They stop before anything is turned into printed text. They're about runs that finish, and take Stet's libraries as given. They also take as given that there's a number below every limit, and one between any two. Reading a number, and whether it meets a comparison, are only tested, and every rule about readings rests on those.
 
 - **Citations.** The report has every condition. A covered one has two of its decision's counted records, which differ in exactly that condition and in outcome. If the counted records have such a pair, one is found.
-- **Real records.** Each record that a session adds has that session's number, and the line of a row that has its values, its readings and its outcome, in the columns with those names. Every readable record is kept, unless one with the same values and outcome already is, or its row is old and isn't recounted.
-- **Readings.** Every record that's kept has a reading for each compared signal, which gives each comparison the value that the record has. So a comparison's pair has readings on opposite sides of it. Reading a number, and which side of a limit it's on, are only tested.
+- **Real records.** Each record that a session adds cites that session, and a row that has its values, readings and outcome. Every readable record is kept, unless one with the same values and outcome already is, or its row is old and isn't recounted. The proof goes by the log's first header, so it doesn't show that a joined log's values count for the right inputs.
+- **Readings.** Every record that's kept has a reading for each compared signal, which gives each comparison the value that the record has. So a comparison's pair has readings on opposite sides of it.
 - **Contradictions.** A record is counted if and only if it agrees with today's expression, and it's a new case if and only if no counted record has its values. Each contradiction that's read is listed with its line. Adding a record never loses, alters or invents a case or a contradiction.
-- **Changed decisions.** Taking in the decisions empties the evidence of those that changed, starts new ones empty, and leaves all other evidence exactly as it was. The list of discards has just the changed ones, each with the number of cases that it lost.
-- **Old sessions and rows.** A session that was added before changes only the decisions that `--recount` names, and so do the rows that are found to be old. Every row after them is read for all of the decisions. Working out a session's SHA-256, and finding which rows are old, are only tested.
+- **Changed decisions.** A decision whose expression has changed loses its evidence, a new one starts with none, and all other evidence stays exactly as it was. Just the changed ones are listed as discarded, each with the number of cases that it lost.
+- **Old sessions and rows.** A session that was added before, or a row that's found to be old, counts only for the decisions that `--recount` names. Every row after the old ones is read for all of the decisions. Working out a session's SHA-256, and finding which rows are old, are only tested.
 - **Recounts.** `add --recount` never succeeds without having read a session file.
 - **Saving.** Evidence that's saved and loaded is exactly as it was, and in the same order. Loading never refuses it.
 - **A whole `add`.** The file that it saves still has every earlier session under the same number, and every record of each decision that didn't change. A decision that's left out of the decisions file is exactly as it was.
-- **Suggestions.** A suggestion of one case makes a covering pair with a counted record, and one of two cases is a covering pair. Every suggested case is possible. If one possible case is enough, one is suggested. "No test can cover it" is only said if no records could ever cover it, and "it never changes the expression's outcome" only if that's so even of impossible cases. Working out a suggestion's cases can't panic, unless it runs out of stack.
-- **Margins.** `add` saves nothing unless its margins were accepted. What it saves, and whether it finds that records were left out, are worked out without them.
+- **Suggestions.** Every suggested case is possible, and running a condition's suggested cases covers it, if they give the outcomes shown. If one possible case is enough, one is suggested. Where it takes two, that the search finds them is only tested. "No test can cover it" is only said if no records could ever cover it, and "it never changes the expression's outcome" only if that's so even of impossible cases. Working out a suggestion's cases can't panic, unless it runs out of stack.
+- **Margins.** `add` saves nothing unless its margins were accepted. That a margin never changes what's counted, covered or saved, or the exit code, is only tested.
 - `add` updates one file at most, and `report` writes none.
 
 ## What's checked at run time
@@ -141,8 +141,9 @@ Each set point is checked against all of its line's comparisons of that signal, 
 - That every decision in the file is read, that an expression is parsed as it's written, that a row's line is the one that an editor shows, and that no two rows have the same line.
 - Which words are numbers, that they're compared exactly, and that a moved limit is a change to the expression while a respelled one isn't.
 - That a well-formed session is accepted, and that each one on the command line is read.
-- That joined logs are refused if a needed column has moved, with the second log's columns in generated orders.
-- That a log's old rows are found, however it has grown or been saved, and which decisions are listed as not read.
+- That joined logs are refused if a needed column has moved, with the second log's columns in generated orders. Some are missed, as when the first log stops partway through a row (bug 1 in REVIEWS.md).
+- That a log's old rows are found after it has grown or been saved again. They're missed if it was first added partway through a character such as `°` (bug 2 in REVIEWS.md).
+- Which decisions are listed as not read.
 - The printed text, the exit codes, what's called newly covered, and that the pair which is cited is the first. Generated histories of sessions, grown logs, edits, moved limits and recounts are compared with a search of every row.
 - The numbers of records and of new cases, the rows that are listed as unreadable, and that no good row is listed. These are compared with a plain model.
 - That a suggestion of two cases is as near as can be. It's compared with a search of every combination and reading, for up to five conditions, and so is the choice between the two reasons why no test can cover one. That the search ends and seldom gives up is only tested too, on twenty comparisons of five signals among others.
