@@ -56,3 +56,77 @@ README.md or NOTES.md allows each of these, and you've settled several already. 
 
 ### What README.md calls proved
 In a scratch copy, `add`'s claims were still proved after I made it drop all but the first session whenever there's a margin. So rule 13 is only tested, though the committed code keeps it. Likewise `suggest`'s claims allow giving up on every search for two cases.
+
+## 2027-01-08, second review, at 2fd363f
+Three more bugs: false coverage, lost evidence, and a run that takes minutes. The code hasn't changed since the review above, so its two are still open, and the numbers go on from there. Run each example in an empty folder.
+
+### Bug 3. A joined log with another signal in an input's column has that signal cited as the input
+The second log recorded `n1` where the first has `n2`.
+
+    echo 'trip = n2 > 95' > d.txt
+    printf 'time,n2,trip\n1,80,0\n' > 1.csv
+    printf 'time,n1,trip\n1,99,1\n' > 2.csv
+    cat 1.csv 2.csv > joined.csv
+    condcov add d.txt joined.csv
+    condcov report d.txt
+
+**Right answer:** `n2>95` isn't covered, as when the two logs are added separately. `n2` was logged once, at 80, and SPEC.md asks for two real records that differ in that input (rules 1 and 10). README.md's exceptions are a header of wholly unknown names, and one with no name in any needed column. This one has `time` and `trip`.
+
+**What it did:** it cited `n2>95 -> 1  (session 1, joined.csv:4, n2=99)`, a reading that `n2` never had. `add` exited with 1 and listed line 3, just as it does for a harmless repeat of the header. `report` printed `Covered 1 of 1 condition.` with no warning, and exited with 0.
+
+The ticket on joined logs only asks to refuse a known name in an input's column, and a test in src/second_header.tests expects a header like this to pass. So the owner's rule has the gap too.
+
+### Bug 4. An `add` that waited its turn discards the evidence for today's expression
+One `add` is waiting behind a long one. Meanwhile, the tester corrects an expression and adds a log for it.
+
+    echo 'x = a or b' > d.txt
+    (echo a,b,x; yes 0,0,0 | head -n 20000000) > long.csv
+    printf 'a,b,x\n1,0,1\n' > old.csv
+    printf 'a,b,x\n1,1,0\n1,0,1\n0,1,1\n0,0,1\n' > new.csv
+    condcov add d.txt long.csv & sleep 0.3
+    condcov add d.txt old.csv & sleep 0.3
+    echo 'x = a xor b' > d.txt
+    condcov add d.txt new.csv
+    wait
+    condcov report d.txt
+
+**Right answer:** `Covered 2 of 2 conditions.`, with new.csv's line 5 among the contradictions. That was saved for `a xor b`, and d.txt hasn't changed since. Rule 6 says that a run which overlaps another never loses evidence that was saved.
+
+**What it did:** in 10 of 20 tries, the run for old.csv got its turn last. It printed `x has changed, which discards its 3 cases.`, put `a or b` back in the evidence file, and exited with 0. `report` then gave `Covered 0 of 2 conditions.` and no contradiction, though the run for new.csv had printed 2 of 2. Adding new.csv again skips it, but `--recount x` does bring its records back.
+
+### Bug 5. Suggestions for a 3 MB log take over four minutes, on every run
+Seventeen thermocouples with validity flags hover at their limit for 30,000 rows, while the trip is disarmed.
+
+    python3 - <<'E'
+    import random; random.seed(1); N = range(17)
+    ok, hot = ' or '.join(f'ok{i}' for i in N), ' or '.join(f'ok{i} and e{i} > 950' for i in N)
+    open('d.txt', 'w').write(f'x = armed and ({ok}) and ({hot})\n')
+    open('swapped.txt', 'w').write(f'x = armed and ({hot}) and ({ok})\n')
+    rows = ['x,armed' + ''.join(f',ok{i},e{i}' for i in N)]
+    rows += ['0,0' + ''.join(f',1,{random.randint(941, 960)}' for i in N) for _ in range(30000)]
+    open('rig.csv', 'w').write('\n'.join(rows) + '\n')
+    E
+    condcov add swapped.txt rig.csv -e swapped.json
+    condcov add d.txt rig.csv
+    condcov report d.txt
+
+**Right answer:** suggestions in seconds, or a search that gives up after its million steps, as NOTES.md says. swapped.txt is the same decision with its two brackets swapped, and got as many suggestions from that log in 0.8 s. d.txt with no evidence takes 8 s.
+
+**What it did:** `add` took 268 s and `report` 290 s, and neither gave up on a condition. Sixteen sensors and 20,000 rows took 59 s, and twelve took under a second.
+
+### For the owner to decide
+README.md or NOTES.md allows each of these. I saw each one, and it could hurt a tester.
+- **A second decisions file never reads a log that the first one added.** With one evidence file, `add fuel.txt rig.csv` and then `add ignition.txt rig.csv` skips the log and exits with 0, though every row contradicts ignition.txt. It doesn't say that `--recount` is needed.
+- **A real rerun can have a contradiction passed over as an old row,** if the logs have no time column. Add the one row `1,1,1` for `x = a or b`, change that to `a xor b`, and add a new run of `1,1,1`, `0,0,0`, `1,0,1` and `0,1,1` from the controller, which is still wrong. Line 2 is called added before, and both commands give 2 of 2 and exit with 0.
+- **Contradictions are discarded without being mentioned.** Add the row `1,1,0` for `x = a or b`, and rewrite that as `b or a`. `add` says that it "discards its 0 cases", and the contradiction, which still holds, is gone from `report`.
+- **Padding a short row makes a whole log new.** If a last line `END` is saved again as `END,,,`, as a spreadsheet would write it, every old row covers a changed expression.
+- **An inch mark in an ignored column refuses the whole run,** as with the unquoted note `3" pipe`. The tester has to edit the log that will be cited.
+
+### Tried, and nothing wrong found
+- A log that was added 13 times, during and after a writer that flushed in blocks. The counts came to exactly its 400,000 rows.
+- A 4.4 GB log, and then that log grown by a row (16 s and 10 s). 10,000 sessions in one command (4 s). 2,000 inputs (2 s), 600 fault codes of one signal (0.2 s), a two-of-24 vote with 100,000 cases (5 s), and 200 bands of one signal (24 s).
+- 22 odd expressions, such as other languages' comments and operators, `1,000` and `1 < n < 5`; a decisions file with a byte-order mark; and 19 odd cells, such as 2^64 + 1, `1_0` and `0x1`.
+- Cited lines after empty lines and cells of several lines; a second header after NULs, Ctrl-Z or `#`; UTF-16; and a session whose name isn't UTF-8.
+- `--evidence` as a device, a folder, an empty file or the decisions file; a save that fails at a limit on file size; the evidence file's permissions; and the three kinds of file given in each other's places.
+
+As the issue asked, I didn't check what README.md calls proved.
