@@ -1,7 +1,7 @@
 # Notes
 
 ## Open questions about the spec
-- **What should be set when a margin reaches another limit of the same signal?** With `--margin n2=10`, the ticket's rule ends `run n2<=104 n2>95 hot=1` with `set n2=105`. That runs another case, and wouldn't cover `n2>95`, against rule 5. So a line has no set point if that would make one of its own comparisons false. A nearer one would have less margin than the tester asked for, so we don't offer one.
+None.
 
 ## Rules that must always hold
 1. Every covered condition cites two real records that differ in exactly that condition and in outcome.
@@ -50,6 +50,7 @@
 - Each condition's suggestion is worked out by itself, so two conditions may share a case. It uses only possible cases, in which some reading of each signal makes all of its comparisons come out as printed. It's one case if that's enough, and otherwise two, with the fewest conditions changed from a counted case.
 - The suggestions of `add` and `report` treat different signals as independent, even one that's another decision's outcome, and any number as a possible reading, so the rig may not be able to run them.
 - A `run` line has a set point only for the condition to be covered, and only if that compares a signal with a margin. By the comparison as the line prints it, that's the limit plus the margin for `>`, `>=` and `!=`, minus it for `<` and `<=`, and the limit itself for `==`. Other decisions' limits play no part.
+- A line has no set point if that would make one of its own comparisons false, as `n2=105` would in `run n2<=104 n2>95 hot=1`. A nearer one isn't offered, since it would have less margin than the tester asked for.
 - `--margin` takes `SIGNAL=NUMBER` with no spaces, where the number is above 0. It's refused for a signal that's given twice, or that no decision in the decisions file compares, even if one that's kept in the evidence does.
 - A search for two cases gives up after a million steps, and says so. That takes an expression that repeats many inputs or signals, or compares one signal with hundreds of limits, and doesn't affect what's covered.
 - A condition that can never change the outcome is reported as such, and counts as not covered. So does one that could, but in no pair of possible cases, which has a message of its own.
