@@ -378,6 +378,48 @@ test "joined logs whose columns have moved are refused, and nothing is saved" wi
   })
 }
 
+test "a second header is refused after a cut row, with a cell too many, or with another signal"
+    with scenarios {
+  with_tool(() => {
+    write_file("d.txt", "x = a or b\ntrip = n2 > 95\n")
+    (log, line) = each(
+      ("a,b,x\n0,0,0\n1,0,1\n1,0b,a,x\n0,1,1\n", 4),
+      ("a,b,x\n0,0,0\n1,0,1\nb,a,x,\n0,1,1\n", 4),
+      ("time,n2,trip\n1,80,0\ntime,n1,trip\n1,99,1\n", 3),
+    )
+    write_file("joined.csv", log)
+    expect run_command("add d.txt joined.csv") == CommandResult {
+      exit_code: 2,
+      stderr: "condcov: joined.csv: line {line} is a second header, with other columns\n",
+    }
+
+    expect read_file("evidence.json") is none
+  })
+}
+
+test "a header that runs on from a cut row costs only that row, if its columns are in place"
+    with scenarios {
+  with_tool(() => {
+    write_file("d.txt", "x = a\n")
+    write_file("joined.csv", "a,x,note\n0,0,x\n1,1a,x,remark\n1,1,a\n")
+    expect run_command("add d.txt joined.csv") == CommandResult {
+      exit_code: 1,
+      stdout: """
+        Session 1, joined.csv: 2 records counted, 2 new cases.
+          Not counted, line 3: the row and the header have different numbers of cells
+
+        Newly covered:
+          x: a
+            a=0 -> 0  (session 1, joined.csv:2)
+            a=1 -> 1  (session 1, joined.csv:4)
+
+        Covered 1 of 1 condition.
+
+        """,
+    }
+  })
+}
+
 test "joined logs that were added before are skipped, but can't be recounted" with scenarios {
   with_tool(() => {
     write_file("d.txt", "x = c\n")
