@@ -296,6 +296,33 @@ test "joined logs count each value for its own input, or are refused if a needed
   expect order == [0, 1, 2, 3]
 }
 
+test "wherever the first log stops, joined logs are read if and only if the needed columns stay" (
+  first_places: [u8; 4],
+  second_places: [u8; 4]?,
+  renamed: u8?,
+) {
+  names: List<Text> = ["a", "b", "x", each("time", "raw_a")]
+  first = [0, 1, 2, 3].sorted_by(at => first_places[at]).map(at => copy names[at])
+  var second =
+    [0, 1, 2, 3].sorted_by(at => (second_places else first_places)[at]).map(at => copy names[at])
+
+  // With `raw_a` first and `a` gone, nothing tells it from `a` after some text.
+  if renamed is some(at) and second[0] != "raw_a" { second[Int(at) % 4] = "other" }
+
+  last_row = second.map(heading => digit(heading is "a" | "x")).join(",")
+  stays = ["a", "b", "x"].all(name => first.find(name) == second.find(name))
+  for cut in 0..="0,0,0,0\n".size {
+    joined = "{first.join(",")}\n0,0,0,0\n{"0,0,0,0\n"[..cut]}{second.join(",")}\n{last_row}\n"
+    var intake = Intake.new(Ledger.new(), decisions.parse("x = a or b"))
+    if stays {
+      intake.add_session("log", joined, [])
+      expect intake.ledger.evidence["x"].cases.keys() == [[false, false], [true, false]]
+    } else {
+      expect intake.add_session("log", joined, []) fails second_header.OtherColumns { .. }
+    }
+  }
+}
+
 test "a log that was added while it was being written counts only the rows finished since" {
   log = "time,a,x\n10,0,0\n11,true,true\n12,1,1\n"
   written = each("time,a,x".size..log.size)
