@@ -30,8 +30,8 @@ None.
 - A record in a pair, or among `report`'s contradictions, ends with each compared signal's reading, once, in the expression's order, as logged but without quotes or surrounding spaces.
 - A compared signal is an input in every rule about columns and second headers, where a number is never a name.
 - Even so, a row is a second header if a needed column holds a number that's a heading, and all of the needed headings are in the row too, as in `5,6,a,x` under `a,x,5,6`.
-- A header that runs on from a row, as when the first log's last line has no ending, is a second header. It's refused if the row ends with all of the headings, and a decision's or an input's has moved.
-- A row is a second header if one decision's or input's column repeats its name, while another's heading has moved to a different column, as in `t,a,x` under `a,t,x`.
+- A header that runs on from a whole row, and has just the same headings, is also judged as if it had a line of its own, so `0,0,0x,t,a` is refused under `a,x,t`.
+- A cell that ends with a needed first heading doesn't put it in place if that heading comes further along too, as in `0,0raw_a,a,x` under `a,raw_a,x` (rule 7). Nor does it in a row of the header's width, if the whole cell is another name.
 - A last row with no line ending counts as it stands, even if the rig was partway through its last cell, and is cited with the reading that the file had then.
 - If a session's last line had no ending, and a log continues it, that log has only grown. The rows above are old, and the row that was finished since is new.
 - A contradiction doesn't spoil the records that agree with the expression. It stays in the report until the expression changes.

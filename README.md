@@ -106,7 +106,10 @@ If the output of `add` was lost, running it again just skips its sessions. `repo
 
 **Wait for the rig to finish a log before you add it.** If it's added while the rig is writing, its last reading may be cut short, as `104` to `10`. Nothing tells that from a finished log with no last newline, so the row counts as it stands.
 
-**Joined logs** have to keep their columns in place. A session is refused if a decision's or an input's column holds a different name in a later row of the header's width, or if a later header has moved that column (NOTES.md has the details). A name is a heading, a decision or an input, but never a blank, a number or a value such as `t`. A header that's repeated in the same order is just a row that isn't counted. A second header of wholly unknown names isn't noticed, and nor, as a rule, is one that has no name in any of those columns, so the rows below it are read by the first header.
+**Joined logs** have to keep their columns in place. Each later row that's at least as wide as the header is lined up with it, both by its first cells and by its last. If either puts a name in a decision's or an input's column, it's a second header. A name is a heading, a decision or an input, but never a blank, a number or a value such as `t`. The session is then refused, unless the row's last cells put each such column's own heading in place, in which case it's just a row that isn't counted. Text may run on before the first heading, as when the first log stops partway through a row. NOTES.md has a few more headers that are refused. The rule misses these, and reads the rows below them by the first header:
+- A header that puts no name in any of those columns, as one of wholly unknown names does, or `B,A,X` under `a,b,x`. A first heading with text before it doesn't count as a name.
+- Another signal in the first column whose name ends with the first heading, as in `fan2,trip` under `n2,trip`.
+- A header that's narrower than the first, or has more columns at its start. Its rows aren't counted, unless one has the first header's width.
 
 **A log that has grown or been saved again** is a new session, but if it begins with the header and all the rows of an earlier one, those rows are old. They're only read for the decisions that `--recount` names, and `add` says which they are:
 
@@ -141,7 +144,7 @@ Each set point is checked against all of its line's comparisons of that signal, 
 - That every decision in the file is read, that an expression is parsed as it's written, that a row's line is the one that an editor shows, and that no two rows have the same line.
 - Which words are numbers, that they're compared exactly, and that a moved limit is a change to the expression while a respelled one isn't.
 - That a well-formed session is accepted, and that each one on the command line is read.
-- That joined logs are refused if a needed column has moved, with the second log's columns in generated orders. Some are missed, as when the first log stops partway through a row (bug 1 in REVIEWS.md).
+- That joined logs are refused if a needed column has moved or been replaced, with both logs' columns in generated orders, and the first one cut at each byte of a row.
 - That a log's old rows are found after it has grown or been saved again. They're missed if it was first added partway through a character such as `°` (bug 2 in REVIEWS.md).
 - Which decisions are listed as not read.
 - The printed text, the exit codes, what's called newly covered, and that the pair which is cited is the first. Generated histories of sessions, grown logs, edits, moved limits and recounts are compared with a search of every row.

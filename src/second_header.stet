@@ -30,21 +30,38 @@ fn Header.knows(self, cell: Str) -> Bool {
 
 fn Header.is_name(self, cell: Str) -> Bool { @knows(cell) and parse_number(bare(cell)) is none }
 
+fn Header.has_name_in(self, cells: [Text]) -> Bool { @columns.any(at => @is_name(cells[at])) }
+
+// Whether each needed column has its own heading. The first may run on from a row, unless it's
+// further along too, as `a` is in `raw_a,a`.
+fn Header.is_kept_by(self, cells: [Text]) -> Bool {
+  words = cells.map(cell => copy bare(cell))
+  @columns.all(at => {
+    heading = @headings[at]
+    words[at] == heading or (at == 0 and words[at].ends_with(heading) and not words.has(heading))
+  })
+}
+
 fn Header.is_changed_by(self, row: [Text]) -> Bool {
-  if row.size != @headings.size or not @columns.any(at => @knows(row[at])) { return false }
+  if row.size > @headings.size { return @is_changed_by_wider(row) }
+  if row.size < @headings.size or not @columns.any(at => @knows(row[at])) { return false }
 
   // A number may be a reading, so it takes all of the needed headings to tell such a header from a
   // row.
-  words = Set.of(row.map(cell => copy bare(cell)))
-  if not @columns.any(at => @is_name(row[at])) {
+  if not @has_name_in(row) {
+    words = Set.of(row.map(cell => copy bare(cell)))
     return @columns.all(at => words.has(@headings[at]))
   }
 
-  // A column that has swapped with a blank heading, or with one such as `t`, holds no name, so look
-  // for its own heading in the rest of the row too.
-  @columns.any(at => {
-    bare(row[at]) != @headings[at] and (@is_name(row[at]) or words.has(@headings[at]))
-  })
+  // Another name isn't taken for the first heading, even if it ends with it.
+  not @is_kept_by(row) or @columns.any(at => @is_name(row[at]) and bare(row[at]) != @headings[at])
+}
+
+// A wider row may be a header with more columns, or part of a row with a header after it.
+fn Header.is_changed_by_wider(self, row: [Text]) -> Bool {
+  (first, last) = (row.first_items(@headings.size), row.last_items(@headings.size))
+  if (@has_name_in(first) or @has_name_in(last)) and not @is_kept_by(last) { return true }
+  @running_on_from(row) is some(header) and @is_changed_by(header)
 }
 
 // If a log's last line has no ending, the next log's header runs on from that line's last cell.
@@ -65,9 +82,6 @@ pub fn check(text: Str, decisions: Decisions) {
   var reader = csv.reader(text, ',')
   header = Header.new(read_header(edit reader), decisions)
   while reader.next() {
-    if header.is_changed_by(reader.row)
-        or (header.running_on_from(reader.row) is some(row) and header.is_changed_by(row)) {
-      fail OtherColumns { line: reader.line }
-    }
+    if header.is_changed_by(reader.row) { fail OtherColumns { line: reader.line } }
   }
 }

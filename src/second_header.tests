@@ -22,17 +22,45 @@ test "a header that leaves the decisions' and inputs' columns in place isn't ref
 
 test "a blank, a value and an unknown word aren't names" {
   cell = each("", " ", "t", "\u{feff}t", "B", "other")
-  expect check_row(each("0,a,{cell},0,0,0,", "t,step,{cell},b,c,x,")) succeeds
+  expect check_row("0,a,{cell},0,0,0,") succeeds
+
+  // Nor can they stand in for a heading.
+  expect check_row("t,step,{cell},b,c,x,") fails OtherColumns { line: 4 }
 }
 
-test "a name is harmless in any other column, and in a row of another width" {
-  expect check_row(each("a,b,0,0,0,0,x", "t,step,b,a,c,x", "t,step,b,a,c,x,,")) succeeds
+test "a name is harmless in any other column, and in a narrower row" {
+  expect check_row(each("a,b,0,0,0,0,x", "a,b,0,0,0,0,0,x", "t,step,b,a,c,x")) succeeds
 }
 
-test "a header that runs on from a row is refused only if it reorders the same headings" {
-  expect check_row("0,idle,0,0,0,0,t,step,b,a,c,x,") fails OtherColumns { line: 4 }
-  header = each("t,step,a,b,c,x,", "u,step,b,a,c,x,", "t,note,b,a,c,x,")
-  expect check_row("0,idle,0,0,0,0,{header}") succeeds
+test "a wider row is a header by its first cells or its last, and is judged by its last" {
+  row = each("t,step,b,a,c,x,,", "t,step,a,b,c,x,,", "0,0,a,0,0,0,0,0", "0,0,0,0,0,0,x,0")
+  expect check_row(row) fails OtherColumns { line: 4 }
+  expect check_row("0,0,step,a,b,c,x,") succeeds
+}
+
+test "a header that runs on from a row is refused only if a needed column has changed" {
+  header = each("t,step,b,a,c,x,", "u,step,b,a,c,x,", "t,note,b,a,c,x,")
+  expect check_row("0,idle,0,0,0,0,{header}") fails OtherColumns { line: 4 }
+  expect check_row("0,idle,0,0,0,0,t,step,a,b,c,x,") succeeds
+}
+
+test "text may run on before the first heading, and no other" {
+  defined = decisions.parse("x = a")
+  expect check("a,x\n{each("1", "1,0", "1,tr\u{feff}")}a,x\n", defined) succeeds
+  expect check("a,x\n{each("a,1x", "1,a,1x", "a1,x")}\n", defined) fails OtherColumns { line: 2 }
+
+  // That doesn't make a name of every word that ends with one.
+  expect check("a,x\nn/a,0\n", defined) succeeds
+}
+
+test "a name that ends with the first heading doesn't hide that it has moved or gone" {
+  row = each("raw_a,a,x", "raw_a,note,x", "0,0raw_a,a,x", "0,0,0raw_a,a,x")
+  expect check("a,raw_a,x\n{row}\n", decisions.parse("x = a")) fails OtherColumns { line: 2 }
+}
+
+test "the same headings after a whole row are refused even if no needed column gets a whole name" {
+  log = each("a,x,t\n0,0,0x,t,a\n", "a,x,5,6\n0,0,0,05,6,a,x\n")
+  expect check(log, decisions.parse("x = a")) fails OtherColumns { line: 2 }
 }
 
 test "a number is never a name, even if it's a heading" {
