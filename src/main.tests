@@ -211,6 +211,21 @@ test "a log that's grown or saved again counts its old rows only for --recount" 
   })
 }
 
+test "a log that was added partway through a character keeps its old rows" with scenarios {
+  with_tool(() => {
+    log = "a,b,x,note\n0,0,0,\n1,0,1,\n0,1,1,\n0,0,0,20°C\n"
+    write_file("d.txt", "x = a or b\n")
+    write_file("rig.csv", log.bytes[..log.size - 3])
+    expect run_command("add d.txt rig.csv").exit_code == 0
+
+    write_file("d.txt", "x = a xor b\n")
+    write_file("rig.csv", log)
+    stdout = run_command("add d.txt rig.csv").stdout
+    expect stdout.contains("\n  Added before, lines 2-4: the rows of session 1\n")
+    expect stdout.ends_with("Covered 0 of 2 conditions.\n")
+  })
+}
+
 test "rows from earlier in the same command are old, and aren't listed again" with scenarios {
   with_tool(() => {
     write_file("d.txt", "trip = a\n")
