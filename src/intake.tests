@@ -1,5 +1,6 @@
 // Runs generated logs, and histories of sessions, edits and recounts. A history is judged by a
 // plain list of every row that was written.
+import csv
 import ./decisions
 import ./evidence_file
 import ./helpers { Check, Formula, Gauge, Law, Limit, State, changes }
@@ -333,6 +334,59 @@ test "a log that was added while it was being written counts only the rows finis
   second.add_session("log", log, [])
   unfinished = log[written + 1..].count("\n")
   expect report.after_adding(second).contains("Session 2, log: {unfinished} record")
+}
+
+// What a rig may write in a column that isn't read.
+type Note = nothing | plain | two_bytes | three_bytes | four_bytes | latin_1 | mark | quoted
+
+fn Note.bytes(self) -> List<u8> {
+  match self {
+    :nothing => []
+    :plain => copy " p q ".bytes
+    :two_bytes => copy "20 °".bytes
+    :three_bytes => copy "€€5".bytes
+    :four_bytes => copy "🔥".bytes
+    :latin_1 => concat(["r", [u8(0xe9)], "gl", [u8(0xe9)]])
+    :mark => copy "\u{feff}".bytes
+    :quoted => copy "\"°\"\"\r\n,\"".bytes
+  }
+}
+
+// The last of a log's lines that's old, if `earlier` was added before it.
+fn last_line_known(earlier: Ledger, log: [u8]) -> Size? {
+  var intake = Intake.new(earlier, decisions.parse("x = a"))
+  intake.add_session("log", log, []) catch csv.ParseError(_) { return none }
+  [:added(_, old_rows, _)] = intake.events else panic("a longer log is a new session")
+  old_rows?.lines.last else 1
+}
+
+test "at whatever byte a log was cut, its ended rows stay old and the rows to come are new" (
+  notes: [Note; 3],
+  has_crlf: Bool,
+  is_note_first: Bool,
+) {
+  // For each byte, the line that its row starts on.
+  var log = List<u8>(), lines = List<Size>()
+  for at, cells in ["a,x", "0,0", "1,1", "0,0"] {
+    note = if at == 0 { copy "note".bytes } else { notes[at - 1].bytes() }
+    line = log.count(byte => byte == '\n') + 1
+    log.append(if is_note_first { concat([note, ",", cells]) } else { concat([cells, ",", note]) })
+    log.extend(if has_crlf { "\r\n" } else { "\n" })
+    lines.grow_to(log.size, line)
+  }
+
+  for cut in "a,x,note\r\n".size..log.size {
+    // A log that's cut inside quotes is refused.
+    var first = Intake.new(Ledger.new(), decisions.parse("x = a"))
+    first.add_session("log", log[..cut], []) catch csv.ParseError(_) { continue }
+
+    above = lines.last_where(line => line < lines[cut]) else panic("the header has ended")
+    is_row_whole = lines.get(cut + if has_crlf { 2 } else { 1 }) != lines[cut]
+    for grown in [cut + 1, log.size] {
+      known = last_line_known(first.ledger, log[..grown]) else continue
+      expect known == lines[cut] or (known == above and not is_row_whole)
+    }
+  }
 }
 
 type Heading = a | b | c | x | y
