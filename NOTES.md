@@ -18,6 +18,7 @@ None.
 12. Moving a limit discards that decision's evidence, and no other's.
 13. A margin that's accepted never changes what's counted, covered or saved, or the exit code.
 14. Set points are never rounded, however many digits they need.
+15. At whatever byte an added log was cut, the rows above stay old.
 
 ## Other rules
 - An expression has changed if its names or its structure have, even if it means the same, as `b and a` does for `a and b`, or `a and (b and c)` for `a and b and c`. So has one in which a comparison's signal, operator or limit has, even if it's the same condition, as when a second `n2 <= 55` is rewritten as `not n2 > 55`. Spacing, comments, the spelling of operators and numbers, and parentheses that don't change the grouping don't count.
@@ -33,7 +34,7 @@ None.
 - A header that runs on from a whole row, and has just the same headings, is also judged as if it had a line of its own, so `0,0,0x,t,a` is refused under `a,x,t`.
 - A cell that ends with a needed first heading doesn't put it in place if that heading comes further along too, as in `0,0raw_a,a,x` under `a,raw_a,x` (rule 7). Nor does it in a row of the header's width, if the whole cell is another name.
 - A last row with no line ending counts as it stands, even if the rig was partway through its last cell, and is cited with the reading that the file had then.
-- If a session's last line had no ending, and a log continues it, that log has only grown. The rows above are old, and the row that was finished since is new.
+- If a session's last line had no ending, and a log continues it, even from inside a character, that log has only grown. The rows above are old, and the row that was finished since is new.
 - A contradiction doesn't spoil the records that agree with the expression. It stays in the report until the expression changes.
 - `report` doesn't open the session files, so a plausible record that's edited into the evidence file counts.
 - Discarded evidence doesn't come back when the expression is changed back. `--recount` rebuilds it from the session files.

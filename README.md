@@ -145,7 +145,7 @@ Each set point is checked against all of its line's comparisons of that signal, 
 - Which words are numbers, that they're compared exactly, and that a moved limit is a change to the expression while a respelled one isn't.
 - That a well-formed session is accepted, and that each one on the command line is read.
 - That joined logs are refused if a needed column has moved or been replaced, with both logs' columns in generated orders, and the first one cut at each byte of a row.
-- That a log's old rows are found after it has grown or been saved again. They're missed if it was first added partway through a character such as `°` (bug 2 in REVIEWS.md).
+- That a log's old rows are found after it has grown or been saved again. Generated logs are first added cut at each of their bytes, even inside a character such as `°`.
 - Which decisions are listed as not read.
 - The printed text, the exit codes, what's called newly covered, and that the pair which is cited is the first. Generated histories of sessions, grown logs, edits, moved limits and recounts are compared with a search of every row.
 - The numbers of records and of new cases, the rows that are listed as unreadable, and that no good row is listed. These are compared with a plain model.

@@ -10,6 +10,9 @@ import ./recording { LineRange, bare }
 const between_cells: u8 = 0xfe
 const after_row: u8 = 0xff
 
+// What the first bytes of a character are read as, if the log stops before the rest.
+const part_of_character = "\u{fffd}"
+
 // Fingerprints are saved, so if these bytes change, the sessions in them won't be recognized.
 fn write_plain_row(edit plain: List<u8>, row: [Text]) {
   for at, cell in row {
@@ -27,6 +30,23 @@ fn write_plain_row(edit plain: List<u8>, row: [Text]) {
 
 fn fingerprint_of(start: Sha256, rest: [u8]) -> Fingerprint {
   Fingerprint { size: start.size() + rest.size, sha256: codec.hex(start.digest_with(rest)) }
+}
+
+// How many bytes of a plain row an earlier session has, if it has all above and ends in this row.
+fn shared_size(above: Sha256, row: [u8], earlier: Fingerprint) -> Size? {
+  end = earlier.size - above.size()
+  if end <= row.size and fingerprint_of(above, row[..end]) == earlier { return end }
+
+  start = end - part_of_character.size
+  is_cut_character = 0 < start <= row.size
+    and may_start_long_character(row, start)
+    and fingerprint_of(above, concat([row[..start], part_of_character])) == earlier
+  if is_cut_character { start } else { none }
+}
+
+// Any cell may have begun with a byte-order mark, which a plain row leaves out.
+fn may_start_long_character(row: [u8], at: Size) -> Bool {
+  row[at - 1] == between_cells or row[at - 1] == after_row or row[at] is 0xc2..=0xf4
 }
 
 // The lines of a log that hold the rows of an earlier session.
@@ -63,16 +83,19 @@ pub fn recognize(text: Str, sessions: [Session]) -> (Fingerprint, OldRows?) {
     above.add(row)
     row.clear()
     write_plain_row(edit row, reader.row)
-    while waiting.last() is some((session, earlier)) and earlier.size <= above.size() + row.size {
-      shared = row[..earlier.size - above.size()]
-      stops_in_row = shared.size < row.size - 1
+    end = above.size() + row.size
+    for (session, earlier) in reverse waiting {
+      if earlier.size > end + part_of_character.size { break }
+
+      shared = shared_size(above, row, earlier) else continue
+      stops_in_row = shared < row.size - 1
       old_lines = if stops_in_row { lines_above } else { lines }
-      if old_lines is some(range) and fingerprint_of(above, shared) == earlier {
+      if old_lines is some(range) {
         matches.push(Match { rows: OldRows { session, lines: range }, stops_in_row })
       }
-
-      _ = waiting.pop()
     }
+
+    while waiting.last() is some((_, earlier)) and earlier.size <= end { _ = waiting.pop() }
   }
 
   // Until its line has ended, the last row may still grow.

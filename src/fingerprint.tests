@@ -57,3 +57,10 @@ test "a session that stops inside a row is only taken if it has the most whole r
   expect old_rows(["a,x\n0,0\n", "a,x\n0,0\n1,1\n0"], log) == (2, 2, 3)
   expect old_rows(["a,x\n0,0\n1,0"], log) is none
 }
+
+test "an unreadable last character is continued by one of several bytes, and not by any other" {
+  cut = "a,x\n0,0\n1,2\u{fffd}"
+  expect old_rows([cut], "a,x\n0,0\n1,2°") == (1, 2, 2)
+  expect old_rows([cut], "a,x\n0,0\n1,2\u{fffd}\n0,0\n") == (1, 2, 3)
+  expect old_rows([cut], "a,x\n0,0\n1,2{each("", "000", ",°")}\n") is none
+}
