@@ -1,6 +1,8 @@
 // These tests run the real main on a simulated machine.
+import sim
 import server/scenarios {
-  CommandResult, check_all_or_nothing, check_concurrent, read_file, run_command, write_file,
+  CommandResult, check_all_or_nothing, check_concurrent, read_file, run_command, start_command,
+  write_file,
 }
 
 fn with_tool(scene: fn()) {
@@ -610,6 +612,34 @@ test "two commands at once act as if one ran after the other" (
   second: Concurrent,
 ) with scenarios {
   with_tool(() => check_concurrent(first.arguments, second.arguments))
+}
+
+// By this file operation, an `add` has its turn, and others have to wait.
+const operation_in_turn = 14
+
+test "an add that waited its turn keeps the evidence for an expression that changed meanwhile"
+    with scenarios {
+  with_tool(() => {
+    write_file("d.txt", "x = a or b\n")
+    write_file("corrected.txt", "x = a xor b\n")
+    write_file("old.csv", "a,b,x\n1,0,1\n")
+    write_file("new.csv", "a,b,x\n1,1,0\n1,0,1\n0,1,1\n")
+    (first, waiting) = sim.pause_at_file_operation(
+      operation_in_turn,
+      1m,
+      () => run_command("add corrected.txt new.csv"),
+      _ => {
+        process = start_command("add d.txt old.csv")
+        expect process.wait_for_exit(5s) is none
+        write_file("d.txt", "x = a xor b\n")
+        process
+      },
+    )
+
+    expect first.stdout.ends_with("Covered 2 of 2 conditions.\n")
+    expect waiting?.wait_for_exit(1m) == 0
+    expect run_command("report d.txt").stdout.ends_with("Covered 2 of 2 conditions.\n")
+  })
 }
 
 test "a signal that's both bare and compared is a mistake in the decisions file" with scenarios {
