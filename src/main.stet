@@ -16,6 +16,12 @@ import ./second_header
 claim never uses files except [files.read, io.update]
 claim never uses io.update except [add]
 
+// A run that saves goes by the decisions that it read in its own turn. Any from before it may be
+// older than the evidence, and would discard what another run has saved.
+claim before take_in(defined: used) inside io.update {
+  any read_decisions returned latest { identical(latest, used) }
+}
+
 // Collects evidence, across rig sessions, that each input of a decision can change its outcome.
 data Options {
   evidence: cli.File?,  // where the evidence is kept (default: evidence.json)
