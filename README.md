@@ -82,7 +82,7 @@ Set points are never rounded. **A line has none if it would make another of the 
 A margin is any number above 0, and lasts for that run. Any other value or form is refused with exit code 2, and so is a signal that's given twice, or that no decision in the file compares.
 
 ## Commands
-- `add DECISIONS SESSION...` discards the evidence of each decision whose expression has changed, and adds the sessions. It skips a session that it has seen before, and the old rows of a log that has grown. To count those for a new or corrected decision, add `--recount NAME`, which is refused if no session file is named.
+- `add DECISIONS SESSION...` discards the evidence of each decision whose expression has changed, and adds the sessions. It skips a session that it has seen before, and the old rows of a log that has grown. To count those for a new or corrected decision, add `--recount NAME`, which is refused if no session file is named. Runs that share an evidence file take turns, and each goes by the decisions file as it is when its turn comes.
 - `report DECISIONS` prints each session's SHA-256, every cited pair, the contradictions and the suggestions. It changes nothing.
 
 The evidence is kept in evidence.json, or in the file that `--evidence` names. Keep the session files too, since the citations point into them.
@@ -129,6 +129,7 @@ The proofs start from the parsed expressions, and from the rows and line numbers
 - **Recounts.** `add --recount` never succeeds without having read a session file.
 - **Saving.** Evidence that's saved and loaded is exactly as it was, and in the same order. Loading never refuses it.
 - **A whole `add`.** The file that it saves still has every earlier session under the same number, and every record of each decision that didn't change. A decision that's left out of the decisions file is exactly as it was.
+- **Taking turns.** `add` goes by decisions that it read after its turn came.
 - **Suggestions.** Every suggested case is possible, and running a condition's suggested cases covers it, if they give the outcomes shown. If one possible case is enough, one is suggested. Where it takes two, that the search finds them is only tested. "No test can cover it" is only said if no records could ever cover it, and "it never changes the expression's outcome" only if that's so even of impossible cases. Working out a suggestion's cases can't panic, unless it runs out of stack.
 - **Margins.** `add` saves nothing unless its margins were accepted. That a margin never changes what's counted, covered or saved, or the exit code, is only tested.
 - `add` updates one file at most, and `report` writes none.

@@ -137,9 +137,6 @@ fn add(
 ) -> Output {
   claim io.update.calls.size <= 1
 
-  // A margin that's refused saves nothing.
-  claim before io.update(_, _) { margins.parse(arguments: margin_arguments) returned _ }
-
   // The exit code comes from `take_in`, which never sees a margin.
   claim if succeeds {
     any take_in returned taken { result.needs_attention == taken.has_rejections() }
@@ -155,14 +152,11 @@ fn add(
     fail Failure { message: "--recount needs the session files" }
   }
 
-  defined = read_decisions(decisions_file)
-  if recount.first_where(name => not defined.has(name)) is some(unknown) {
-    fail Failure { message: "--recount: {decisions_file.text()} has no decision named {unknown}" }
-  }
-
-  margins = read_margins(margin_arguments, defined)
-  var finished: Intake? = none
+  var finished: (Intake, Margins)? = none
   io.update(evidence_path, contents => {
+    // A margin that's refused saves nothing.
+    claim if succeeds { margins.parse(arguments: margin_arguments) returned _ }
+
     // The next run won't refuse the file.
     claim if succeeds {
       evidence_file.decode(result) never fails evidence_file.Damaged { .. }
@@ -172,22 +166,28 @@ fn add(
     claim if succeeds
         and decode_ledger(contents) returns before
         and evidence_file.decode(result) returns after {
-      loses_nothing(before, after, defined)
-        and after.defines(defined)
-        and any take_in returned taken { identical(after, taken.ledger) }
+      any read_decisions returned today {
+        loses_nothing(before, after, today) and after.defines(today)
+      } and any take_in returned taken { identical(after, taken.ledger) }
     }
 
+    defined = read_decisions(decisions_file)
+    if recount.first_where(name => not defined.has(name)) is some(unknown) {
+      fail Failure { message: "--recount: {decisions_file.text()} has no decision named {unknown}" }
+    }
+
+    accepted = read_margins(margin_arguments, defined)
     intake = take_in(decode_ledger(contents), defined, sessions, recount)
     proof evidence_file.reads_back(intake.ledger)
     encoded = evidence_file.encode(intake.ledger) catch e {
       fail Failure { message: "the evidence file disagrees with a session: {e.reason}" }
     }
 
-    finished = intake
+    finished = (intake, accepted)
     encoded.into_bytes()
   })
 
-  saved = finished else panic("an update that succeeds has called its closure")
+  (saved, margins) = finished else panic("an update that succeeds has called its closure")
   Output { text: report.after_adding(saved, margins), needs_attention: saved.has_rejections() }
 }
 
