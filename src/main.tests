@@ -1117,3 +1117,112 @@ test "a margin changes nothing that's saved or printed but the set points, nor t
     }
   })
 }
+
+test "a reading that was cut short is withdrawn, and a recount passes over it" with scenarios {
+  with_tool(() => {
+    write_file("d.txt", "x = n2 > 95\ny = a\n")
+    write_file("part.csv", "x,y,a,n2\n1,1,1,100\n0,0,0,10")
+    write_file("whole.csv", "x,y,a,n2\n1,1,1,100\n0,0,0,104\n")
+
+    expect run_command("add d.txt part.csv") == CommandResult {
+      stdout: """
+        Session 1, part.csv: 4 records counted, 4 new cases.
+
+        Newly covered:
+          x: n2>95
+            n2>95 -> 1  (session 1, part.csv:2, n2=100)
+            n2<=95 -> 0  (session 1, part.csv:3, n2=10)
+          y: a
+            a=1 -> 1  (session 1, part.csv:2)
+            a=0 -> 0  (session 1, part.csv:3)
+
+        Covered 2 of 2 conditions.
+
+        """,
+    }
+
+    expect run_command("add d.txt whole.csv") == CommandResult {
+      exit_code: 1,
+      stdout: """
+        Session 2, whole.csv: 1 record counted, 0 new cases.
+          Added before, line 2: the rows of session 1
+          Withdrawn, line 3: session 1 had this row cut short
+          Not counted, line 3: x contradicts its expression: n2>95 -> 0
+
+        Not covered:
+          x: n2>95
+            run n2<=95 -> 0  (as session 1, part.csv:2, but n2<=95)
+
+        Covered 1 of 2 conditions.
+
+        """,
+    }
+
+    expect run_command("add d.txt part.csv --recount x") == CommandResult {
+      stdout: """
+        Session 1 again, part.csv: 1 record counted, 0 new cases.
+
+        Not covered:
+          x: n2>95
+            run n2<=95 -> 0  (as session 1, part.csv:2, but n2<=95)
+
+        Covered 1 of 2 conditions.
+
+        """,
+    }
+
+    expect run_command("report d.txt") == CommandResult {
+      exit_code: 1,
+      stdout: """
+        Sessions:
+          1  part.csv  sha256:98c390acbfebe2e19f3c760f2d6b7f813ca6c2bddf525b6b4a2274b2e1888aa1
+          2  whole.csv  sha256:b08635a1f60b45e0cdf579ec3f5d818c8373a20b7fc8fbd509299297b063c783
+
+        Decisions:
+          x = n2 > 95
+          y = a
+
+        Covered:
+          y: a
+            a=1 -> 1  (session 1, part.csv:2)
+            a=0 -> 0  (session 1, part.csv:3)
+
+        Contradictions, which aren't counted:
+          x: n2>95 -> 0  (session 2, whole.csv:3, n2=104)
+
+        Not covered:
+          x: n2>95
+            run n2<=95 -> 0  (as session 1, part.csv:2, but n2<=95)
+
+        Covered 1 of 2 conditions.
+
+        """,
+    }
+  })
+}
+
+test "a contradiction that came from a cut reading is withdrawn too" with scenarios {
+  with_tool(() => {
+    write_file("d.txt", "x = n2 > 95\n")
+    write_file("part.csv", "x,n2\n1,10")
+    write_file("whole.csv", "x,n2\n\n1,104\n0,80\n")
+
+    expect run_command("add d.txt part.csv whole.csv") == CommandResult {
+      exit_code: 1,
+      stdout: """
+        Session 1, part.csv: 0 records counted, 0 new cases.
+          Not counted, line 2: x contradicts its expression: n2<=95 -> 1
+        Session 2, whole.csv: 2 records counted, 2 new cases.
+          Withdrawn, line 3: session 1 had this row cut short
+
+        Newly covered:
+          x: n2>95
+            n2>95 -> 1  (session 2, whole.csv:3, n2=104)
+            n2<=95 -> 0  (session 2, whole.csv:4, n2=80)
+
+        Covered 1 of 1 condition.
+
+        """,
+    }
+  })
+}
