@@ -526,3 +526,92 @@ test "with comparisons, what's cited and discarded matches a search of all the r
     ledger = evidence_file.decode(evidence_file.encode(intake.ledger))
   }
 }
+
+// One log, which is added again and again while the rig writes it.
+type Visit =
+  | after_more(bytes: Burst, has_empty_lines: Bool, absent: Decision?)
+  | recount(which: u8)
+  | recount_copy(which: u8, has_empty_lines: Bool, ends_last_line: Bool)
+
+type Burst = Int where 0 <= it <= 12
+
+// The first `size` bytes of that log, as they were saved.
+data Snapshot { size: Size, has_empty_lines: Bool, ends_last_line: Bool = false }
+
+fn Snapshot.text(self, log: Str) -> Text {
+  log[..@size].replace("\n", if @has_empty_lines { "\r\n\r\n" } else { "\n" })
+    + if @ends_last_line { "\n" } else { "" }
+}
+
+// The line on which this has the log's byte at `offset`.
+fn Snapshot.line_at(self, log: Str, offset: Size) -> Int {
+  Style { has_empty_lines: @has_empty_lines }.line_of(log[..offset].count("\n"))
+}
+
+fn records_in(ledger: Ledger) -> List<(Text, Record)> {
+  ledger.evidence.keys().flat_map(name => {
+    held = ledger.evidence[name]
+    (held.cases.values() + held.contradictions.values()).map(record => (copy name, record))
+  })
+}
+
+test "once a cut cell is finished, no record rests on it, and no other record is withdrawn" (
+  picks: [[u8; 4]; 3],
+  visits: List<Visit>,
+) {
+  (header, readers) = each(("x,y,a,n", "x"), ("x,y,n,a", "xy"), ("x,a,n,y", "y"))
+  var log = "{header}\n"
+  for row in picks {
+    log.add(
+      List
+          .filled_by(4, at => {
+            words = if header[2 * at] == 'n' { ["104", "960e-1", "8"] } else { ["01", "1.0", "0"] }
+            words[Int(row[at]) % 3]
+          })
+          .join(",")
+        + "\n"
+    )
+  }
+
+  defined = decisions.parse("x = n > 95 and a\ny = a")
+  var ledger = Ledger.new(), sessions = List<Snapshot>(), written: Size = header.size
+  for visit in visits {
+    if visit is :after_more(bytes, _, _) {
+      written = min(written + bytes, log.size)
+    } else if sessions.is_empty() {
+      continue
+    }
+
+    (snapshot, absent): (Snapshot, Decision?) = match visit {
+      :after_more(_, has_empty_lines, left_out) =>
+        (Snapshot { size: written, has_empty_lines }, left_out)
+      :recount(which) => (sessions[Int(which) % sessions.size], none)
+      :recount_copy(which, has_empty_lines, ends_last_line) =>
+        (Snapshot { ..sessions[Int(which) % sessions.size], has_empty_lines, ends_last_line }, none)
+    }
+
+    var intake = Intake.new(ledger, defined.filter((name, _) => absent?.name != name))
+    recount: List<Text> = if visit is :after_more(_, _, _) { [] } else { ["x", "y"] }
+    intake.add_session("log", snapshot.text(log), recount)
+    if intake.ledger.sessions.size > sessions.size { sessions.push(snapshot) }
+
+    (before, after) = (records_in(ledger), records_in(intake.ledger))
+    var notices = Map<Size, Text>()
+    for (decision, record) in before + after {
+      (session, cited) = (record.source.session, sessions[record.source.session - 1])
+      is_short = readers.contains(decision)
+        and record.source.line == cited.line_at(log, cited.size)
+        and cited.size < written
+        and log[cited.size] != '\n'
+      expect after.has((decision, record)) == not is_short
+      if is_short {
+        line = snapshot.line_at(log, cited.size)
+        notices[session] = "  Withdrawn, line {line}: session {session} had this row cut short"
+      }
+    }
+
+    expect report.after_adding(intake).lines().filter(line => line.contains("Withdrawn")).join("\n")
+      == notices.keys().sorted().map(session => copy notices[session]).join("\n")
+    ledger = evidence_file.decode(evidence_file.encode(intake.ledger))
+  }
+}
