@@ -4,10 +4,18 @@ part evidence_file_lemmas
 import json { Json }
 import ./evidence { Evidence, Record, RowLine, Source, Verdict }
 import ./expression { Expression }
-import ./ledger { Fingerprint, Ledger, Session }
+import ./ledger { Cell, Fingerprint, Ledger, Session }
 
 data Saved { sessions: List<SavedSession>, decisions: List<SavedDecision> }
-data SavedSession { name: Text, sha256: Text, fingerprint: Fingerprint? }
+
+// `cut_cells` is left out if there are none.
+data SavedSession {
+  name: Text,
+  sha256: Text,
+  fingerprint: Fingerprint?,
+  open_cell: Cell?,
+  cut_cells: List<Cell>?,
+}
 
 data SavedDecision {
   name: Text,
@@ -23,7 +31,13 @@ data SavedRecord { values: Text, readings: List<Text>?, outcome: Bool, session: 
 Saved is Json { is_saved = true }
 
 fn SavedSession.restored(self) -> Session {
-  Session { name: @name, sha256: @sha256, fingerprint: @fingerprint }
+  Session {
+    name: @name,
+    sha256: @sha256,
+    fingerprint: @fingerprint,
+    open_cell: @open_cell,
+    cut_cells: @cut_cells else [],
+  }
 }
 
 spec fn SavedRecord.describes(self, record: Record) -> Bool {
@@ -57,6 +71,8 @@ spec fn Saved.describes(self, ledger: Ledger) -> Bool {
     name: each.name,
     sha256: each.sha256,
     fingerprint: each.fingerprint,
+    open_cell: each.open_cell,
+    cut_cells: each.cut_cells else [],
   }) and describes_evidence(@decisions, ledger)
 }
 
@@ -102,6 +118,8 @@ fn saved_form(ledger: Ledger) -> Saved {
       name: each.name,
       sha256: each.sha256,
       fingerprint: each.fingerprint,
+      open_cell: each.open_cell,
+      cut_cells: if each.cut_cells.is_empty() { none } else { each.cut_cells },
     }),
     decisions: ledger.evidence.map((name, held) => SavedDecision {
       name,

@@ -19,6 +19,19 @@ test "a session's fingerprint is read, and written the same way" {
   expect encode(decode(saved)) == json.pretty(saved) + "\n"
 }
 
+// The sample, from a session whose last cell was found to be cut short.
+fn with_cut_cell(line: Size, column: Str) -> Text {
+  cell = `{"line":` + "{line}" + `,"column":"` + column + `"}`
+  sample.replace(`"aa"`, `"aa","open_cell":` + cell + `,"cut_cells":[` + cell + "]")
+}
+
+test "a session's open and cut cells are read, and written the same way" {
+  (saved, cell) = (with_cut_cell(3, "note"), Cell { line: 3, column: "note" })
+  ledger = decode(saved)
+  expect ledger.session(1).open_cell == cell and ledger.session(1).cut_cells == [cell]
+  expect encode(ledger) == json.pretty(saved) + "\n"
+}
+
 test "a ledger reads back, and cites the same pairs" (
   formula: Formula,
   rows: List<([Bool; 5], Bool)>,

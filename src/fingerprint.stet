@@ -3,7 +3,7 @@
 import codec
 import csv
 import sha256 { Sha256 }
-import ./ledger { Fingerprint, Session }
+import ./ledger { Cell, Fingerprint, Session }
 import ./recording { LineRange, bare }
 
 // UTF-8 has neither of these bytes, so no cell can pass for two.
@@ -66,18 +66,35 @@ fn longest_first(sessions: [Session]) -> List<(Size, Fingerprint)> {
   known.sorted_by(((_, fingerprint)) => -fingerprint.size)
 }
 
-// Returns a log's own fingerprint, and the rows at its start that one of `sessions` had.
-pub fn recognize(text: Str, sessions: [Session]) -> (Fingerprint, OldRows?) {
+// The line of a log that has more of an earlier session's open cell.
+pub data FinishedRow { session: Size, line: Size }
+
+pub data Recognized {
+  fingerprint: Fingerprint,
+  open_cell: Cell?,
+  old_rows: OldRows?,
+  finished: List<FinishedRow>,  // in the order of their sessions
+}
+
+// Returns what a log will be known by, and what it has in common with `sessions`.
+pub fn recognize(text: Str, sessions: [Session]) -> Recognized {
   var reader = csv.reader(text, ','), waiting = longest_first(sessions), matches = List<Match>()
   var above = Sha256.new(), row = List<u8>(), lines: LineRange? = none
+  var header = List<Text>(), is_full_row = false, is_last_line = false
+  var finished = List<FinishedRow>()
   while reader.next() {
     // But for its spaces and quotes, this line is empty.
-    if reader.row is [only] and bare(only).is_empty() { continue }
+    if reader.row is [only] and bare(only).is_empty() {
+      is_last_line = false
+      continue
+    }
 
     lines_above = lines
-    is_header = row.is_empty()
-    if not is_header {
+    if header.is_empty() {
+      header = reader.row
+    } else {
       lines = LineRange { first: lines?.first else reader.line, last: reader.line }
+      (is_full_row, is_last_line) = (reader.row.size == header.size, true)
     }
 
     above.add(row)
@@ -93,14 +110,29 @@ pub fn recognize(text: Str, sessions: [Session]) -> (Fingerprint, OldRows?) {
       if old_lines is some(range) {
         matches.push(Match { rows: OldRows { session, lines: range }, stops_in_row })
       }
+
+      if stops_in_row and is_full_row and sessions[session - 1].open_cell is not none {
+        finished.push(FinishedRow { session, line: reader.line })
+      }
     }
 
     while waiting.last() is some((_, earlier)) and earlier.size <= end { _ = waiting.pop() }
   }
 
   // Until its line has ended, the last row may still grow.
-  if not text[text.trim_end().size..].has('\n') { _ = row.pop() }
+  may_grow = not text[text.trim_end().size..].has('\n')
+  if may_grow { _ = row.pop() }
 
+  is_open = may_grow and is_last_line and is_full_row
   best = matches.min_by(each => (-each.rows.lines.last, each.stops_in_row, each.rows.session))
-  (fingerprint_of(above, row), best?.rows)
+  Recognized {
+    fingerprint: fingerprint_of(above, row),
+    open_cell: if is_open and lines is some(range) { last_cell(header, range.last) } else { none },
+    old_rows: best?.rows,
+    finished: finished.sorted_by(each => each.session),
+  }
+}
+
+fn last_cell(header: [Text], line: Size) -> Cell {
+  Cell { line, column: header[header.size - 1].trim() }
 }

@@ -1,14 +1,17 @@
+fn session_of(text: Str) -> Session {
+  Recognized { fingerprint, open_cell, .. } = recognize(text, [])
+  Session { name: "", sha256: "", fingerprint, open_cell }
+}
+
 // The session that `log` begins with, and its first and last old line.
 fn old_rows(earlier: [Str], log: Str) -> (Size, Size, Size)? {
-  sessions =
-    earlier.map(text => Session { name: "", sha256: "", fingerprint: recognize(text, []).0 })
-  found = try recognize(log, sessions).1
+  found = try recognize(log, earlier.map(text => session_of(text))).old_rows
   (found.session, found.lines.first, found.lines.last)
 }
 
 // Later versions have to give the same one. It's the SHA-256 of 61 fe 78 ff 30 fe 31 ff.
 test "a fingerprint is as it was when it was saved" {
-  expect recognize("a,x\n0,1\n", []).0 == Fingerprint {
+  expect recognize("a,x\n0,1\n", []).fingerprint == Fingerprint {
     size: 8,
     sha256: "c6fddb715f17610c82180151299c9208b964b5f29081fae20305389bbc07d496",
   }
@@ -63,4 +66,19 @@ test "an unreadable last character is continued by one of several bytes, and not
   expect old_rows([cut], "a,x\n0,0\n1,2°") == (1, 2, 2)
   expect old_rows([cut], "a,x\n0,0\n1,2\u{fffd}\n0,0\n") == (1, 2, 3)
   expect old_rows([cut], "a,x\n0,0\n1,2{each("", "000", ",°")}\n") is none
+}
+
+test "the last cell is open if its row has the header's width, and hasn't ended" {
+  expect recognize("x, n2 \n\n0,{each("", "10", "10 ", "\"1\n\"")}", []).open_cell
+    == Cell { line: 3, column: "n2" }
+  rest = each("", "\n0", "\n0,1,2", "\n0,10\n", "\n0,10\n ", "\n0,10\n\"\"", "\n0,10\n\u{feff}")
+  expect recognize("x,n2{rest}", []).open_cell is none
+}
+
+test "a log finishes each open cell that has grown in it, in a row of the header's width" {
+  sessions = ["0,10", "0,1", "0,10\n", "0", "1,10"].map(row => session_of("x,n2\n{row}"))
+  expect recognize("x,n2\n\n0,104", sessions).finished
+    == [FinishedRow { session: 1, line: 3 }, FinishedRow { session: 2, line: 3 }]
+  expect recognize("x,n2\n0,10 \n", sessions).finished == [FinishedRow { session: 2, line: 2 }]
+  expect recognize("x,n2\n0,{each("104,", "10x,n2", "204")}\n", sessions).finished.is_empty()
 }

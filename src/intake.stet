@@ -3,7 +3,7 @@ import codec
 import sha256
 import ./decisions { Decisions }
 import ./evidence { Record, contradicts }
-import ./fingerprint { OldRows, recognize }
+import ./fingerprint { OldRows, Recognized, recognize }
 import ./ledger { Discarded, Ledger, Session }
 import ./recorded { has_taken_in, is_in_rows, rows_of }
 import ./recording { Scope, Summary }
@@ -60,7 +60,7 @@ fn digest_of(contents: [u8]) -> Text { codec.hex(sha256.sha256(contents)) }
 
 // This is 0 if a log has no old rows.
 spec fn last_old_line(text: Str, sessions: [Session]) -> Int {
-  if recognize(text, sessions) returns found and found.1 is some(rows) {
+  if recognize(text, sessions) returns found and found.old_rows is some(rows) {
     rows.lines.last
   } else {
     0
@@ -82,9 +82,11 @@ pub fn Intake.add_session(edit self, name: Str, contents: [u8], recount: [Text])
 
   claim if succeeds {
     if earlier is none {
-      fingerprint = recognize(contents.utf8_lossy(), old @ledger.sessions).0
+      Recognized { fingerprint, open_cell, .. } =
+        recognize(contents.utf8_lossy(), old @ledger.sessions)
       @ledger.sessions
-        == old @ledger.sessions + [Session { name, sha256: digest_of(contents), fingerprint }]
+        == old @ledger.sessions
+          + [Session { name, sha256: digest_of(contents), fingerprint, open_cell }]
     } else {
       @ledger.sessions == old @ledger.sessions
     }
@@ -137,8 +139,8 @@ pub fn Intake.add_session(edit self, name: Str, contents: [u8], recount: [Text])
   if not recording.has_outcome_column(text, @decisions) { fail NoOutcomeColumn {} }
   second_header.check(text, @decisions)
 
-  (fingerprint, old_rows) = recognize(text, @ledger.sessions)
-  session = @ledger.add_session(Session { name, sha256: digest, fingerprint })
+  Recognized { fingerprint, open_cell, old_rows, .. } = recognize(text, @ledger.sessions)
+  session = @ledger.add_session(Session { name, sha256: digest, fingerprint, open_cell })
   scope = Scope { last_old_line: old_rows?.lines.last else 0, recount }
   summary = recording.add_records(edit @ledger, @decisions, session, text, scope)
   @events.push(:added(session, old_rows, summary))

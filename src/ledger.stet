@@ -4,7 +4,16 @@ import ./evidence { Evidence, Record, Verdict }
 
 // A session is known by its contents, since a rig may write every log to the same name. One that
 // was saved before there were fingerprints is known by its bytes alone.
-pub data Session { name: Text, sha256: Text, fingerprint: Fingerprint? = none }
+pub data Session {
+  name: Text,
+  sha256: Text,
+  fingerprint: Fingerprint? = none,
+  open_cell: Cell? = none,     // its last, if the rig may still have been writing that
+  cut_cells: List<Cell> = [],  // those that another log has shown to be cut short
+}
+
+// `column` is the cell's heading.
+pub data Cell { line: Size, column: Text }
 
 // The size and the hash of a session's cells, as fingerprint.stet writes them out.
 pub data Fingerprint { size: Size, sha256: Text }
