@@ -155,6 +155,25 @@ pub fn Evidence.add(edit self, record: Record) -> Verdict {
   :new_case
 }
 
+// Removes the case or the contradiction that came from `source`, and says whether there was one.
+pub fn Evidence.withdraw(edit self, source: Source) -> Bool {
+  claim @expression == old @expression
+  claim every record: Record {
+    @holds(record) == ((old self).holds(record) and record.source != source)
+  }
+
+  claim result == any record: Record { (old self).holds(record) and record.source == source }
+  claim result or identical(self, old self)
+
+  is_cited = @cases.any((_, record) => record.source == source)
+    or @contradictions.any((_, record) => record.source == source)
+  if not is_cited { return false }
+
+  @cases.retain((_, record) => record.source != source)
+  @contradictions.retain((_, record) => record.source != source)
+  true
+}
+
 pub spec fn differ_only_in(first: [Bool], second: [Bool], input: Int) -> Bool {
   first.size == second.size
     and 0 <= input < first.size

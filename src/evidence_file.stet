@@ -4,7 +4,7 @@ part evidence_file_lemmas
 import json { Json }
 import ./evidence { Evidence, Record, RowLine, Source, Verdict }
 import ./expression { Expression }
-import ./ledger { Cell, Fingerprint, Ledger, Session }
+import ./ledger { Cell, Fingerprint, Ledger, Session, reads_cut_cell }
 
 data Saved { sessions: List<SavedSession>, decisions: List<SavedDecision> }
 
@@ -232,8 +232,9 @@ spec fn SavedDecision.is_from(self, original: Ledger) -> Bool {
 
 spec fn can_restore(
   saved: SavedRecord,
+  decision: Text,
   held: Evidence,
-  session_count: Int,
+  sessions: [Session],
   expected: Verdict,
 ) -> Bool {
   opaque
@@ -242,7 +243,8 @@ spec fn can_restore(
     saved.describes(record)
       and record.values.size == held.expression.inputs.size
       and record.follows_readings(held.expression.inputs)
-      and 1 <= record.source.session <= session_count
+      and 1 <= record.source.session <= sessions.size
+      and not reads_cut_cell(sessions, decision, held.expression.inputs, record.source)
       and held.verdict_on(record) == expected
       and not held.knows(record)
   }
@@ -267,7 +269,7 @@ fn restore_decision(edit ledger: Ledger, decision: SavedDecision) {
 
     prove every original: Ledger {
       if decision.is_from(original) {
-        can_restore(record, ledger.evidence[name], original.sessions.size, :new_case)
+        can_restore(record, name, ledger.evidence[name], original.sessions, :new_case)
       }
     } by {
       next_can_be_restored(decision, original, ledger.evidence[name], at, :new_case)
@@ -290,7 +292,7 @@ fn restore_decision(edit ledger: Ledger, decision: SavedDecision) {
 
     prove every original: Ledger {
       if decision.is_from(original) {
-        can_restore(record, ledger.evidence[name], original.sessions.size, :contradiction)
+        can_restore(record, name, ledger.evidence[name], original.sessions, :contradiction)
       }
     } by {
       next_can_be_restored(decision, original, ledger.evidence[name], at, :contradiction)
@@ -320,7 +322,7 @@ fn restore(edit ledger: Ledger, decision: Text, saved: SavedRecord, expected: Ve
       and identical(now.cases, before.cases)
   }
 
-  claim if can_restore(saved, before, old ledger.sessions.size, expected) { succeeds }
+  claim if can_restore(saved, decision, before, old ledger.sessions, expected) { succeeds }
 
   line = RowLine.of(saved.line) else fail Damaged {
     reason: "{decision}: line {saved.line} of session {saved.session} can't hold a record",
@@ -336,6 +338,7 @@ fn restore(edit ledger: Ledger, decision: Text, saved: SavedRecord, expected: Ve
   is_well_formed = record.fits(ledger.evidence[decision].expression.inputs)
     and saved.values.bytes.all(digit => digit is '0' | '1')
     and 1 <= saved.session <= ledger.sessions.size
+    and not ledger.is_cut_short(decision, record.source)
 
   // Unlike a case, a contradiction gets the same verdict the second time, and would be dropped.
   is_repeat =

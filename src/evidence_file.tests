@@ -32,6 +32,10 @@ test "a session's open and cut cells are read, and written the same way" {
   expect encode(ledger) == json.pretty(saved) + "\n"
 }
 
+test "a record that read a cut cell is refused" {
+  expect decode(with_cut_cell(each(2, 3), each("a", "x"))) fails Damaged { .. }
+}
+
 test "a ledger reads back, and cites the same pairs" (
   formula: Formula,
   rows: List<([Bool; 5], Bool)>,

@@ -37,7 +37,7 @@ proof fn next_can_be_restored(
   require expected is not :known_case, at < saved.size, describes_each(saved[..at], done.values())
   require decision.is_from(original), held.expression.text == decision.expression.trim()
 
-  claim can_restore(saved[at], held, original.sessions.size, expected)
+  claim can_restore(saved[at], decision.name, held, original.sessions, expected)
 
   whole = original.evidence[decision.name]
   all = if is_case { whole.cases } else { whole.contradictions }

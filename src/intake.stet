@@ -2,15 +2,15 @@
 import codec
 import sha256
 import ./decisions { Decisions }
-import ./evidence { Record, contradicts }
-import ./fingerprint { OldRows, Recognized, recognize }
-import ./ledger { Discarded, Ledger, Session }
+import ./evidence { Pair, Record, contradicts }
+import ./fingerprint { FinishedRow, OldRows, Recognized, recognize }
+import ./ledger { Discarded, Ledger, Session, reads_cut_cell }
 import ./recorded { has_taken_in, is_in_rows, rows_of }
 import ./recording { Scope, Summary }
 import ./second_header
 
 pub type Event =
-  | added(session: Size, OldRows?, Summary)
+  | added(session: Size, OldRows?, withdrawn: List<FinishedRow>, Summary)
   | recounted(session: Size, Summary)
   | already_added(name: Text, session: Size)
 
@@ -19,19 +19,20 @@ pub type Intake {
   pub readonly ledger: Ledger,
   pub readonly discarded: List<Discarded>,
   pub readonly events: List<Event> = [],
-  pub readonly covered_before: Set<(Text, Size)>,  // a decision's name, and an input's position
+  pub readonly covered_before: Map<(Text, Size), Pair>,  // by decision and input's position
 }
   // Records are only judged by today's expressions.
   claim @ledger.defines(@decisions)
-  // Once the changed decisions have been discarded, nothing loses or alters a record.
+  // Once the changed decisions have been discarded, nothing alters a record, or loses one that
+  // wasn't cut short.
   claim every method { @continues(old self) }
 
 pub spec fn Intake.continues(self, before: Intake) -> Bool {
-  @ledger.extends(before.ledger)
+  @ledger.evidence.keys() == before.ledger.evidence.keys()
     and every name, held in before.ledger.evidence {
-      @decisions.has(name) or identical(@ledger.evidence[name], held)
+      @ledger.keeps(name, held) and (@decisions.has(name) or @ledger.keeps_only(name, held))
     }
-    and before.ledger.sessions.is_prefix_of(@ledger.sessions)
+    and @ledger.keeps_sessions(before.ledger)
     and identical(@decisions, before.decisions)
     and @discarded == before.discarded
     and identical(@covered_before, before.covered_before)
@@ -44,10 +45,10 @@ pub fn Intake.new(take ledger: Ledger, take decisions: Decisions) -> Intake {
   claim result.discarded == ledger.discards(decisions)
 
   discarded = ledger.define(decisions)
-  var covered_before = Set<(Text, Size)>()
+  var covered_before = Map<(Text, Size), Pair>()
   for name, _ in decisions {
     for input, pair in ledger.evidence[name].pairs() {
-      if pair is not none { covered_before.add((name, input)) }
+      if pair is some(cited) { covered_before[(name, input)] = cited }
     }
   }
 
@@ -67,6 +68,32 @@ spec fn last_old_line(text: Str, sessions: [Session]) -> Int {
   }
 }
 
+// Whether each session in `finished` has its open cell marked as cut, and the others are as before.
+spec fn has_cut_just(now: [Session], before: [Session], finished: [FinishedRow]) -> Bool {
+  before.size <= now.size and every at, session in before {
+    if any row in finished { row.session == at + 1 } {
+      session.open_cell is some(cell) and now[at].cut_cells.has(cell)
+    } else {
+      now[at] == session
+    }
+  }
+}
+
+// Returns those of the rows that had a record to withdraw.
+fn withdraw_all(edit ledger: Ledger, finished: [FinishedRow]) -> List<FinishedRow> {
+  claim ledger.sessions.size == old ledger.sessions.size and ledger.keeps_sessions(old ledger)
+  claim has_cut_just(ledger.sessions, old ledger.sessions, finished)
+  claim ledger.evidence.keys() == (old ledger.evidence).keys()
+  claim every name, held in old ledger.evidence { ledger.keeps_only(name, held) }
+
+  var withdrawn = List<FinishedRow>()
+  for row in finished {
+    if ledger.withdraw(row.session) { withdrawn.push(row) }
+  }
+
+  withdrawn
+}
+
 // A row that's been added, in this file or another, is only read again for the decisions named in
 // `recount`, or it would become evidence for an expression that was written after it was recorded.
 // If this fails, the ledger mustn't be saved.
@@ -82,11 +109,12 @@ pub fn Intake.add_session(edit self, name: Str, contents: [u8], recount: [Text])
 
   claim if succeeds {
     if earlier is none {
-      Recognized { fingerprint, open_cell, .. } =
+      Recognized { fingerprint, open_cell, finished, .. } =
         recognize(contents.utf8_lossy(), old @ledger.sessions)
-      @ledger.sessions
-        == old @ledger.sessions
-          + [Session { name, sha256: digest_of(contents), fingerprint, open_cell }]
+      @ledger.sessions.size == number
+        and @ledger.sessions[number - 1]
+          == Session { name, sha256: digest_of(contents), fingerprint, open_cell }
+        and has_cut_just(@ledger.sessions, old @ledger.sessions, finished)
     } else {
       @ledger.sessions == old @ledger.sessions
     }
@@ -94,15 +122,23 @@ pub fn Intake.add_session(edit self, name: Str, contents: [u8], recount: [Text])
 
   // Each decision that the session is read for gains just its own records, under that session's
   // number, and none from an old row unless it's recounted. Every other decision's evidence is left
-  // as it was.
+  // as it was, but for what's withdrawn.
   claim every decision, held in old @ledger.evidence {
     if @decisions.has(decision) and (earlier is none or recount.has(decision)) {
       if succeeds {
         after_line = if recount.has(decision) { 0 } else { old_line }
-        has_taken_in(@ledger.evidence[decision], held, decision, number, rows, after_line)
+        has_taken_in(
+          @ledger.evidence[decision],
+          held,
+          decision,
+          number,
+          rows,
+          after_line,
+          @ledger.sessions,
+        )
       }
     } else {
-      identical(@ledger.evidence[decision], held)
+      @ledger.keeps_only(decision, held)
     }
   }
 
@@ -112,8 +148,10 @@ pub fn Intake.add_session(edit self, name: Str, contents: [u8], recount: [Text])
       if succeeds
           and ((earlier is none and record.source.line > old_line) or recount.has(decision))
           and is_in_rows(rows, decision, expression.inputs, record)
+          and not reads_cut_cell(@ledger.sessions, decision, expression.inputs, record.source)
+          and record.source.session == number
           and contradicts(record, expression) {
-        @events.last() is some(:added(_, _, summary) | :recounted(_, summary))
+        @events.last() is some(:added(_, _, _, summary) | :recounted(_, summary))
           and summary.reports(decision, record)
           and @has_rejections()
       }
@@ -139,16 +177,17 @@ pub fn Intake.add_session(edit self, name: Str, contents: [u8], recount: [Text])
   if not recording.has_outcome_column(text, @decisions) { fail NoOutcomeColumn {} }
   second_header.check(text, @decisions)
 
-  Recognized { fingerprint, open_cell, old_rows, .. } = recognize(text, @ledger.sessions)
+  Recognized { fingerprint, open_cell, old_rows, finished } = recognize(text, @ledger.sessions)
+  withdrawn = withdraw_all(edit @ledger, finished)
   session = @ledger.add_session(Session { name, sha256: digest, fingerprint, open_cell })
   scope = Scope { last_old_line: old_rows?.lines.last else 0, recount }
   summary = recording.add_records(edit @ledger, @decisions, session, text, scope)
-  @events.push(:added(session, old_rows, summary))
+  @events.push(:added(session, old_rows, withdrawn, summary))
 }
 
 pub fn Intake.has_rejections(self) -> Bool {
   @events.any(event => match event {
-    :added(_, _, summary) | :recounted(_, summary) => not summary.rejected.is_empty()
+    :added(_, _, _, summary) | :recounted(_, summary) => not summary.rejected.is_empty()
     :already_added(_, _) => false
   })
 }

@@ -356,7 +356,7 @@ fn Note.bytes(self) -> List<u8> {
 fn last_line_known(earlier: Ledger, log: [u8]) -> Size? {
   var intake = Intake.new(earlier, decisions.parse("x = a"))
   intake.add_session("log", log, []) catch csv.ParseError(_) { return none }
-  [:added(_, old_rows, _)] = intake.events else panic("a longer log is a new session")
+  [:added(_, old_rows, _, _)] = intake.events else panic("a longer log is a new session")
   old_rows?.lines.last else 1
 }
 

@@ -1,6 +1,7 @@
 // All that's remembered between runs: the sessions, and each decision's evidence.
 import ./decisions { Decisions }
-import ./evidence { Evidence, Record, Verdict }
+import ./evidence { Evidence, Record, RowLine, Source, Verdict }
+import ./expression { Input }
 
 // A session is known by its contents, since a rig may write every log to the same name. One that
 // was saved before there were fingerprints is known by its bytes alone.
@@ -13,7 +14,33 @@ pub data Session {
 }
 
 // `column` is the cell's heading.
-pub data Cell { line: Size, column: Text }
+pub data Cell { line: RowLine, column: Text }
+
+fn Cell.is_read_by(self, decision: Text, inputs: [Input]) -> Bool {
+  @column == decision or inputs.any(input => input.signal == @column)
+}
+
+// Whether a decision's record from `source` would read a cell that was cut short.
+pub spec fn reads_cut_cell(
+  sessions: [Session],
+  decision: Text,
+  inputs: [Input],
+  source: Source,
+) -> Bool {
+  sessions.get(source.session - 1) is some(session) and any cell in session.cut_cells {
+    cell.line == source.line
+      and (cell.column == decision or any input in inputs { input.signal == cell.column })
+  }
+}
+
+// Whether this is `before`, whose open cell may since have been found to be cut short.
+pub spec fn Session.continues(self, before: Session) -> Bool {
+  self == before
+    or (before.open_cell is some(cell)
+      and not before.cut_cells.has(cell)
+      and @cut_cells == before.cut_cells + [cell]
+      and self == Session { ..before, cut_cells: @cut_cells })
+}
 
 // The size and the hash of a session's cells, as fingerprint.stet writes them out.
 pub data Fingerprint { size: Size, sha256: Text }
@@ -26,6 +53,14 @@ pub type Ledger {
   claim every _, held in @evidence {
     every record: Record {
       if held.holds(record) { 1 <= record.source.session <= @sessions.size }
+    }
+  }
+  // No record rests on a value that's known to have been cut short.
+  claim every name, held in @evidence {
+    every record: Record {
+      if held.holds(record) {
+        not reads_cut_cell(@sessions, name, held.expression.inputs, record.source)
+      }
     }
   }
 
@@ -159,6 +194,12 @@ pub spec fn Ledger.differs_only_in(self, before: Ledger, decision: Text) -> Bool
 pub fn Ledger.add_record(edit self, decision: Text, record: Record) -> Verdict {
   require @evidence.has(decision), 1 <= record.source.session <= @sessions.size
   proved require record.follows_readings(@evidence[decision].expression.inputs)
+  proved require not reads_cut_cell(
+    @sessions,
+    decision,
+    @evidence[decision].expression.inputs,
+    record.source,
+  )
   claim result == (old @evidence)[decision].verdict_on(record)
 
   // The record reaches its own decision's evidence, and nothing else changes.
@@ -166,4 +207,71 @@ pub fn Ledger.add_record(edit self, decision: Text, record: Record) -> Verdict {
   claim @evidence[decision].is_after_adding((old @evidence)[decision], record)
 
   @evidence[decision].add(record)
+}
+
+pub fn Ledger.is_cut_short(self, decision: Text, source: Source) -> Bool {
+  proved require @evidence.has(decision)
+  claim result == reads_cut_cell(@sessions, decision, @evidence[decision].expression.inputs, source)
+
+  @session(source.session).cut_cells.any(cell => {
+    cell.line == source.line and cell.is_read_by(decision, @evidence[decision].expression.inputs)
+  })
+}
+
+// Whether every session of `before` is here, under the number that it's cited by.
+pub spec fn Ledger.keeps_sessions(self, before: Ledger) -> Bool {
+  before.sessions.size <= @sessions.size
+    and every at, session in before.sessions { @sessions[at].continues(session) }
+}
+
+// Whether `decision` still has each record of `held`, unless that read a cell that was cut short.
+pub spec fn Ledger.keeps(self, decision: Text, held: Evidence) -> Bool {
+  @evidence.get(decision) is some(now)
+    and now.expression == held.expression
+    and every record: Record {
+      if held.holds(record) {
+        now.holds(record)
+          or reads_cut_cell(@sessions, decision, held.expression.inputs, record.source)
+      }
+    }
+}
+
+// The same, and it has gained none. If it has lost none either, it's exactly as it was.
+pub spec fn Ledger.keeps_only(self, decision: Text, held: Evidence) -> Bool {
+  @keeps(decision, held)
+    and @evidence.get(decision) is some(now)
+    and every record: Record { held.holds(record) or not now.holds(record) }
+    and (identical(now, held)
+      or any record: Record { held.holds(record) and not now.holds(record) })
+}
+
+// Notes that a session's open cell was cut short, and withdraws the records that read it, even
+// those of absent decisions. Returns whether there were any.
+pub fn Ledger.withdraw(edit self, session: Size) -> Bool {
+  require 1 <= session <= @sessions.size
+  claim @sessions.size == old @sessions.size and @keeps_sessions(old self)
+  claim every at, each in @sessions {
+    if at == session - 1 {
+      each.open_cell is some(cell) and each.cut_cells.has(cell)
+    } else {
+      each == (old @sessions)[at]
+    }
+  }
+
+  claim @evidence.keys() == (old @evidence).keys()
+  claim every name, held in old @evidence { @keeps_only(name, held) }
+
+  cell = @sessions[session - 1].open_cell else panic("only an open cell can be finished")
+  if @sessions[session - 1].cut_cells.has(cell) { return false }
+
+  var has_withdrawn = false
+  for name in @evidence.keys() {
+    if cell.is_read_by(name, @evidence[name].expression.inputs)
+        and @evidence[name].withdraw(Source { session, line: cell.line }) {
+      has_withdrawn = true
+    }
+  }
+
+  @sessions[session - 1].cut_cells.push(cell)
+  has_withdrawn
 }

@@ -88,15 +88,15 @@ fn add_session(edit intake: Intake, file: cli.File, recount: [Text]) {
   }
 }
 
-// Whether a run with these decisions, that found `before`, may save `after`. Only a decision that
-// has changed can lose a record, and each session keeps the number that it's cited by.
+// Whether a run with these decisions, that found `before`, may save `after`. A record is only
+// lost if its decision has changed or it was cut short, and each session keeps its number.
 spec fn loses_nothing(before: Ledger, after: Ledger, defined: Decisions) -> Bool {
-  before.sessions.is_prefix_of(after.sessions) and every name, held in before.evidence {
-    after.evidence.get(name) is some(now)
+  after.keeps_sessions(before) and every name, held in before.evidence {
+    after.evidence.has(name)
       and if defined.has(name) {
-        is_changed(defined, name, held) or now.extends(held)
+        is_changed(defined, name, held) or after.keeps(name, held)
       } else {
-        identical(now, held)
+        after.keeps_only(name, held)
       }
   }
 }

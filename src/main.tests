@@ -1226,3 +1226,44 @@ test "a contradiction that came from a cut reading is withdrawn too" with scenar
     }
   })
 }
+
+test "a condition is newly covered if its pair is withdrawn and it ends with another"
+    with scenarios {
+  with_tool(() => {
+    write_file("d.txt", "x = n2 > 95\ny = a\nz = a\n")
+    write_file("part.csv", "x,y,a,n2\n1,1,1,100\n0,0,0,8")
+    write_file("whole.csv", "x,y,a,n2\n1,1,1,100\n0,0,0,80\n")
+    expect run_command("add d.txt part.csv").exit_code == 0
+    result = run_command("add d.txt whole.csv")
+    expect result.exit_code == 0
+    expect result.stdout.starts_with("""
+      Session 2, whole.csv: 2 records counted, 1 new case.
+        Added before, line 2: the rows of session 1
+        Withdrawn, line 3: session 1 had this row cut short
+        Not read: z has a column for each input, but none for its outcome
+
+      Newly covered:
+        x: n2>95
+          n2>95 -> 1  (session 1, part.csv:2, n2=100)
+          n2<=95 -> 0  (session 2, whole.csv:3, n2=80)
+
+      Not covered:
+      """)
+  })
+}
+
+test "a recount passes over a cut cell even if there was no record to withdraw" with scenarios {
+  with_tool(() => {
+    write_file("old.txt", "x = n2 > 5\n")
+    write_file("new.txt", "x = n2 > 95\n")
+    write_file("part.csv", "x,n2\n1,{each("", "10")}")
+    write_file("whole.csv", "x,n2\n1,104\n")
+    _ = run_command("add old.txt part.csv")
+    expect not run_command("add new.txt whole.csv").stdout.contains("Withdrawn")
+    result = run_command("add new.txt part.csv --recount x")
+    expect result.exit_code == 0
+    expect result.stdout.starts_with(
+      "Session 1 again, part.csv: 0 records counted, 0 new cases.\n\n"
+    )
+  })
+}

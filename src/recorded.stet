@@ -3,6 +3,7 @@
 import csv
 import ./evidence { Evidence, Record, Source }
 import ./expression { Input, compared_in }
+import ./ledger { Session, reads_cut_cell }
 import ./number { parse_number }
 
 pub data Row { line: Size, cells: List<Text> }
@@ -133,7 +134,7 @@ proof fn one_more_row(rows: [Row], row: Row, decision: Text, inputs: [Input], re
 }
 
 // Whether `now` is `before` with just the records that these rows have for `decision`, on the
-// lines after `after_line`.
+// lines after `after_line`. That leaves aside those that read a cut cell, which no ledger holds.
 pub spec fn has_taken_in(
   now: Evidence,
   before: Evidence,
@@ -141,15 +142,17 @@ pub spec fn has_taken_in(
   session: Int,
   rows: [Row],
   after_line: Int,
+  sessions: [Session],
 ) -> Bool {
   every record: Record {
-    if record.source.session == session
-        and record.source.line > after_line
-        and is_in_rows(rows, decision, before.expression.inputs, record) {
-      now.knows(record)
-    } else {
-      now.holds(record) == before.holds(record)
-    }
+    reads_cut_cell(sessions, decision, before.expression.inputs, record.source)
+      or if record.source.session == session
+          and record.source.line > after_line
+          and is_in_rows(rows, decision, before.expression.inputs, record) {
+            now.knows(record)
+          } else {
+            now.holds(record) == before.holds(record)
+          }
   }
 }
 
@@ -161,13 +164,15 @@ pub spec fn has_taken_in_row(
   header: [Text],
   cells: [Text],
   source: Source,
+  sessions: [Session],
 ) -> Bool {
   every record: Record {
-    if record.source == source
-        and is_in_cells(header, cells, decision, before.expression.inputs, record) {
-      now.knows(record)
-    } else {
-      now.holds(record) == before.holds(record)
-    }
+    reads_cut_cell(sessions, decision, before.expression.inputs, record.source)
+      or if record.source == source
+          and is_in_cells(header, cells, decision, before.expression.inputs, record) {
+            now.knows(record)
+          } else {
+            now.holds(record) == before.holds(record)
+          }
   }
 }

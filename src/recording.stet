@@ -3,7 +3,7 @@ import csv
 import ./decisions { Decisions }
 import ./evidence { Record, Source, contradicts }
 import ./expression { Expression, Input, compared_in, compared_signals }
-import ./ledger { Ledger }
+import ./ledger { Ledger, Session, reads_cut_cell }
 import ./number { parse_number }
 import ./recorded {
   Row, has_taken_in, has_taken_in_row, column_of, is_in_cells, is_in_rows, logged_follows_readings,
@@ -68,12 +68,16 @@ spec fn Summary.extends(self, before: Summary) -> Bool {
 pub spec fn Summary.reports_contradictions(
   self,
   decisions: Decisions,
+  session: Size,
   rows: [Row],
   scope: Scope,
+  sessions: [Session],
 ) -> Bool {
   every name, expression in decisions {
     every record: Record {
-      if record.source.line > scope.after_line(name)
+      if record.source.session == session
+          and record.source.line > scope.after_line(name)
+          and not reads_cut_cell(sessions, name, expression.inputs, record.source)
           and is_in_rows(rows, name, expression.inputs, record)
           and contradicts(record, expression) {
         @reports(name, record)
@@ -89,10 +93,11 @@ spec fn Summary.reports_row(
   expression: Expression,
   header: [Text],
   row: [Text],
-  line: Size,
+  source: Source,
+  sessions: [Session],
 ) -> Bool {
-  every record: Record {
-    if record.source.line == line
+  reads_cut_cell(sessions, decision, expression.inputs, source) or every record: Record {
+    if record.source == source
         and is_in_cells(header, row, decision, expression.inputs, record)
         and contradicts(record, expression) {
       @reports(decision, record)
@@ -304,12 +309,13 @@ pub fn add_records(
         session,
         rows_of(text),
         scope.after_line(name),
+        ledger.sessions,
       )
     }
   }
 
   claim if succeeds {
-    result.reports_contradictions(decisions, rows_of(text), scope)
+    result.reports_contradictions(decisions, session, rows_of(text), scope, ledger.sessions)
   }
 
   var reader = csv.reader(text, ',')
@@ -325,13 +331,21 @@ pub fn add_records(
     invariant ledger.extends(old ledger) and ledger.sessions == old ledger.sessions
     invariant every name, held in old ledger.evidence {
       if decisions.has(name) {
-        has_taken_in(ledger.evidence[name], held, name, session, done, scope.after_line(name))
+        has_taken_in(
+          ledger.evidence[name],
+          held,
+          name,
+          session,
+          done,
+          scope.after_line(name),
+          ledger.sessions,
+        )
       } else {
         identical(ledger.evidence[name], held)
       }
     }
 
-    invariant summary.reports_contradictions(decisions, done, scope)
+    invariant summary.reports_contradictions(decisions, session, done, scope, ledger.sessions)
 
     spec done = done + [Row { line: reader.line, cells: reader.row }]
     source = Source { session, line: reader.line }
@@ -341,7 +355,15 @@ pub fn add_records(
     // A decision with no layout has no record in any row, so it has taken this one in too.
     prove every name, held in before.evidence {
       if decisions.has(name) and source.line > scope.after_line(name) {
-        has_taken_in_row(ledger.evidence[name], held, name, header, reader.row, source)
+        has_taken_in_row(
+          ledger.evidence[name],
+          held,
+          name,
+          header,
+          reader.row,
+          source,
+          ledger.sessions,
+        )
       } else {
         identical(ledger.evidence[name], held)
       }
@@ -349,7 +371,7 @@ pub fn add_records(
 
     prove every name, expression in decisions {
       if source.line > scope.after_line(name) {
-        summary.reports_row(name, expression, header, reader.row, source.line)
+        summary.reports_row(name, expression, header, reader.row, source, ledger.sessions)
       }
     } by {
       prove before.evidence.get(name) is some(held)
@@ -380,7 +402,7 @@ fn add_row(
   claim ledger.extends(old ledger) and ledger.sessions == old ledger.sessions
   claim every name, held in old ledger.evidence {
     if layouts.any(layout => layout.decision == name) and scope.includes(name, source.line) {
-      has_taken_in_row(ledger.evidence[name], held, name, header, row, source)
+      has_taken_in_row(ledger.evidence[name], held, name, header, row, source, ledger.sessions)
     } else {
       identical(ledger.evidence[name], held)
     }
@@ -389,7 +411,7 @@ fn add_row(
   claim summary.extends(old summary)
   claim every name, held in old ledger.evidence {
     if layouts.any(layout => layout.decision == name) and scope.includes(name, source.line) {
-      summary.reports_row(name, held.expression, header, row, source.line)
+      summary.reports_row(name, held.expression, header, row, source, ledger.sessions)
     }
   }
 
@@ -399,7 +421,7 @@ fn add_row(
     invariant ledger.extends(old ledger) and ledger.sessions == old ledger.sessions
     invariant every name, held in old ledger.evidence {
       if layouts[..at].any(each => each.decision == name) and scope.includes(name, source.line) {
-        has_taken_in_row(ledger.evidence[name], held, name, header, row, source)
+        has_taken_in_row(ledger.evidence[name], held, name, header, row, source, ledger.sessions)
       } else {
         identical(ledger.evidence[name], held)
       }
@@ -408,7 +430,7 @@ fn add_row(
     // Each contradiction that the row has for those decisions has been listed.
     invariant every name, held in old ledger.evidence {
       if layouts[..at].any(each => each.decision == name) and scope.includes(name, source.line) {
-        summary.reports_row(name, held.expression, header, row, source.line)
+        summary.reports_row(name, held.expression, header, row, source, ledger.sessions)
       }
     }
 
@@ -438,10 +460,20 @@ fn add_record(
     header,
     row,
     source,
+    ledger.sessions,
   )
 
   claim summary.extends(old summary)
-  claim summary.reports_row(name, (old ledger.evidence)[name].expression, header, row, source.line)
+  claim summary.reports_row(
+    name,
+    (old ledger.evidence)[name].expression,
+    header,
+    row,
+    source,
+    ledger.sessions,
+  )
+
+  if ledger.is_cut_short(layout.decision, source) { return }
 
   proof finding_is_having(layout, header, row, ledger.evidence[name].expression.inputs)
   found = layout.record(row, source) catch rejection {

@@ -2,7 +2,7 @@
 import printf
 import ./evidence { Pair, Record, Source }
 import ./expression { Input, compared_signals }
-import ./fingerprint { OldRows }
+import ./fingerprint { FinishedRow, OldRows }
 import ./intake { Event, Intake }
 import ./ledger { Ledger }
 import ./margins { Margins, set_point }
@@ -15,8 +15,10 @@ pub fn after_adding(intake: Intake, margins: Margins = Map()) -> Text {
   for event in intake.events { changes.append(event_lines(intake.ledger, event)) }
 
   conditions = conditions_of(intake)
+
+  // A condition's pair only changes if one of its records is withdrawn.
   newly_covered = conditions.filter(each => {
-    each.pair is not none and not intake.covered_before.has((each.decision, each.input))
+    each.pair is some(pair) and intake.covered_before.get((each.decision, each.input)) != pair
   })
 
   paragraphs([
@@ -106,8 +108,9 @@ fn change_lines(intake: Intake, consequence: Str) -> List<Text> {
 
 fn event_lines(ledger: Ledger, event: Event) -> List<Text> {
   match event {
-    :added(session, old_rows, summary) => summary_lines(ledger, session, "", old_rows, summary)
-    :recounted(session, summary) => summary_lines(ledger, session, " again", none, summary)
+    :added(session, old_rows, withdrawn, summary) =>
+      summary_lines(ledger, session, "", old_rows, withdrawn, summary)
+    :recounted(session, summary) => summary_lines(ledger, session, " again", none, [], summary)
     :already_added(name, session) => [
       "{name} is skipped, since it's the same as session {session}.",
     ]
@@ -119,6 +122,7 @@ fn summary_lines(
   session: Size,
   suffix: Str,
   old_rows: OldRows?,
+  withdrawn: [FinishedRow],
   summary: Summary,
 ) -> List<Text> {
   (records, cases) = (summary.counted.with_noun("record"), summary.new_cases.with_noun("new case"))
@@ -126,6 +130,10 @@ fn summary_lines(
   var notes = List<Text>()
   if old_rows is some(rows) {
     notes.push("Added before, {ranges_text([rows.lines])}: the rows of session {rows.session}")
+  }
+
+  for row in withdrawn {
+    notes.push("Withdrawn, line {row.line}: session {row.session} had this row cut short")
   }
 
   for decision in summary.lacking_outcome {
