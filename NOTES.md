@@ -19,6 +19,7 @@ None.
 13. A margin that's accepted never changes what's counted, covered or saved, or the exit code.
 14. Set points are never rounded, however many digits they need.
 15. At whatever byte an added log was cut, the rows above stay old.
+16. Once a later log finishes a cut cell, no record rests on the short value, and no other record is withdrawn.
 
 ## Other rules
 - An expression has changed if its names or its structure have, even if it means the same, as `b and a` does for `a and b`, or `a and (b and c)` for `a and b and c`. So has one in which a comparison's signal, operator or limit has, even if it's the same condition, as when a second `n2 <= 55` is rewritten as `not n2 > 55`. Spacing, comments, the spelling of operators and numbers, and parentheses that don't change the grouping don't count.
@@ -34,9 +35,12 @@ None.
 - Even so, a row is a second header if a needed column holds a number that's a heading, and all of the needed headings are in the row too, as in `5,6,a,x` under `a,x,5,6`.
 - A header that runs on from a whole row, and has just the same headings, is also judged as if it had a line of its own, so `0,0,0x,t,a` is refused under `a,x,t`.
 - A cell that ends with a needed first heading doesn't put it in place if that heading comes further along too, as in `0,0raw_a,a,x` under `a,raw_a,x` (rule 7). Nor does it in a row of the header's width, if the whole cell is another name.
-- A last row with no line ending counts as it stands, even if the rig was partway through its last cell, and is cited with the reading that the file had then.
+- A last row with no line ending counts as it stands, even if the rig was partway through its last cell, and is cited with the reading that the file had then, until a later log finishes that cell.
 - If a session's last line had no ending, and a log continues it, even from inside a character, that log has only grown. The rows above are old, and the row that was finished since is new.
-- A contradiction doesn't spoil the records that agree with the expression. It stays in the report until the expression changes.
+- Each earlier session that had the row cut short gets a `Withdrawn` line if it lost a record, in the sessions' order. Its recounts pass over the cell even if it lost none, and don't list it as unreadable.
+- A copy of a cut log is cut too, even if it was saved with a last newline. A log that has the short row and more rows below is taken at its word, unless the cell was already known to be cut when that log was added.
+- A condition is newly covered if it had no pair, or if a record of the pair that it was cited with is withdrawn, and it ends the run with a pair.
+- A contradiction doesn't spoil the records that agree with the expression. It stays in the report until the expression changes, unless it's withdrawn.
 - `report` doesn't open the session files, so a plausible record that's edited into the evidence file counts.
 - Discarded evidence doesn't come back when the expression is changed back. `--recount` rebuilds it from the session files.
 - A renamed decision is a new one. The old name's evidence is kept, and `report` lists it as not in the decisions file.
@@ -44,10 +48,10 @@ None.
 - When rows are compared, a line with only spaces or `""` is an empty line, and one with only commas is a row.
 - An old row with the wrong number of cells is listed only if `--recount` names some decision.
 - A row that's added for the first time counts for today's expressions, since nothing in it says which software it was recorded on.
-- Each case is cited by its first record, and each condition by the first pair that was completed, so later sessions don't change a citation.
+- Each case is cited by its first record, and each condition by the first pair that was completed, so a later session only changes a citation by withdrawing a record.
 - `add` lists the lines of every record that it reads and doesn't count, and doesn't repeat them for a session that it skips. `report` lists the first record of each distinct contradiction, and its exit code depends only on coverage.
 - A missing or unreadable value costs only the records that need it, and a row with the wrong number of cells costs that row. Broken quoting, a needed column that's repeated, or a new session with no decision's column refuses the whole run.
-- An evidence file that's damaged, or has a counted record that contradicts its expression, is refused and never overwritten. So is one that cites a session that it doesn't list, a line before 2, or one line for two records of a decision, that lists a case or a contradiction twice, or in which a record's readings don't give its case. Any other edit to a citation goes unnoticed, since loading doesn't open the session files.
+- An evidence file that's damaged, or has a counted record that contradicts its expression, is refused and never overwritten. So is one that cites a session that it doesn't list, a line before 2, or one line for two records of a decision, that lists a case or a contradiction twice, or that has a record whose readings don't give its case, or which read a cell that's listed as cut. Any other edit to a citation goes unnoticed, since loading doesn't open the session files.
 - A run that would save two records of a decision for one line, as a recount may after such an edit, is refused and saves nothing.
 - Each condition's suggestion is worked out by itself, so two conditions may share a case. It uses only possible cases, in which some reading of each signal makes all of its comparisons come out as printed. It's one case if that's enough, and otherwise two, with the fewest conditions changed from a counted case.
 - The suggestions of `add` and `report` treat different signals as independent, even one that's another decision's outcome, and any number as a possible reading, so the rig may not be able to run them.

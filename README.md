@@ -106,6 +106,14 @@ If the output of `add` was lost, running it again just skips its sessions. `repo
 
 **Wait for the rig to finish a log before you add it.** If it's added while the rig is writing, its last reading may be cut short, as `104` to `10`. Nothing tells that from a finished log with no last newline, so the row counts as it stands.
 
+If a later log continues that row, which has the header's width in both, and its last cell has grown, `add` first withdraws the row's earlier records that read that cell. That means cases and contradictions, even of decisions that aren't in the decisions file. The finished row is new. If there were any such records, `add` gives the row's line in the new file, which doesn't change the exit code:
+
+    Withdrawn, line 3: session 1 had this row cut short
+
+From then on, a recount of the cut session, or of a copy of it, silently passes over any record that reads that cell. There are two limits:
+- Only the first record of a case or a contradiction is kept. So if a session that was added in between had the same one, it takes `--recount` to bring that back.
+- A session that an earlier version added has no `open_cell` in the evidence file, and is left alone.
+
 **Joined logs** have to keep their columns in place. Each later row that's at least as wide as the header is lined up with it, both by its first cells and by its last. If either puts a name in a decision's or an input's column, it's a second header. A name is a heading, a decision or an input, but never a blank, a number or a value such as `t`. The session is then refused, unless the row's last cells put each such column's own heading in place, in which case it's just a row that isn't counted. Text may run on before the first heading, as when the first log stops partway through a row. NOTES.md has a few more headers that are refused. The rule misses these, and reads the rows below them by the first header:
 - A header that puts no name in any of those columns, as one of wholly unknown names does, or `B,A,X` under `a,b,x`. A first heading with text before it doesn't count as a name.
 - Another signal in the first column whose name ends with the first heading, as in `fan2,trip` under `n2,trip`.

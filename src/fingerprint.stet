@@ -72,6 +72,7 @@ pub data FinishedRow { session: Size, line: Size }
 pub data Recognized {
   fingerprint: Fingerprint,
   open_cell: Cell?,
+  cut_cells: List<Cell>,  // those that it has from an earlier session, and are known to be cut
   old_rows: OldRows?,
   finished: List<FinishedRow>,  // in the order of their sessions
 }
@@ -81,7 +82,7 @@ pub fn recognize(text: Str, sessions: [Session]) -> Recognized {
   var reader = csv.reader(text, ','), waiting = longest_first(sessions), matches = List<Match>()
   var above = Sha256.new(), row = List<u8>(), lines: LineRange? = none
   var header = List<Text>(), is_full_row = false, is_last_line = false
-  var finished = List<FinishedRow>()
+  var finished = List<FinishedRow>(), cut_cells = List<Cell>()
   while reader.next() {
     // But for its spaces and quotes, this line is empty.
     if reader.row is [only] and bare(only).is_empty() {
@@ -111,26 +112,37 @@ pub fn recognize(text: Str, sessions: [Session]) -> Recognized {
         matches.push(Match { rows: OldRows { session, lines: range }, stops_in_row })
       }
 
-      if stops_in_row and is_full_row and sessions[session - 1].open_cell is not none {
+      if not is_full_row { continue }
+      open_cell = sessions[session - 1].open_cell else continue
+      if stops_in_row {
         finished.push(FinishedRow { session, line: reader.line })
+      } else if sessions[session - 1].cut_cells.has(open_cell) {
+        cut_cells.push_unique(last_cell(header, reader.line))
       }
     }
 
     while waiting.last() is some((_, earlier)) and earlier.size <= end { _ = waiting.pop() }
   }
 
-  // Until its line has ended, the last row may still grow.
-  may_grow = not text[text.trim_end().size..].has('\n')
-  if may_grow { _ = row.pop() }
+  // Until its line has ended, the last row may still grow. An editor may end it, so a copy of an
+  // open session is open too.
+  is_unended = not text[text.trim_end().size..].has('\n')
+  is_copy = is_full_row and is_open_session(sessions, fingerprint_of(above, row[..row.size - 1]))
+  if is_unended or is_copy { _ = row.pop() }
 
-  is_open = may_grow and is_last_line and is_full_row
+  is_open = is_copy or (is_unended and is_last_line and is_full_row)
   best = matches.min_by(each => (-each.rows.lines.last, each.stops_in_row, each.rows.session))
   Recognized {
     fingerprint: fingerprint_of(above, row),
     open_cell: if is_open and lines is some(range) { last_cell(header, range.last) } else { none },
+    cut_cells,
     old_rows: best?.rows,
     finished: finished.sorted_by(each => each.session),
   }
+}
+
+fn is_open_session(sessions: [Session], fingerprint: Fingerprint) -> Bool {
+  sessions.any(each => each.open_cell is not none and each.fingerprint == fingerprint)
 }
 
 fn last_cell(header: [Text], line: Size) -> Cell {

@@ -109,11 +109,11 @@ pub fn Intake.add_session(edit self, name: Str, contents: [u8], recount: [Text])
 
   claim if succeeds {
     if earlier is none {
-      Recognized { fingerprint, open_cell, finished, .. } =
+      Recognized { fingerprint, open_cell, cut_cells, finished, .. } =
         recognize(contents.utf8_lossy(), old @ledger.sessions)
       @ledger.sessions.size == number
         and @ledger.sessions[number - 1]
-          == Session { name, sha256: digest_of(contents), fingerprint, open_cell }
+          == Session { name, sha256: digest_of(contents), fingerprint, open_cell, cut_cells }
         and has_cut_just(@ledger.sessions, old @ledger.sessions, finished)
     } else {
       @ledger.sessions == old @ledger.sessions
@@ -177,9 +177,10 @@ pub fn Intake.add_session(edit self, name: Str, contents: [u8], recount: [Text])
   if not recording.has_outcome_column(text, @decisions) { fail NoOutcomeColumn {} }
   second_header.check(text, @decisions)
 
-  Recognized { fingerprint, open_cell, old_rows, finished } = recognize(text, @ledger.sessions)
+  Recognized { fingerprint, open_cell, cut_cells, old_rows, finished } =
+    recognize(text, @ledger.sessions)
   withdrawn = withdraw_all(edit @ledger, finished)
-  session = @ledger.add_session(Session { name, sha256: digest, fingerprint, open_cell })
+  session = @ledger.add_session(Session { name, sha256: digest, fingerprint, open_cell, cut_cells })
   scope = Scope { last_old_line: old_rows?.lines.last else 0, recount }
   summary = recording.add_records(edit @ledger, @decisions, session, text, scope)
   @events.push(:added(session, old_rows, withdrawn, summary))

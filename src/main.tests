@@ -1267,3 +1267,16 @@ test "a recount passes over a cut cell even if there was no record to withdraw" 
     )
   })
 }
+
+test "a cut reading doesn't come back in a log that was saved again" with scenarios {
+  with_tool(() => {
+    write_file("d.txt", "x = n2 > 95\n")
+    write_file("part.csv", "x,n2\n1,100\n0,10")
+    write_file("copy.csv", "x,n2\r\n\r\n1,100\r\n0,10{each("", "\r\n")}")
+    write_file("whole.csv", "x,n2\n1,100\n0,104\n")
+    write_file("longer.csv", "x,n2\n1,100\n0,10\n1,99\n")
+    logs = each("copy.csv whole.csv", "whole.csv copy.csv", "whole.csv longer.csv")
+    expect run_command("add d.txt part.csv {logs} {logs} --recount x").exit_code == 1
+    expect run_command("report d.txt").stdout.ends_with("Covered 0 of 1 condition.\n")
+  })
+}
