@@ -129,21 +129,22 @@ Rows are compared cell for cell, ignoring line endings, empty lines, quoting, su
 The proofs start from the parsed expressions, and from the rows and line numbers that the CSV library gives. They stop before anything is turned into printed text. They're about runs that finish, and take Stet's libraries as given. They also take as given that there's a number below every limit, and one between any two. Reading a number, and whether it meets a comparison, are only tested, and every rule about readings rests on those.
 
 - **Citations.** The report has every condition. A covered one has two of its decision's counted records, which differ in exactly that condition and in outcome. If the counted records have such a pair, one is found.
-- **Real records.** Each record that a session adds cites that session, and a row that has its values, readings and outcome. Every readable record is kept, unless one with the same values and outcome already is, or its row is old and isn't recounted. The proof goes by the log's first header, so it doesn't show that a joined log's values count for the right inputs.
+- **Real records.** Each record that a session adds cites that session, and a row that has its values, readings and outcome. Every readable record is kept, unless one with the same values and outcome already is, its row is old and isn't recounted, or it reads a cut cell. The proof goes by the log's first header, so it doesn't show that a joined log's values count for the right inputs.
 - **Readings.** Every record that's kept has a reading for each compared signal, which gives each comparison the value that the record has. So a comparison's pair has readings on opposite sides of it.
 - **Contradictions.** A record is counted if and only if it agrees with today's expression, and it's a new case if and only if no counted record has its values. Each contradiction that's read is listed with its line. Adding a record never loses, alters or invents a case or a contradiction.
 - **Changed decisions.** A decision whose expression has changed loses its evidence, a new one starts with none, and all other evidence stays exactly as it was. Just the changed ones are listed as discarded, each with the number of cases that it lost.
 - **Old sessions and rows.** A session that was added before, or a row that's found to be old, counts only for the decisions that `--recount` names. Every row after the old ones is read for all of the decisions. Working out a session's SHA-256, and finding which rows are old, are only tested.
+- **Cut cells.** Once a cell is found to have been cut short, no case or contradiction of any decision rests on it, whether after a recount or after loading. No other record is withdrawn. Finding which cells were cut is only tested.
 - **Recounts.** `add --recount` never succeeds without having read a session file.
 - **Saving.** Evidence that's saved and loaded is exactly as it was, and in the same order. Loading never refuses it.
-- **A whole `add`.** The file that it saves still has every earlier session under the same number, and every record of each decision that didn't change. A decision that's left out of the decisions file is exactly as it was.
+- **A whole `add`.** The file that it saves still has every earlier session under the same number, and every record of each decision that didn't change, unless it read a cut cell. A decision that's left out of the decisions file gains no record, and is exactly as it was if it had none to withdraw.
 - **Taking turns.** `add` goes by decisions that it read after its turn came.
 - **Suggestions.** Every suggested case is possible, and running a condition's suggested cases covers it, if they give the outcomes shown. If one possible case is enough, one is suggested. Where it takes two, that the search finds them is only tested. "No test can cover it" is only said if no records could ever cover it, and "it never changes the expression's outcome" only if that's so even of impossible cases. Working out a suggestion's cases can't panic, unless it runs out of stack.
 - **Margins.** `add` saves nothing unless its margins were accepted. That a margin never changes what's counted, covered or saved, or the exit code, is only tested.
 - `add` updates one file at most, and `report` writes none.
 
 ## What's checked at run time
-Each record in the evidence file is judged again as it's loaded, against its expression and its own readings, and has to cite a listed session and a line of its own, from 2 on. Loading doesn't open the session files, so it can't tell if someone has edited in a record, a reading or a line that's merely plausible. That no two records of a decision cite the same line is checked before every save too.
+Each record in the evidence file is judged again as it's loaded, against its expression, its own readings and its session's cut cells, and has to cite a listed session and a line of its own, from 2 on. Loading doesn't open the session files, so it can't tell if someone has edited in a record, a reading or a line that's merely plausible. That no two records of a decision cite the same line is checked before every save too.
 
 A session is checked for a second header before any of its rows is counted, even in a recount. It's proved that the check is made, but what it refuses is only tested.
 
@@ -155,6 +156,7 @@ Each set point is checked against all of its line's comparisons of that signal, 
 - That a well-formed session is accepted, and that each one on the command line is read.
 - That joined logs are refused if a needed column has moved or been replaced, with both logs' columns in generated orders, and the first one cut at each byte of a row.
 - That a log's old rows are found after it has grown or been saved again. Generated logs are first added cut at each of their bytes, even inside a character such as `°`.
+- Which cells were cut short, and the `Withdrawn` lines. Generated logs are added as they grow by a few bytes at a time, and are recounted and saved again.
 - Which decisions are listed as not read.
 - The printed text, the exit codes, what's called newly covered, and that the pair which is cited is the first. Generated histories of sessions, grown logs, edits, moved limits and recounts are compared with a search of every row.
 - The numbers of records and of new cases, the rows that are listed as unreadable, and that no good row is listed. These are compared with a plain model.

@@ -155,15 +155,22 @@ pub fn Evidence.add(edit self, record: Record) -> Verdict {
   :new_case
 }
 
+spec fn Evidence.cites(self, source: Source) -> Bool {
+  any record: Record { @holds(record) and record.source == source }
+}
+
+// Whether this is `before`, less any record that came from `source`.
+pub spec fn Evidence.is_without(self, before: Evidence, source: Source) -> Bool {
+  @expression == before.expression
+    and (before.cites(source) or identical(self, before))
+    and every record: Record {
+      @holds(record) == (before.holds(record) and record.source != source)
+    }
+}
+
 // Removes the case or the contradiction that came from `source`, and says whether there was one.
 pub fn Evidence.withdraw(edit self, source: Source) -> Bool {
-  claim @expression == old @expression
-  claim every record: Record {
-    @holds(record) == ((old self).holds(record) and record.source != source)
-  }
-
-  claim result == any record: Record { (old self).holds(record) and record.source == source }
-  claim result or identical(self, old self)
+  claim @is_without(old self, source) and result == (old self).cites(source)
 
   is_cited = @cases.any((_, record) => record.source == source)
     or @contradictions.any((_, record) => record.source == source)

@@ -264,10 +264,22 @@ pub fn Ledger.withdraw(edit self, session: Size) -> Bool {
   cell = @sessions[session - 1].open_cell else panic("only an open cell can be finished")
   if @sessions[session - 1].cut_cells.has(cell) { return false }
 
+  source = Source { session, line: cell.line }
   var has_withdrawn = false
-  for name in @evidence.keys() {
+  names = @evidence.keys()
+  for at, name in names {
+    invariant @sessions == old @sessions and @evidence.keys() == names
+    invariant every other, held in old @evidence {
+      @evidence.get(other) is some(now)
+        and if names[..at].has(other) and cell.is_read_by(other, held.expression.inputs) {
+          now.is_without(held, source)
+        } else {
+          identical(now, held)
+        }
+    }
+
     if cell.is_read_by(name, @evidence[name].expression.inputs)
-        and @evidence[name].withdraw(Source { session, line: cell.line }) {
+        and @evidence[name].withdraw(source) {
       has_withdrawn = true
     }
   }
