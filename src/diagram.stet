@@ -276,7 +276,57 @@ fn Diagram.distances(self, values: [Bool]) -> List<Int> {
 }
 
 // The fewest of `values` that have to be flipped to get into the set.
-pub fn Diagram.distance(self, values: [Bool]) -> Int { @distances(values)[@root] }
+fn Diagram.distance(self, values: [Bool]) -> Size { @distances(values)[@root] }
+
+// One pass over the nodes measures this many cases, with a byte of a vector for each.
+pub const batch_size = 32
+const far: u8 = 255
+
+// The distance of each of `batch`, or `far` if it's at least that.
+simd fn Diagram.short_distances(self, batch: [List<Bool>]) -> [u8; batch_size] {
+  require batch.size <= batch_size
+  proved require every values in batch { values.size == @input_count }
+
+  var is_true = List.filled(@input_count, [u8(0); batch_size])
+  for lane, values in batch {
+    for input, value in values {
+      is_true[input][lane] = if value { 1 } else { 0 }
+    }
+  }
+
+  var distances: List<[u8; batch_size]> = [[far; batch_size], [0; batch_size]]
+  distances.reserve(@nodes.size)
+  for at in leaves.size..@nodes.size {
+    node = @nodes[at]
+    (if_false, if_true, value) =
+      (distances[node.if_false], distances[node.if_true], is_true[node.input])
+    var shorter = [u8(0); batch_size]
+    for lane in 0..batch_size {
+      shorter[lane] = min(
+        if_false[lane].saturating_add(value[lane]),
+        if_true[lane].saturating_add(value[lane] ^ 1),
+      )
+    }
+
+    distances.push(shorter)
+  }
+
+  distances[@root]
+}
+
+pub fn Diagram.distance_of_each(self, batch: [List<Bool>]) -> List<Size> {
+  require batch.size <= batch_size
+  proved require every values in batch { values.size == @input_count }
+
+  short = @short_distances(batch)
+  List.filled_by(batch.size, at => if short[at] < far {
+    Size(short[at])
+  } else {
+    @distance(batch[at])
+  })
+}
+
+pub fn Diagram.size(self) -> Size { @nodes.size }
 
 // A member of the set that differs from `values` in the fewest places.
 pub fn Diagram.nearest(self, values: [Bool]) -> List<Bool> {

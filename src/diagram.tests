@@ -23,10 +23,13 @@ test "the nearest values match a search of every combination" (formula: Formula)
     found = where_input_decides(parsed, input)
     expect (found is none) == deciding.is_empty()
     diagram = found else continue
-    for start in all_values(parsed.inputs.size) {
+    starts = all_values(parsed.inputs.size)
+    distances = diagram.distance_of_each(starts)
+    for at, start in starts {
       nearest = diagram.nearest(start)
       expect deciding.has(nearest)
       expect changes(start, nearest) == diagram.distance(start)
+      expect distances[at] == diagram.distance(start)
       expect deciding.all(other => changes(start, other) >= diagram.distance(start))
     }
   }
@@ -35,6 +38,13 @@ test "the nearest values match a search of every combination" (formula: Formula)
 test "a decision with 200 inputs is searched" {
   text = List.filled_by(100, n => "(a{n} or b{n})").join(" and ")
   expect diagram_of(text, 100).distance(List.filled(200, false)) == 99
+}
+
+test "a distance that doesn't fit in a byte is exact" {
+  diagram = diagram_of(List.filled_by(301, n => "a{n}").join(" and "), 300)
+  counts: List<Size> = [0, 254, 255, 256, 300]
+  batch = counts.map(count => List.filled_by(301, at => at >= count))
+  expect diagram.distance_of_each(batch) == counts
 }
 
 test "a search that would be too large says so" {

@@ -1,7 +1,8 @@
 // What to run next for a condition that isn't covered.
-import ./diagram { Diagram, TooComplex, decides, obeys }
+import ./diagram { TooComplex, decides, obeys }
 import ./evidence { Evidence, Record, differ_only_in, flipped }
 import ./expression { Expression, Input, Term, meaning }
+import ./nearest { nearest_record }
 import ./possible { Signal, flip_is_possible, is_possible, logged_is_possible, signals_of }
 
 // Values to run, and the outcome that the expression gives for them.
@@ -228,21 +229,4 @@ fn suggest_two(held: Evidence, input: Size) -> Suggestion {
 
     if can_be_run { return :two_cases(near, first, second) }
   }
-}
-
-// Of the records that are equally near, returns the earliest. None is half of a possible pair, or
-// one case would have been enough, so a distance of 1 can't be beaten.
-fn nearest_record(held: Evidence, deciding: Diagram) -> Record? {
-  require deciding.input_count == held.expression.inputs.size
-  claim (result is none) == held.cases.is_empty()
-  claim if result is some(record) { held.cases.get(record.values) == record }
-
-  var nearest: Record? = none, shortest = Int.max_value()
-  for values, record in held.cases {
-    distance = deciding.distance(values)
-    if distance < shortest { (nearest, shortest) = (record, distance) }
-    if shortest <= 1 { break }
-  }
-
-  nearest
 }

@@ -1,0 +1,35 @@
+import arrays
+import random
+import ./evidence { Source }
+import ./expression
+import ./helpers { changes }
+
+// Its diagram is large enough for landmarks.
+fn after_running(rows: [[Bool; 23]]) -> (Evidence, Diagram) {
+  any_valid = List.filled_by(10, n => "v{n}").join(" or ")
+  any_failed = List.filled_by(10, n => "v{n} and f{n}").join(" or ")
+  var held = Evidence.new(expression.parse("a and b and c and ({any_valid}) and ({any_failed})"))
+  for at, values in rows {
+    outcome = held.expression.root.evaluate(values)
+    _ = held.add(Record { values, outcome, source: Source { session: 1, line: at + 2 } })
+  }
+
+  deciding = diagram.where_input_decides(held.expression, 3) else panic("v0 can decide")
+  (held, deciding)
+}
+
+// Each input is false one time in `odds`.
+fn random_rows(seed: u64, odds: Int) -> List<[Bool; 23]> {
+  var rng = random.new(seed)
+  List.filled_by(3 * batch_size + 1, _ => arrays.map([0; 23], _ => rng.below(odds) > 0))
+}
+
+test "the record is the first of the nearest, as if each were measured by itself" (
+  seed: u64,
+  odds: u8,
+) {
+  (held, deciding) = after_running(random_rows(seed, 2 + Int(odds) % 8))
+  expect nearest_record(held, deciding) == held.cases.values().min_by(record => {
+    max(changes(record.values, deciding.nearest(record.values)), 1)
+  })
+}
