@@ -59,6 +59,7 @@ None.
 - A line has no set point if that would make one of its own comparisons false, as `n2=105` would in `run n2<=104 n2>95 hot=1`. A nearer one isn't offered, since it would have less margin than the tester asked for.
 - `--margin` takes `SIGNAL=NUMBER` with no spaces, where the number is above 0. It's refused for a signal that's given twice, or that no decision in the decisions file compares, even if one that's kept in the evidence does.
 - A search for two cases gives up after a million steps, and says so. That takes an expression that repeats many inputs or signals, or compares one signal with hundreds of limits, and doesn't affect what's covered.
+- A run's searches also share a billion steps for finding the nearest counted cases, in the order that the conditions are printed. Once those are spent, a search that needs over five million gives up with the same message.
 - A condition that can never change the outcome is reported as such, and counts as not covered. So does one that could, but in no pair of possible cases, which has a message of its own.
 - A line of the decisions file, and so a comment, ends at LF, CR, CR LF or any other of Unicode's line breaks. A session's lines have to end in LF or CR LF.
 - Names are case-sensitive, and have ASCII letters, digits, `_` and `.`, beginning with a letter or `_`. Operators and values may be in any case.

@@ -56,7 +56,7 @@ Only possible cases are suggested, so never `n2<60 n2>80`. If no pair of them sh
 - **Any number is a possible reading,** even of a mode. So a suggestion may need a mode between 1 and 2.
 - **Different signals are independent.** So a suggestion may need a stopped fan and a core at full speed.
 
-The search for two cases may give up, and then says so. That takes an expression that repeats many inputs or signals far apart, or compares one signal with hundreds of limits.
+The search for two cases may give up, and then says so. That takes an expression that repeats many inputs or signals far apart, or compares one signal with hundreds of limits. With many varied cases, a smaller expression of that kind can be enough, since a run only spends some seconds on finding the nearest ones.
 
 ## Set points
 A rig drifts, so a signal has to be set a little clear of its limit. Give `add` or `report` a `--margin SIGNAL=NUMBER` for each signal that you want set points for:
@@ -165,4 +165,5 @@ Each set point is checked against all of its line's comparisons of that signal, 
 - That a whole run with a margin has the same exit code, evidence file and output as one without, apart from the set points.
 - That a kill, a power loss, a failing disk or a second run at the same time loses no evidence.
 - That the longest expression that's allowed fits on the stack.
+- That `add` and `report` each take under half a minute on seventeen sensors with validity flags and 30,000 rows. They took about 13 seconds. slow/searches.sh, which is run by hand, does the same for harder logs.
 - Size. A session of 200,000 rows and 200 decisions (160 MB) took about 4 seconds and 350 MB of memory. With 600 comparisons in place of the yes-or-no inputs (320 MB), it took about 15 seconds.

@@ -280,7 +280,7 @@ fn Diagram.distance(self, values: [Bool]) -> Size { @distances(values)[@root] }
 
 // One pass over the nodes measures this many cases, with a byte of a vector for each.
 pub const batch_size = 32
-const far: u8 = 255
+pub const far: u8 = 255
 
 // The distance of each of `batch`, or `far` if it's at least that.
 simd fn Diagram.short_distances(self, batch: [List<Bool>]) -> [u8; batch_size] {
@@ -314,6 +314,7 @@ simd fn Diagram.short_distances(self, batch: [List<Bool>]) -> [u8; batch_size] {
   distances[@root]
 }
 
+// This takes one pass over the nodes, and another for each case that's `far` or further.
 pub fn Diagram.distance_of_each(self, batch: [List<Bool>]) -> List<Size> {
   require batch.size <= batch_size
   proved require every values in batch { values.size == @input_count }

@@ -1,13 +1,27 @@
 // Finds the counted case that's the fewest changes away from a pair.
-import ./diagram { Diagram, batch_size }
+import ./diagram { Diagram, TooComplex, batch_size, far }
 import ./evidence { Evidence, Record }
+
+// A step is about as much work as one node in a pass over a diagram, so these take some 5 seconds.
+const steps_per_run = 1_000_000_000
+const least_steps_per_condition = 5_000_000
+
+// The steps that a run's searches have left between them.
+pub type Budget { steps: Size }
+
+pub fn Budget.new() -> Budget { Budget { steps: steps_per_run } }
+
+// Lets a small search finish, even if large ones have used up the run's steps.
+pub fn Budget.top_up(edit self) { @steps = max(@steps, least_steps_per_condition) }
+
+fn Budget.spend(edit self, steps: Size) { @steps = Size.of(@steps - steps) else fail TooComplex {} }
 
 // Of the records that are equally near, returns the earliest. None is half of a possible pair, or
 // one case would have been enough, so a distance of 1 can't be beaten.
-pub fn nearest_record(held: Evidence, deciding: Diagram) -> Record? {
+pub fn nearest_record(held: Evidence, deciding: Diagram, edit budget: Budget) -> Record? {
   require deciding.input_count == held.expression.inputs.size
-  claim (result is none) == held.cases.is_empty()
-  claim if result is some(record) { held.cases.get(record.values) == record }
+  claim if succeeds { (result is none) == held.cases.is_empty() }
+  claim if succeeds and result is some(record) { held.cases.get(record.values) == record }
 
   if held.cases.is_empty() { return none }
 
@@ -18,11 +32,18 @@ pub fn nearest_record(held: Evidence, deciding: Diagram) -> Record? {
     var batch = List<Size>()
     while next < held.cases.size and batch.size < batch_size {
       values = held.cases.key_at(next)
-      if landmarks.all(each => each.least_distance_of(values) < shortest) { batch.push(next) }
+      may_be_nearer = landmarks.all(each => {
+        budget.spend(values.size.ceil_div(16))
+        each.least_distance_of(values) < shortest
+      })
+
+      if may_be_nearer { batch.push(next) }
       next += 1
     }
 
+    budget.spend(deciding.size())
     for at, distance in deciding.distance_of_each(batch.map(case => copy held.cases.key_at(case))) {
+      if distance >= far { budget.spend(deciding.size()) }
       if distance < shortest and shortest > 1 { (nearest, shortest) = (batch[at], distance) }
       if landmarks.size < max_landmarks {
         landmarks.push(Landmark { values: held.cases.key_at(batch[at]), distance })

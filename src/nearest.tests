@@ -3,6 +3,7 @@ import random
 import ./evidence { Source }
 import ./expression
 import ./helpers { changes }
+import ./suggestions { suggest }
 
 // Its diagram is large enough for landmarks.
 fn after_running(rows: [[Bool; 23]]) -> (Evidence, Diagram) {
@@ -29,7 +30,16 @@ test "the record is the first of the nearest, as if each were measured by itself
   odds: u8,
 ) {
   (held, deciding) = after_running(random_rows(seed, 2 + Int(odds) % 8))
-  expect nearest_record(held, deciding) == held.cases.values().min_by(record => {
+  var budget = Budget.new()
+  expect nearest_record(held, deciding, edit budget) == held.cases.values().min_by(record => {
     max(changes(record.values, deciding.nearest(record.values)), 1)
   })
+}
+
+test "searches share their steps, and give up when those run out, unless they're small" {
+  (held, deciding) = after_running([[false; 23]])
+  var budget = Budget { steps: deciding.size() }
+  expect nearest_record(held, deciding, edit budget) == held.cases.value_at(0)
+  expect nearest_record(held, deciding, edit budget) fails TooComplex {}
+  expect suggest(held, 3, edit budget) is :two_cases(_, _, _)
 }

@@ -6,6 +6,7 @@ import ./fingerprint { FinishedRow, OldRows }
 import ./intake { Event, Intake }
 import ./ledger { Ledger }
 import ./margins { Margins, set_point }
+import ./nearest { Budget }
 import ./number { plain_text }
 import ./recording { LineRange, Rejection, Summary }
 import ./suggestions { Case }
@@ -219,22 +220,30 @@ fn conditions_of(intake: Intake) -> List<Condition> {
 }
 
 fn condition_lines(ledger: Ledger, conditions: [Condition], margins: Margins) -> List<Text> {
-  conditions.flat_map(condition => {
+  var lines = List<Text>(), budget = Budget.new()
+  for condition in conditions {
     inputs = ledger.evidence[condition.decision].expression.inputs
     details: List<Text> = match condition.pair {
       some(pair) => [
         record_line(ledger, inputs, pair.earlier),
         record_line(ledger, inputs, pair.later),
       ]
-      none => suggestion_lines(ledger, condition, margins)
+      none => suggestion_lines(ledger, condition, margins, edit budget)
     }
 
-    headed("{condition.decision}: {input_name(inputs[condition.input])}", details)
-  })
+    lines.append(headed("{condition.decision}: {input_name(inputs[condition.input])}", details))
+  }
+
+  lines
 }
 
-fn suggestion_lines(ledger: Ledger, condition: Condition, margins: Margins) -> List<Text> {
-  match suggestions.suggest(ledger.evidence[condition.decision], condition.input) {
+fn suggestion_lines(
+  ledger: Ledger,
+  condition: Condition,
+  margins: Margins,
+  edit budget: Budget,
+) -> List<Text> {
+  match suggestions.suggest(ledger.evidence[condition.decision], condition.input, edit budget) {
     :one_case(partner, case) => [run_line(ledger, condition, case, partner, margins)]
     :two_cases(near, first, second) =>
       [first, second].map(case => run_line(ledger, condition, case, near, margins))

@@ -2,7 +2,7 @@
 import ./diagram { TooComplex, decides, obeys }
 import ./evidence { Evidence, Record, differ_only_in, flipped }
 import ./expression { Expression, Input, Term, meaning }
-import ./nearest { nearest_record }
+import ./nearest { Budget, nearest_record }
 import ./possible { Signal, flip_is_possible, is_possible, logged_is_possible, signals_of }
 
 // Values to run, and the outcome that the expression gives for them.
@@ -94,7 +94,7 @@ fn case_at(expression: Expression, take values: List<Bool>) -> Case {
   Case { outcome: expression.root.evaluate(values), values }
 }
 
-pub fn suggest(held: Evidence, input: Size) -> Suggestion {
+pub fn suggest(held: Evidence, input: Size, edit budget: Budget) -> Suggestion {
   require input < held.expression.inputs.size
 
   // This runs after the evidence is saved, when a panic would cost the tester that run's output.
@@ -175,12 +175,13 @@ pub fn suggest(held: Evidence, input: Size) -> Suggestion {
     }
   }
 
-  suggest_two(held, input) catch TooComplex(_) { :too_complex }
+  budget.top_up()
+  suggest_two(held, input, edit budget) catch TooComplex(_) { :too_complex }
 }
 
 // A signal's rule is only added once the nearest pair has broken it. Together, the rules of many
 // signals can make a diagram far too large, and few are needed near a case that was run.
-fn suggest_two(held: Evidence, input: Size) -> Suggestion {
+fn suggest_two(held: Evidence, input: Size, edit budget: Budget) -> Suggestion {
   require input < held.expression.inputs.size
   claim never panics except ["deep recursion"]
   claim if succeeds {
@@ -210,7 +211,7 @@ fn suggest_two(held: Evidence, input: Size) -> Suggestion {
     deciding = diagram.where_input_decides(held.expression, input, rules)
       else return if rules.is_empty() { :never_decides } else { :no_readings }
 
-    near = nearest_record(held, deciding)
+    near = nearest_record(held, deciding, edit budget)
     start = if near is some(record) { record.values } else { List.filled(inputs.size, false) }
     first = case_at(held.expression, deciding.nearest(start))
     second = case_at(held.expression, flipped(first.values, input))

@@ -13,38 +13,43 @@ fn after_running(text: Str, rows: [Str]) -> Evidence {
   held
 }
 
+fn suggested(held: Evidence, input: Size) -> Suggestion {
+  var budget = Budget.new()
+  suggest(held, input, edit budget)
+}
+
 fn case(digits: Str, outcome: Bool) -> Case { Case { values: bits(digits), outcome } }
 
 test "one case is enough if it pairs with one that's been run" {
   held = after_running("a and b and c", ["000", "011"])
-  expect suggest(held, 0) == :one_case(held.cases[bits("011")], case("111", true))
+  expect suggested(held, 0) == :one_case(held.cases[bits("011")], case("111", true))
 }
 
 test "otherwise two are suggested, beside the nearest one that's been run" {
   held = after_running("a and b and c and d", ["0000", "0001", "1011", "1101"])
-  expect suggest(held, 0)
+  expect suggested(held, 0)
     == :two_cases(held.cases[bits("1011")], case("1111", true), case("0111", false))
 }
 
 test "with nothing run, two are suggested all the same" {
-  expect suggest(after_running("a and b", []), 0)
+  expect suggested(after_running("a and b", []), 0)
     == :two_cases(none, case("01", false), case("11", true))
 }
 
 test "an input that can't change the outcome is called that" {
-  expect suggest(after_running("a or a and b", ["00", "11"]), 1) == :never_decides
+  expect suggested(after_running("a or a and b", ["00", "11"]), 1) == :never_decides
 }
 
 test "one that could, but for no readings, is told from it" {
-  expect suggest(after_running("n2 > 95 or n2 > 104", []), 1) == :no_readings
-  expect suggest(after_running("a and n2 < 60 and n2 > 80", []), 0) == :no_readings
-  expect suggest(after_running("n2 > 95 or n2 > 95 and n2 > 104", []), 1) == :never_decides
+  expect suggested(after_running("n2 > 95 or n2 > 104", []), 1) == :no_readings
+  expect suggested(after_running("a and n2 < 60 and n2 > 80", []), 0) == :no_readings
+  expect suggested(after_running("n2 > 95 or n2 > 95 and n2 > 104", []), 1) == :never_decides
 }
 
 test "a search that gives up isn't mistaken for an input that never matters" {
   any_valid = List.filled_by(24, n => "v{n}").join(" or ")
   any_failed = List.filled_by(24, n => "v{n} and f{n}").join(" or ")
-  expect suggest(after_running("({any_valid}) and ({any_failed})", []), 0) == :too_complex
+  expect suggested(after_running("({any_valid}) and ({any_failed})", []), 0) == :too_complex
 }
 
 test "a suggestion is new, as short and near as can be, and covers its condition" (
@@ -67,7 +72,7 @@ test "a suggestion is new, as short and near as can be, and covers its condition
 fn check_suggestion(held: Evidence, input: Size, deciding: [List<Bool>]) {
   shortest = held.cases.keys().flat_map(ran => deciding.map(values => changes(ran, values))).min()
   var after = copy held
-  match suggest(held, input) {
+  match suggested(held, input) {
     :one_case(_, only) => expect run(edit after, only) == :new_case
     :two_cases(near, first, second) => {
       expect shortest != 0 and near.map(record => changes(record.values, first.values)) == shortest
@@ -114,7 +119,7 @@ fn check_possible_suggestions(held: Evidence, outcomes: Map<List<Bool>, Bool>) {
       held.expression.root.evaluate(values) != held.expression.root.evaluate(flipped(values, input))
     })
 
-    match suggest(held, input) {
+    match suggested(held, input) {
       :one_case(partner, only) => {
         expect halves.has(only.values) and only.outcome == outcomes[only.values]
         expect partner == held.cases[flipped(only.values, input)]
@@ -145,7 +150,7 @@ test "the search doesn't give up on twenty comparisons of five signals" (
   }
 
   held = after_running(text, [])
-  for input in 0..held.expression.inputs.size { expect suggest(held, input) != :too_complex }
+  for input in 0..held.expression.inputs.size { expect suggested(held, input) != :too_complex }
 }
 
 test "nor on many signals that are each compared twice, or on a mode that picks among many" {
@@ -155,7 +160,9 @@ test "nor on many signals that are each compared twice, or on a mode that picks 
     any_of(30, n => "mode == {n} and a{n}"),
   )
   held = after_running(text, [])
-  for input in 0..held.expression.inputs.size { expect suggest(held, input) is :two_cases(_, _, _) }
+  for input in 0..held.expression.inputs.size {
+    expect suggested(held, input) is :two_cases(_, _, _)
+  }
 }
 
 fn any_of(count: Size, part: fn(Size) -> Text) -> Text {
