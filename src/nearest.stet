@@ -29,6 +29,8 @@ pub fn nearest_record(held: Evidence, deciding: Diagram, edit budget: Budget) ->
   max_landmarks = deciding.size() / (8 * (deciding.input_count + 1))
   var landmarks = List<Landmark>(), next: Size = 0, nearest: Size = 0, shortest = Int.max_value()
   while next < held.cases.size and shortest > 1 {
+    invariant every each in landmarks { each.values.size == deciding.input_count }
+
     var batch = List<Size>()
     while next < held.cases.size and batch.size < batch_size {
       values = held.cases.key_at(next)
@@ -43,6 +45,8 @@ pub fn nearest_record(held: Evidence, deciding: Diagram, edit budget: Budget) ->
 
     budget.spend(deciding.size())
     for at, distance in deciding.distance_of_each(batch.map(case => copy held.cases.key_at(case))) {
+      invariant every each in landmarks { each.values.size == deciding.input_count }
+
       if distance >= far { budget.spend(deciding.size()) }
       if distance < shortest and shortest > 1 { (nearest, shortest) = (batch[at], distance) }
       if landmarks.size < max_landmarks {
