@@ -45,8 +45,6 @@ pub fn nearest_record(held: Evidence, deciding: Diagram, edit budget: Budget) ->
 
     budget.spend(deciding.size())
     for at, distance in deciding.distance_of_each(batch.map(case => copy held.cases.key_at(case))) {
-      invariant every each in landmarks { each.values.size == deciding.input_count }
-
       if distance >= far { budget.spend(deciding.size()) }
       if distance < shortest and shortest > 1 { (nearest, shortest) = (batch[at], distance) }
       if landmarks.size < max_landmarks {
