@@ -25,7 +25,7 @@ None.
 - An expression has changed if its names or its structure have, even if it means the same, as `b and a` does for `a and b`, or `a and (b and c)` for `a and b and c`. So has one in which a comparison's signal, operator or limit has, even if it's the same condition, as when a second `n2 <= 55` is rewritten as `not n2 > 55`. Spacing, comments, the spelling of operators and numbers, and parentheses that don't change the grouping don't count.
 - A session that was added before an expression changed isn't evidence for the new expression, unless `--recount` names the decision.
 - An `add` that has to wait for another goes by the decisions file as it is when its turn comes, and only then reports a mistake in it, or in a `--margin` or a name to recount.
-- A decision that's left out of the decisions file keeps its evidence.
+- A decision that's left out of the decisions file keeps its evidence, but for any record that's withdrawn.
 - An input that an expression names twice is one condition. So are repeated or opposite comparisons, which are named as first written.
 - An expression can't use one signal both bare and compared, but two decisions may use it in different ways. A limit can't run on into a word, as in `n2 > 55and start`.
 - A case is the truth of each condition, so readings on the same sides of every limit are one case.

@@ -1,5 +1,7 @@
 # Reviews
 
+Bugs 1 to 5 have since been fixed, and a reading that was cut short is now withdrawn.
+
 ## 2027-01-08, at fab89fb
 Two bugs, each of which gives false full coverage. Run each example in an empty folder.
 

@@ -81,8 +81,10 @@ pub data Recognized {
 pub fn recognize(text: Str, sessions: [Session]) -> Recognized {
   var reader = csv.reader(text, ','), waiting = longest_first(sessions), matches = List<Match>()
   var above = Sha256.new(), row = List<u8>(), lines: LineRange? = none
-  var header = List<Text>(), is_full_row = false, is_last_line = false
-  var finished = List<FinishedRow>(), cut_cells = List<Cell>()
+  var header = List<Text>(), finished = List<FinishedRow>(), cut_cells = List<Cell>()
+
+  // Whether the latest row is below the header and has its width, and whether no line follows it.
+  var is_full_row = false, is_last_line = false
   while reader.next() {
     // But for its spaces and quotes, this line is empty.
     if reader.row is [only] and bare(only).is_empty() {
