@@ -1,4 +1,3 @@
-import arrays
 import random
 import ./evidence { Source }
 import ./expression
@@ -6,7 +5,7 @@ import ./helpers { changes }
 import ./suggestions { suggest }
 
 // Its diagram is large enough for landmarks.
-fn after_running(rows: [[Bool; 23]]) -> (Evidence, Diagram) {
+fn after_running(rows: [List<Bool>]) -> (Evidence, Diagram) {
   any_valid = List.filled_by(10, n => "v{n}").join(" or ")
   any_failed = List.filled_by(10, n => "v{n} and f{n}").join(" or ")
   var held = Evidence.new(expression.parse("a and b and c and ({any_valid}) and ({any_failed})"))
@@ -20,9 +19,9 @@ fn after_running(rows: [[Bool; 23]]) -> (Evidence, Diagram) {
 }
 
 // Each input is false one time in `odds`.
-fn random_rows(seed: u64, odds: Int) -> List<[Bool; 23]> {
+fn random_rows(seed: u64, odds: Int) -> List<List<Bool>> {
   var rng = random.new(seed)
-  List.filled_by(3 * batch_size + 1, _ => arrays.map([0; 23], _ => rng.below(odds) > 0))
+  List.filled_by(3 * batch_size + 1, _ => List.filled_by(23, _ => rng.below(odds) > 0))
 }
 
 test "the record is the first of the nearest, as if each were measured by itself" (
@@ -37,7 +36,7 @@ test "the record is the first of the nearest, as if each were measured by itself
 }
 
 test "searches share their steps, and give up when those run out, unless they're small" {
-  (held, deciding) = after_running([[false; 23]])
+  (held, deciding) = after_running([List.filled(23, false)])
   var budget = Budget { steps: deciding.size() }
   expect nearest_record(held, deciding, edit budget) == held.cases.value_at(0)
   expect nearest_record(held, deciding, edit budget) fails TooComplex {}
