@@ -7,6 +7,10 @@ pub fn names_in(parsed: Expression) -> List<Text> { parsed.inputs.map(input => i
 // Reads "101" as [true, false, true].
 pub fn bits(digits: Str) -> List<Bool> { digits.bytes.map(digit => digit == '1') }
 
+pub fn digit(value: Bool) -> Text {
+  if value { "1" } else { "0" }
+}
+
 // Every combination of `count` values, counting up in binary.
 pub fn all_values(count: Size) -> List<List<Bool>> {
   List.filled_by(1 << count, n => bits(n.to_radix(2, count)))

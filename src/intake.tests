@@ -3,7 +3,7 @@
 import csv
 import ./decisions
 import ./evidence_file
-import ./helpers { Check, Formula, Gauge, Law, Limit, State, changes }
+import ./helpers { Check, Formula, Gauge, Law, Limit, State, changes, digit }
 import ./report
 
 const signals: List<Text> = ["a", "b", "c", "d", "e"]
@@ -57,10 +57,6 @@ type Model {
   counted: List<Written> = [],
   refused: List<Written> = [],
   logs: List<RigLog> = [],
-}
-
-fn digit(value: Bool) -> Text {
-  if value { "1" } else { "0" }
 }
 
 fn Model.inputs(self, decision: Decision) -> List<Text> {
@@ -263,64 +259,6 @@ test "what's cited, new, contradicted and discarded matches a search of all the 
     expect printed_section(report.after_adding(intake), "Newly covered:")
       == section("Newly covered:", after.filter((condition, _) => not before.has(condition)))
     saved = evidence_file.encode(intake.ledger)
-  }
-}
-
-// Two inputs, an outcome and a column that isn't read. Some headings could pass for a row's cells.
-const headers: List<List<Text>> = [
-  ["a", "b", "x", "step"],
-  ["a", "b", "x", "t"],
-  ["a", "b", "x", ""],
-  ["a", "f", "x", "T"],
-  ["t", "f", "x", "step"],
-  ["a", "b", "x", "2.5"],
-]
-
-test "joined logs count each value for its own input, or are refused if a needed column moved" (
-  places: [u8; 4],
-) {
-  header = headers[each(0..headers.size)]
-  (mark, space) = each(("", ""), ("\u{feff}", ""), ("\u{feff}", " "))
-  order = [0, 1, 2, 3].sorted_by(column => places[column])
-  second_header = mark + order.map(column => "{space}{header[column]}{space}").join(",")
-  last_row = order.map(column => digit(column is 0 | 2)).join(",")
-  ending = each("\n", "")
-  joined = "{header.join(",")}\n0,0,0,0\n0,0,0,0{ending}{second_header}\n{last_row}\n"
-
-  var intake = Intake.new(Ledger.new(), decisions.parse("x = {header[0]} or {header[1]}"))
-  intake.add_session("log", joined, []) catch _ {
-    expect order != [0, 1, 2, 3]
-    return
-  }
-
-  expect intake.ledger.evidence["x"].cases.keys() == [[false, false], [true, false]]
-  expect order == [0, 1, 2, 3]
-}
-
-test "wherever the first log stops, joined logs are read if and only if the needed columns stay" (
-  first_places: [u8; 4],
-  second_places: [u8; 4]?,
-  renamed: u8?,
-) {
-  names: List<Text> = ["a", "b", "x", each("time", "raw_a")]
-  first = [0, 1, 2, 3].sorted_by(at => first_places[at]).map(at => copy names[at])
-  var second =
-    [0, 1, 2, 3].sorted_by(at => (second_places else first_places)[at]).map(at => copy names[at])
-
-  // With `raw_a` first and `a` gone, nothing tells it from `a` after some text.
-  if renamed is some(at) and second[0] != "raw_a" { second[Int(at) % 4] = "other" }
-
-  last_row = second.map(heading => digit(heading is "a" | "x")).join(",")
-  stays = ["a", "b", "x"].all(name => first.find(name) == second.find(name))
-  for cut in 0..="0,0,0,0\n".size {
-    joined = "{first.join(",")}\n0,0,0,0\n{"0,0,0,0\n"[..cut]}{second.join(",")}\n{last_row}\n"
-    var intake = Intake.new(Ledger.new(), decisions.parse("x = a or b"))
-    if stays {
-      intake.add_session("log", joined, [])
-      expect intake.ledger.evidence["x"].cases.keys() == [[false, false], [true, false]]
-    } else {
-      expect intake.add_session("log", joined, []) fails second_header.OtherColumns { .. }
-    }
   }
 }
 

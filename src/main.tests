@@ -1,11 +1,12 @@
-// These tests run the real main on a simulated machine.
+// These tests run the real main on a simulated machine. They cover the everyday use of `add` and
+// `report`, and features/ has a file for each other subject.
 import sim
 import server/scenarios {
   CommandResult, check_all_or_nothing, check_concurrent, read_file, run_command, start_command,
   write_file,
 }
 
-fn with_tool(scene: fn()) {
+pub fn with_tool(scene: fn()) {
   files: [(Str, [u8])] = [
     ("decisions", "cut = fire or overspeed\nlight = armed and not fire\n"),
     ("changed", "cut = fire xor overspeed\nlight = armed and not fire\n"),
@@ -382,101 +383,6 @@ test "input that can't be used changes nothing" with scenarios {
   })
 }
 
-test "joined logs whose columns have moved are refused, and nothing is saved" with scenarios {
-  with_tool(() => {
-    write_file("d.txt", "trip = a or b\n")
-    write_file("joined.csv", "a,b,trip\n0,0,0\n1,0,1\nb,a,trip\n0,1,1\n")
-    expect run_command("add d.txt joined.csv") == CommandResult {
-      exit_code: 2,
-      stderr: "condcov: joined.csv: line 4 is a second header, with other columns\n",
-    }
-
-    expect read_file("evidence.json") is none
-  })
-}
-
-test "a second header is refused after a cut row, with a cell too many, or with another signal"
-    with scenarios {
-  with_tool(() => {
-    write_file("d.txt", "x = a or b\ntrip = n2 > 95\n")
-    (log, line) = each(
-      ("a,b,x\n0,0,0\n1,0,1\n1,0b,a,x\n0,1,1\n", 4),
-      ("a,b,x\n0,0,0\n1,0,1\nb,a,x,\n0,1,1\n", 4),
-      ("time,n2,trip\n1,80,0\ntime,n1,trip\n1,99,1\n", 3),
-    )
-    write_file("joined.csv", log)
-    expect run_command("add d.txt joined.csv") == CommandResult {
-      exit_code: 2,
-      stderr: "condcov: joined.csv: line {line} is a second header, with other columns\n",
-    }
-
-    expect read_file("evidence.json") is none
-  })
-}
-
-test "a header that runs on from a cut row costs only that row, if its columns are in place"
-    with scenarios {
-  with_tool(() => {
-    write_file("d.txt", "x = a\n")
-    write_file("joined.csv", "a,x,note\n0,0,x\n1,1a,x,remark\n1,1,a\n")
-    expect run_command("add d.txt joined.csv") == CommandResult {
-      exit_code: 1,
-      stdout: """
-        Session 1, joined.csv: 2 records counted, 2 new cases.
-          Not counted, line 3: the row and the header have different numbers of cells
-
-        Newly covered:
-          x: a
-            a=0 -> 0  (session 1, joined.csv:2)
-            a=1 -> 1  (session 1, joined.csv:4)
-
-        Covered 1 of 1 condition.
-
-        """,
-    }
-  })
-}
-
-test "joined logs that were added before are skipped, but can't be recounted" with scenarios {
-  with_tool(() => {
-    write_file("d.txt", "x = c\n")
-    write_file("joined.csv", "c,x,a,b,trip\n0,0,0,0,0\nc,x,b,a,trip\n0,0,0,1,1\n")
-    expect run_command("add d.txt joined.csv").exit_code == 1
-    write_file("d.txt", "x = c\ntrip = a or b\n")
-    expect run_command("add d.txt joined.csv").stdout.starts_with("joined.csv is skipped")
-    expect run_command("add d.txt joined.csv --recount {each("trip", "x")}") == CommandResult {
-      exit_code: 2,
-      stderr: "condcov: joined.csv: line 3 is a second header, with other columns\n",
-    }
-  })
-}
-
-test "a header that's repeated costs only its row, and other columns may hold names"
-    with scenarios {
-  with_tool(() => {
-    write_file("d.txt", "trip = a or b\n")
-    write_file("restart.csv", "step,a,b,trip\nidle,0,0,0\ntrip,1,0,1\nstep,a,b,trip\nb,0,1,1\n")
-    expect run_command("add d.txt restart.csv") == CommandResult {
-      exit_code: 1,
-      stdout: """
-        Session 1, restart.csv: 3 records counted, 3 new cases.
-          Not counted, line 4: trip needs 0, 1, true or false in the column a
-
-        Newly covered:
-          trip: a
-            a=0 b=0 -> 0  (session 1, restart.csv:2)
-            a=1 b=0 -> 1  (session 1, restart.csv:3)
-          trip: b
-            a=0 b=0 -> 0  (session 1, restart.csv:2)
-            a=0 b=1 -> 1  (session 1, restart.csv:5)
-
-        Covered 2 of 2 conditions.
-
-        """,
-    }
-  })
-}
-
 test "a file that isn't evidence is never overwritten" with scenarios {
   with_tool(() => {
     before = read_file("tue.csv")
@@ -648,17 +554,6 @@ test "a signal that's both bare and compared is a mistake in the decisions file"
     expect run_command("report mixed.txt") == CommandResult {
       exit_code: 2,
       stderr: "condcov: mixed.txt:1:17: mode is used both by itself and in a comparison\n",
-    }
-  })
-}
-
-test "joined logs whose compared columns have moved are refused" with scenarios {
-  with_tool(() => {
-    write_file("d.txt", "trip = n1 > 101 or n2 > 104\n")
-    write_file("joined.csv", "n1,n2,trip\n90,90,0\nn2,n1,trip\n110,90,1\n")
-    expect run_command("add d.txt joined.csv") == CommandResult {
-      exit_code: 2,
-      stderr: "condcov: joined.csv: line 3 is a second header, with other columns\n",
     }
   })
 }
