@@ -16,6 +16,9 @@ pub fn all_values(count: Size) -> List<List<Bool>> {
   List.filled_by(1 << count, n => bits(n.to_radix(2, count)))
 }
 
+// The names of two decisions, for tests to choose from.
+pub type Decision = x | y
+
 // An expression for tests to generate. It has few names, so that they often repeat, and it works
 // out its outcome without any of the program's code.
 pub type Name = a | b | c | d | e

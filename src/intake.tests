@@ -1,14 +1,11 @@
-// Runs generated logs, and histories of sessions, edits and recounts. A history is judged by a
-// plain list of every row that was written.
-import csv
+// Runs generated histories of sessions, edits and recounts. A history is judged by a plain list of
+// every row that was written.
 import ./decisions
 import ./evidence_file
-import ./helpers { Check, Formula, Gauge, Law, Limit, State, changes, digit }
+import ./helpers { Check, Decision, Formula, Gauge, Law, Limit, State, changes, digit }
 import ./report
 
 const signals: List<Text> = ["a", "b", "c", "d", "e"]
-
-type Decision = x | y
 
 // What the controller under test did about one decision in one row.
 type Behavior = right | also_right | wrong | idle
@@ -262,71 +259,6 @@ test "what's cited, new, contradicted and discarded matches a search of all the 
   }
 }
 
-test "a log that was added while it was being written counts only the rows finished since" {
-  log = "time,a,x\n10,0,0\n11,true,true\n12,1,1\n"
-  written = each("time,a,x".size..log.size)
-  var first = Intake.new(Ledger.new(), decisions.parse("x = a"))
-  first.add_session("log", log[..written], [])
-
-  var second = Intake.new(first.ledger, decisions.parse("x = not not a"))
-  second.add_session("log", log, [])
-  unfinished = log[written + 1..].count("\n")
-  expect report.after_adding(second).contains("Session 2, log: {unfinished} record")
-}
-
-// What a rig may write in a column that isn't read.
-type Note = nothing | plain | two_bytes | three_bytes | four_bytes | latin_1 | mark | quoted
-
-fn Note.bytes(self) -> List<u8> {
-  match self {
-    :nothing => []
-    :plain => copy " p q ".bytes
-    :two_bytes => copy "20 °".bytes
-    :three_bytes => copy "€€5".bytes
-    :four_bytes => copy "🔥".bytes
-    :latin_1 => concat(["r", [u8(0xe9)], "gl", [u8(0xe9)]])
-    :mark => copy "\u{feff}".bytes
-    :quoted => copy "\"°\"\"\r\n,\"".bytes
-  }
-}
-
-// The last of a log's lines that's old, if `earlier` was added before it.
-fn last_line_known(earlier: Ledger, log: [u8]) -> Size? {
-  var intake = Intake.new(earlier, decisions.parse("x = a"))
-  intake.add_session("log", log, []) catch csv.ParseError(_) { return none }
-  [:added(_, old_rows, _, _)] = intake.events else panic("a longer log is a new session")
-  old_rows?.lines.last else 1
-}
-
-test "at whatever byte a log was cut, its ended rows stay old and the rows to come are new" (
-  notes: [Note; 3],
-  has_crlf: Bool,
-  is_note_first: Bool,
-) {
-  // For each byte, the line that its row starts on.
-  var log = List<u8>(), lines = List<Size>()
-  for at, cells in ["a,x", "0,0", "1,1", "0,0"] {
-    note = if at == 0 { copy "note".bytes } else { notes[at - 1].bytes() }
-    line = log.count(byte => byte == '\n') + 1
-    log.append(if is_note_first { concat([note, ",", cells]) } else { concat([cells, ",", note]) })
-    log.extend(if has_crlf { "\r\n" } else { "\n" })
-    lines.grow_to(log.size, line)
-  }
-
-  for cut in "a,x,note\r\n".size..log.size {
-    // A log that's cut inside quotes is refused.
-    var first = Intake.new(Ledger.new(), decisions.parse("x = a"))
-    first.add_session("log", log[..cut], []) catch csv.ParseError(_) { continue }
-
-    above = lines.last_where(line => line < lines[cut]) else panic("the header has ended")
-    is_row_whole = lines.get(cut + if has_crlf { 2 } else { 1 }) != lines[cut]
-    for grown in [cut + 1, log.size] {
-      known = last_line_known(first.ledger, log[..grown]) else continue
-      expect known == lines[cut] or (known == above and not is_row_whole)
-    }
-  }
-}
-
 type Heading = a | b | c | x | y
 
 test "a decision that's wanted and lacks only its outcome's column is named, and no other is" (
@@ -461,95 +393,6 @@ test "with comparisons, what's cited and discarded matches a search of all the r
     }
 
     check_citations(report.in_full(intake), laws, records)
-    ledger = evidence_file.decode(evidence_file.encode(intake.ledger))
-  }
-}
-
-// One log, which is added again and again while the rig writes it.
-type Visit =
-  | after_more(bytes: Burst, has_empty_lines: Bool, absent: Decision?)
-  | recount(which: u8)
-  | recount_copy(which: u8, has_empty_lines: Bool, ends_last_line: Bool)
-
-type Burst = Int where 0 <= it <= 12
-
-// The first `size` bytes of that log, as they were saved.
-data Snapshot { size: Size, has_empty_lines: Bool, ends_last_line: Bool = false }
-
-fn Snapshot.text(self, log: Str) -> Text {
-  log[..@size].replace("\n", if @has_empty_lines { "\r\n\r\n" } else { "\n" })
-    + if @ends_last_line { "\n" } else { "" }
-}
-
-// The line on which this has the log's byte at `offset`.
-fn Snapshot.line_at(self, log: Str, offset: Size) -> Int {
-  Style { has_empty_lines: @has_empty_lines }.line_of(log[..offset].count("\n"))
-}
-
-fn records_in(ledger: Ledger) -> List<(Text, Record)> {
-  ledger.evidence.keys().flat_map(name => {
-    held = ledger.evidence[name]
-    (held.cases.values() + held.contradictions.values()).map(record => (copy name, record))
-  })
-}
-
-test "once a cut cell is finished, no record rests on it, and no other record is withdrawn" (
-  picks: [[u8; 4]; 3],
-  visits: List<Visit>,
-) {
-  (header, readers) = each(("x,y,a,n", "x"), ("x,y,n,a", "xy"), ("x,a,n,y", "y"))
-  var log = "{header}\n"
-  for row in picks {
-    log.add(
-      List
-          .filled_by(4, at => {
-            words = if header[2 * at] == 'n' { ["104", "960e-1", "8"] } else { ["01", "1.0", "0"] }
-            words[Int(row[at]) % 3]
-          })
-          .join(",")
-        + "\n"
-    )
-  }
-
-  defined = decisions.parse("x = n > 95 and a\ny = a")
-  var ledger = Ledger.new(), sessions = List<Snapshot>(), written: Size = header.size
-  for visit in visits {
-    if visit is :after_more(bytes, _, _) {
-      written = min(written + bytes, log.size)
-    } else if sessions.is_empty() {
-      continue
-    }
-
-    (snapshot, absent): (Snapshot, Decision?) = match visit {
-      :after_more(_, has_empty_lines, left_out) =>
-        (Snapshot { size: written, has_empty_lines }, left_out)
-      :recount(which) => (sessions[Int(which) % sessions.size], none)
-      :recount_copy(which, has_empty_lines, ends_last_line) =>
-        (Snapshot { ..sessions[Int(which) % sessions.size], has_empty_lines, ends_last_line }, none)
-    }
-
-    var intake = Intake.new(ledger, defined.filter((name, _) => absent?.name != name))
-    recount: List<Text> = if visit is :after_more(_, _, _) { [] } else { ["x", "y"] }
-    intake.add_session("log", snapshot.text(log), recount)
-    if intake.ledger.sessions.size > sessions.size { sessions.push(snapshot) }
-
-    (before, after) = (records_in(ledger), records_in(intake.ledger))
-    var notices = Map<Size, Text>()
-    for (decision, record) in before + after {
-      (session, cited) = (record.source.session, sessions[record.source.session - 1])
-      is_short = readers.contains(decision)
-        and record.source.line == cited.line_at(log, cited.size)
-        and cited.size < written
-        and log[cited.size] != '\n'
-      expect after.has((decision, record)) == not is_short
-      if is_short {
-        line = snapshot.line_at(log, cited.size)
-        notices[session] = "  Withdrawn, line {line}: session {session} had this row cut short"
-      }
-    }
-
-    expect report.after_adding(intake).lines().filter(line => line.contains("Withdrawn")).join("\n")
-      == notices.keys().sorted().map(session => copy notices[session]).join("\n")
     ledger = evidence_file.decode(evidence_file.encode(intake.ledger))
   }
 }

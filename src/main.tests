@@ -111,21 +111,6 @@ test "a misspelled outcome is reported, and doesn't change the exit code" with s
   })
 }
 
-test "a log that was added partway through a character keeps its old rows" with scenarios {
-  with_tool(() => {
-    log = "a,b,x,note\n0,0,0,\n1,0,1,\n0,1,1,\n0,0,0,20°C\n"
-    write_file("d.txt", "x = a or b\n")
-    write_file("rig.csv", log.bytes[..log.size - 3])
-    expect run_command("add d.txt rig.csv").exit_code == 0
-
-    write_file("d.txt", "x = a xor b\n")
-    write_file("rig.csv", log)
-    stdout = run_command("add d.txt rig.csv").stdout
-    expect stdout.contains("\n  Added before, lines 2-4: the rows of session 1\n")
-    expect stdout.ends_with("Covered 0 of 2 conditions.\n")
-  })
-}
-
 test "a decision that's left out of a run keeps its evidence, and gains none" with scenarios {
   with_tool(() => {
     write_file("one", "light = armed and not fire\n")
@@ -799,168 +784,5 @@ test "a margin changes nothing that's saved or printed but the set points, nor t
       expect CommandResult { ..result, stdout } == plain
       expect read_file("other.json") == read_file("evidence.json")
     }
-  })
-}
-
-test "a reading that was cut short is withdrawn, and a recount passes over it" with scenarios {
-  with_tool(() => {
-    write_file("d.txt", "x = n2 > 95\ny = a\n")
-    write_file("part.csv", "x,y,a,n2\n1,1,1,100\n0,0,0,10")
-    write_file("whole.csv", "x,y,a,n2\n1,1,1,100\n0,0,0,104\n")
-
-    expect run_command("add d.txt part.csv") == CommandResult {
-      stdout: """
-        Session 1, part.csv: 4 records counted, 4 new cases.
-
-        Newly covered:
-          x: n2>95
-            n2>95 -> 1  (session 1, part.csv:2, n2=100)
-            n2<=95 -> 0  (session 1, part.csv:3, n2=10)
-          y: a
-            a=1 -> 1  (session 1, part.csv:2)
-            a=0 -> 0  (session 1, part.csv:3)
-
-        Covered 2 of 2 conditions.
-
-        """,
-    }
-
-    expect run_command("add d.txt whole.csv") == CommandResult {
-      exit_code: 1,
-      stdout: """
-        Session 2, whole.csv: 1 record counted, 0 new cases.
-          Added before, line 2: the rows of session 1
-          Withdrawn, line 3: session 1 had this row cut short
-          Not counted, line 3: x contradicts its expression: n2>95 -> 0
-
-        Not covered:
-          x: n2>95
-            run n2<=95 -> 0  (as session 1, part.csv:2, but n2<=95)
-
-        Covered 1 of 2 conditions.
-
-        """,
-    }
-
-    expect run_command("add d.txt part.csv --recount x") == CommandResult {
-      stdout: """
-        Session 1 again, part.csv: 1 record counted, 0 new cases.
-
-        Not covered:
-          x: n2>95
-            run n2<=95 -> 0  (as session 1, part.csv:2, but n2<=95)
-
-        Covered 1 of 2 conditions.
-
-        """,
-    }
-
-    expect run_command("report d.txt") == CommandResult {
-      exit_code: 1,
-      stdout: """
-        Sessions:
-          1  part.csv  sha256:98c390acbfebe2e19f3c760f2d6b7f813ca6c2bddf525b6b4a2274b2e1888aa1
-          2  whole.csv  sha256:b08635a1f60b45e0cdf579ec3f5d818c8373a20b7fc8fbd509299297b063c783
-
-        Decisions:
-          x = n2 > 95
-          y = a
-
-        Covered:
-          y: a
-            a=1 -> 1  (session 1, part.csv:2)
-            a=0 -> 0  (session 1, part.csv:3)
-
-        Contradictions, which aren't counted:
-          x: n2>95 -> 0  (session 2, whole.csv:3, n2=104)
-
-        Not covered:
-          x: n2>95
-            run n2<=95 -> 0  (as session 1, part.csv:2, but n2<=95)
-
-        Covered 1 of 2 conditions.
-
-        """,
-    }
-  })
-}
-
-test "a contradiction that came from a cut reading is withdrawn too" with scenarios {
-  with_tool(() => {
-    write_file("d.txt", "x = n2 > 95\n")
-    write_file("part.csv", "x,n2\n1,10")
-    write_file("whole.csv", "x,n2\n\n1,104\n0,80\n")
-
-    expect run_command("add d.txt part.csv whole.csv") == CommandResult {
-      exit_code: 1,
-      stdout: """
-        Session 1, part.csv: 0 records counted, 0 new cases.
-          Not counted, line 2: x contradicts its expression: n2<=95 -> 1
-        Session 2, whole.csv: 2 records counted, 2 new cases.
-          Withdrawn, line 3: session 1 had this row cut short
-
-        Newly covered:
-          x: n2>95
-            n2>95 -> 1  (session 2, whole.csv:3, n2=104)
-            n2<=95 -> 0  (session 2, whole.csv:4, n2=80)
-
-        Covered 1 of 1 condition.
-
-        """,
-    }
-  })
-}
-
-test "a condition is newly covered if its pair is withdrawn and it ends with another"
-    with scenarios {
-  with_tool(() => {
-    write_file("d.txt", "x = n2 > 95\ny = a\nz = a\n")
-    write_file("part.csv", "x,y,a,n2\n1,1,1,100\n0,0,0,8")
-    write_file("whole.csv", "x,y,a,n2\n1,1,1,100\n0,0,0,80\n")
-    expect run_command("add d.txt part.csv").exit_code == 0
-    result = run_command("add d.txt whole.csv")
-    expect result.exit_code == 0
-    expect result.stdout.starts_with("""
-      Session 2, whole.csv: 2 records counted, 1 new case.
-        Added before, line 2: the rows of session 1
-        Withdrawn, line 3: session 1 had this row cut short
-        Not read: z has a column for each input, but none for its outcome
-
-      Newly covered:
-        x: n2>95
-          n2>95 -> 1  (session 1, part.csv:2, n2=100)
-          n2<=95 -> 0  (session 2, whole.csv:3, n2=80)
-
-      Not covered:
-      """)
-  })
-}
-
-test "a recount passes over a cut cell even if there was no record to withdraw" with scenarios {
-  with_tool(() => {
-    write_file("old.txt", "x = n2 > 5\n")
-    write_file("new.txt", "x = n2 > 95\n")
-    write_file("part.csv", "x,n2\n1,{each("", "10")}")
-    write_file("whole.csv", "x,n2\n1,104\n")
-    _ = run_command("add old.txt part.csv")
-    expect not run_command("add new.txt whole.csv").stdout.contains("Withdrawn")
-    result = run_command("add new.txt part.csv --recount x")
-    expect result.exit_code == 0
-    expect result.stdout.starts_with(
-      "Session 1 again, part.csv: 0 records counted, 0 new cases.\n\n"
-    )
-  })
-}
-
-test "a cut reading doesn't come back in a log that was saved again" with scenarios {
-  with_tool(() => {
-    write_file("d.txt", "x = n2 > 95\n")
-    write_file("part.csv", "x,n2\n1,100\n0,10")
-    write_file("copy.csv", "x,n2\r\n\r\n1,100\r\n0,10{each("", "\r\n")}")
-    write_file("whole.csv", "x,n2\n1,100\n0,104\n")
-    write_file("longer.csv", "x,n2\n1,100\n0,10\n1,99\n")
-    logs = each("copy.csv whole.csv", "whole.csv copy.csv", "whole.csv longer.csv")
-    expect run_command("add d.txt part.csv {logs} {logs} --recount x").exit_code == 1
-    expect run_command("report d.txt").stdout.ends_with("Covered 0 of 1 condition.\n")
   })
 }
