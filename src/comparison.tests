@@ -1,6 +1,4 @@
-import ./number { parse_number }
-
-fn number_of(word: Str) -> Number { parse_number(word) else panic("{word} isn't a number") }
+import ./helpers { number_of }
 
 test "each comparison holds on its own sides of the limit, and its opposite on the others" {
   (symbol, opposite, truths) = each(

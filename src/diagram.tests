@@ -1,5 +1,5 @@
 import ./expression
-import ./helpers { Formula, all_values, bits, changes, names_in }
+import ./helpers { Formula, all_values, bits, changes, names_in, tangled_sensors }
 
 fn diagram_of(text: Str, input: Size) -> Diagram {
   where_input_decides(expression.parse(text), input) else panic("the input never decides")
@@ -48,9 +48,7 @@ test "a distance that doesn't fit in a byte is exact" {
 }
 
 test "a search that would be too large says so" {
-  any_valid = List.filled_by(12, n => "v{n}").join(" or ")
-  any_failed = List.filled_by(12, n => "v{n} and f{n}").join(" or ")
-  parsed = expression.parse("({any_valid}) and ({any_failed})")
+  parsed = expression.parse(tangled_sensors(12))
   expect where_input_decides(parsed, 0, max_steps: 1000) fails TooComplex {}
   expect where_input_decides(parsed, 0) is not none
 }

@@ -1,5 +1,8 @@
 // What the tests of several modules share.
 import ./expression { Expression }
+import ./number { Number, parse_number }
+
+pub fn number_of(word: Str) -> Number { parse_number(word) else panic("{word} isn't a number") }
 
 // The signal of each input.
 pub fn names_in(parsed: Expression) -> List<Text> { parsed.inputs.map(input => input.signal) }
@@ -14,6 +17,18 @@ pub fn digit(value: Bool) -> Text {
 // Every combination of `count` values, counting up in binary.
 pub fn all_values(count: Size) -> List<List<Bool>> {
   List.filled_by(1 << count, n => bits(n.to_radix(2, count)))
+}
+
+pub fn any_of(count: Size, part: fn(Size) -> Text) -> Text {
+  List.filled_by(count, n => part(n)).join(" or ")
+}
+
+// Sensors that each have a flag for being valid, and one for having failed. Each validity flag
+// comes twice, far apart, so the expression's diagram doubles in size with every sensor.
+pub fn tangled_sensors(count: Size) -> Text {
+  any_valid = any_of(count, n => "v{n}")
+  any_failed = any_of(count, n => "v{n} and f{n}")
+  "({any_valid}) and ({any_failed})"
 }
 
 // The names of two decisions, for tests to choose from.

@@ -165,7 +165,7 @@ fn Model.contradictions(self) -> Text? {
   var text = "{contradictions_title}\n"
   for decision in Decision.all {
     for record in @distinct(@refused, decision) {
-      text.add("  {decision.name}: {record.line(@inputs(decision)).trim_start()}")
+      text.add("  {decision.name}: {record.cited(@inputs(decision)).line}")
     }
   }
 
@@ -177,24 +177,26 @@ fn Model.covered(self) -> Map<Text, Text> {
   var covered = Map<Text, Text>()
   for decision in Decision.all {
     inputs = @inputs(decision)
+    records = @counted.filter(each => each.decision == decision).map(each => each.cited(inputs))
     for at, input in inputs {
-      if first_pair(@counted.filter(each => each.decision == decision), inputs, at) is some(lines) {
-        covered["{decision.name}: {input}"] = lines
-      }
+      if first_pair(records, at) is some(lines) { covered["{decision.name}: {input}"] = lines }
     }
   }
 
   covered
 }
 
-fn first_pair(records: [Written], inputs: [Text], input: Size) -> Text? {
+// A record's value for each condition, its outcome, and the line that cites it.
+data Cited { values: List<Bool>, outcome: Bool, line: Text }
+
+// The lines that cite the first pair to be completed for `input`.
+fn first_pair(records: [Cited], input: Size) -> Text? {
   for at, later in records {
     for earlier in records[..at] {
-      (first, second) = (earlier.values_of(inputs), later.values_of(inputs))
-      if changes(first, second) == 1
-          and first[input] != second[input]
+      if changes(earlier.values, later.values) == 1
+          and earlier.values[input] != later.values[input]
           and earlier.outcome != later.outcome {
-        return earlier.line(inputs) + later.line(inputs)
+        return "    {earlier.line}    {later.line}"
       }
     }
   }
@@ -206,10 +208,11 @@ fn Written.values_of(self, inputs: [Text]) -> List<Bool> {
   inputs.map(input => @values[signals.find(input) else panic("no such signal")])
 }
 
-fn Written.line(self, inputs: [Text]) -> Text {
-  var line = "    "
-  for at, value in @values_of(inputs) { line.add("{inputs[at]}={digit(value)} ") }
-  line + "-> {digit(@outcome)}  ({@citation})\n"
+fn Written.cited(self, inputs: [Text]) -> Cited {
+  values = @values_of(inputs)
+  var case = ""
+  for at, value in values { case.add("{inputs[at]}={digit(value)} ") }
+  Cited { values, outcome: @outcome, line: "{case}-> {digit(@outcome)}  ({@citation})\n" }
 }
 
 fn section(title: Str, conditions: Map<Text, Text>) -> Text? {
@@ -309,6 +312,10 @@ fn Measured.line(self, law: Law) -> Text {
   "{case.join(" ")} -> {digit(@outcome)}  ({@citation}{if readings == "" { "" } else { ", " }}{readings})\n"
 }
 
+fn Measured.cited(self, law: Law) -> Cited {
+  Cited { values: @state.values_of(law.conditions()), outcome: @outcome, line: @line(law) }
+}
+
 // The first record of each case, among those that agree with the law or those that don't.
 fn first_of_each_case(records: [Measured], law: Law, agrees: Bool) -> List<Measured> {
   var seen = Set<List<Bool>>()
@@ -318,28 +325,13 @@ fn first_of_each_case(records: [Measured], law: Law, agrees: Bool) -> List<Measu
   })
 }
 
-fn first_measured_pair(cases: [Measured], law: Law, input: Size) -> Text? {
-  for at, later in cases {
-    for earlier in cases[..at] {
-      (first, second) =
-        (earlier.state.values_of(law.conditions()), later.state.values_of(law.conditions()))
-      if changes(first, second) == 1
-          and first[input] != second[input]
-          and earlier.outcome != later.outcome {
-        return "    {earlier.line(law)}    {later.line(law)}"
-      }
-    }
-  }
-
-  none
-}
-
 fn check_citations(output: Str, laws: [Law], records: [List<Measured>]) {
   var covered = Map<Text, Text>(), contradictions = ""
   for decision in Decision.all {
     (law, own) = (laws[Int(decision)], records[Int(decision)])
+    cases = first_of_each_case(own, law, true).map(each => each.cited(law))
     for at, condition in law.conditions() {
-      lines = first_measured_pair(first_of_each_case(own, law, true), law, at) else continue
+      lines = first_pair(cases, at) else continue
       covered["{decision.name}: {condition?.written() else "e"}"] = lines
     }
 

@@ -1,14 +1,12 @@
 import random
 import ./evidence { Source }
 import ./expression
-import ./helpers { changes }
+import ./helpers { changes, tangled_sensors }
 import ./suggestions { suggest }
 
 // Its diagram is large enough for landmarks.
 fn after_running(rows: [List<Bool>]) -> (Evidence, Diagram) {
-  any_valid = List.filled_by(10, n => "v{n}").join(" or ")
-  any_failed = List.filled_by(10, n => "v{n} and f{n}").join(" or ")
-  var held = Evidence.new(expression.parse("a and b and c and ({any_valid}) and ({any_failed})"))
+  var held = Evidence.new(expression.parse("a and b and c and {tangled_sensors(10)}"))
   for at, values in rows {
     outcome = held.expression.root.evaluate(values)
     _ = held.add(Record { values, outcome, source: Source { session: 1, line: at + 2 } })

@@ -1,4 +1,4 @@
-fn number_of(word: Str) -> Number { parse_number(word) else panic("{word} isn't a number") }
+import ./helpers { number_of }
 
 test "a number is the same however it's spelled" {
   expect number_of(each("55.", "+55", "055.0", "5.50e1", ".55E+002", "550e-1")) == number_of("55")
@@ -10,7 +10,8 @@ test "nothing else is a number" {
   expect parse_number(each("1e1000", "1e-0001", "1E+0000", " 1", "1 ", "- 1", "1e 1")) is none
 }
 
-// The ticket's grammar, without any of the program's code.
+// A number has an optional sign, digits with an optional point, and an optional exponent of one to
+// three digits, which may have a sign too. This grammar uses none of the program's code.
 fn is_number(word: Str) -> Bool {
   lower = word.lower_ascii()
   (mantissa, exponent) = lower.cut('e')

@@ -1,6 +1,9 @@
 import ./evidence { Source }
 import ./expression
-import ./helpers { Formula, Law, Sign, State, all_states, all_values, bits, changes, names_in }
+import ./helpers {
+  Formula, Law, Sign, State, all_states, all_values, any_of, bits, changes, names_in,
+  tangled_sensors,
+}
 
 fn run(edit held: Evidence, case: Case) -> evidence.Verdict {
   source = Source { session: 1, line: held.cases.size + 2 }
@@ -47,9 +50,7 @@ test "one that could, but for no readings, is told from it" {
 }
 
 test "a search that gives up isn't mistaken for an input that never matters" {
-  any_valid = List.filled_by(24, n => "v{n}").join(" or ")
-  any_failed = List.filled_by(24, n => "v{n} and f{n}").join(" or ")
-  expect suggested(after_running("({any_valid}) and ({any_failed})", []), 0) == :too_complex
+  expect suggested(after_running(tangled_sensors(24), []), 0) == :too_complex
 }
 
 test "a suggestion is new, as short and near as can be, and covers its condition" (
@@ -163,8 +164,4 @@ test "nor on many signals that are each compared twice, or on a mode that picks 
   for input in 0..held.expression.inputs.size {
     expect suggested(held, input) is :two_cases(_, _, _)
   }
-}
-
-fn any_of(count: Size, part: fn(Size) -> Text) -> Text {
-  List.filled_by(count, n => part(n)).join(" or ")
 }
