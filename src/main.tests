@@ -53,6 +53,35 @@ test "a condition gets two cases if one won't do, and none if it never matters" 
   })
 }
 
+test "of the cases that are equally near, a suggestion starts from the earliest" with scenarios {
+  with_tool(() => {
+    write_file("d.txt", "x = a and b and c and d\n")
+    write_file("s.csv", "a,b,c,d,x\n0,0,0,0,0\n1,1,0,0,0\n0,0,1,1,0\n1,0,1,0,0\n")
+    expect run_command("add d.txt s.csv") == CommandResult {
+      stdout: """
+        Session 1, s.csv: 4 records counted, 4 new cases.
+
+        Not covered:
+          x: a
+            run a=0 b=1 c=1 d=1 -> 0  (as session 1, s.csv:4, but b=1)
+            run a=1 b=1 c=1 d=1 -> 1  (as session 1, s.csv:4, but a=1 b=1)
+          x: b
+            run a=1 b=0 c=1 d=1 -> 0  (as session 1, s.csv:4, but a=1)
+            run a=1 b=1 c=1 d=1 -> 1  (as session 1, s.csv:4, but a=1 b=1)
+          x: c
+            run a=1 b=1 c=0 d=1 -> 0  (as session 1, s.csv:3, but d=1)
+            run a=1 b=1 c=1 d=1 -> 1  (as session 1, s.csv:3, but c=1 d=1)
+          x: d
+            run a=1 b=1 c=1 d=0 -> 0  (as session 1, s.csv:3, but c=1)
+            run a=1 b=1 c=1 d=1 -> 1  (as session 1, s.csv:3, but c=1 d=1)
+
+        Covered 0 of 4 conditions.
+
+        """,
+    }
+  })
+}
+
 test "records that aren't counted are reported, with exit code 1" with scenarios {
   with_tool(() => {
     result = run_command("add decisions mon.csv bad.csv")

@@ -253,6 +253,91 @@ test "a cut reading doesn't come back in a log that was saved again" with scenar
   })
 }
 
+test "a copy of a cut log is cut too, even for a decision that was left out" with scenarios {
+  with_tool(() => {
+    write_file("both.txt", "x = n2 > 95\ny = n2 > 50\n")
+    write_file("one.txt", "x = n2 > 95\n")
+    write_file("moved.txt", "x = n2 > 96\n")
+    write_file("part.csv", "x,y,n2\n1,1,100\n0,0,4")
+    write_file("copy.csv", "x,y,n2\r\n\r\n1,1,100\r\n0,0,4\r\n")
+    write_file("whole.csv", "x,y,n2\n1,1,100\n0,0,40\n")
+    expect run_command("add both.txt part.csv copy.csv part.csv") == CommandResult {
+      stdout: """
+        Session 1, part.csv: 4 records counted, 4 new cases.
+        Session 2, copy.csv: 0 records counted, 0 new cases.
+          Added before, lines 3-4: the rows of session 1
+        part.csv is skipped, since it's the same as session 1.
+
+        Newly covered:
+          x: n2>95
+            n2>95 -> 1  (session 1, part.csv:2, n2=100)
+            n2<=95 -> 0  (session 1, part.csv:3, n2=4)
+          y: n2>50
+            n2>50 -> 1  (session 1, part.csv:2, n2=100)
+            n2<=50 -> 0  (session 1, part.csv:3, n2=4)
+
+        Covered 2 of 2 conditions.
+
+        """,
+    }
+
+    expect run_command("add one.txt whole.csv") == CommandResult {
+      stdout: """
+        Session 3, whole.csv: 1 record counted, 1 new case.
+          Added before, line 2: the rows of session 1
+          Withdrawn, line 3: session 1 had this row cut short
+
+        Newly covered:
+          x: n2>95
+            n2>95 -> 1  (session 1, part.csv:2, n2=100)
+            n2<=95 -> 0  (session 3, whole.csv:3, n2=40)
+
+        Covered 1 of 1 condition.
+
+        """,
+    }
+
+    expect run_command("add both.txt copy.csv --recount y") == CommandResult {
+      stdout: """
+        Session 2 again, copy.csv: 1 record counted, 0 new cases.
+
+        Not covered:
+          y: n2>50
+            run n2<=50 -> 0  (as session 1, part.csv:2, but n2<=50)
+
+        Covered 1 of 2 conditions.
+
+        """,
+    }
+
+    expect run_command("report moved.txt") == CommandResult {
+      exit_code: 1,
+      stdout: """
+        x has changed, so this report leaves out its 2 cases.
+
+        Sessions:
+          1  part.csv  sha256:d72b8fa489a8424de442f6972ee772c21fbacc5dc8d7850d47f49017ebbc08af
+          2  copy.csv  sha256:f0cf52f204a356d061b0a41064036dfcc991cc6edd114ffae981dd442a7b20de
+          3  whole.csv  sha256:837415cd4aaea6cb093899acba62f4a09aa0504e8ad378053e732066274dda07
+
+        Decisions:
+          x = n2 > 96
+
+        Kept, but not in the decisions file:
+          y
+
+        Not covered:
+          x: n2>96
+            run n2<=96 -> 0
+            run n2>96 -> 1
+
+        Covered 0 of 1 condition.
+
+        """,
+    }
+  })
+}
+
 // One log, which is added again and again while the rig writes it.
 type Visit =
   | after_more(bytes: Burst, has_empty_lines: Bool, absent: Decision?)

@@ -50,6 +50,22 @@ test "a second header is refused after a cut row, with a cell too many, or with 
   })
 }
 
+test "a header that runs on is refused if raw_a or a number hides that a column moved"
+    with scenarios {
+  with_tool(() => {
+    write_file("d.txt", "x = a\n")
+    (log, line) = each(
+      ("a,raw_a,x\n0,0,0\n0,0raw_a,a,x\n1,0,1\n", 3),
+      ("a,x,5,6\n0,0,0,05,6,a,x\n1,1,0,0\n", 2),
+    )
+    write_file("joined.csv", log)
+    expect run_command("add d.txt joined.csv") == CommandResult {
+      exit_code: 2,
+      stderr: "condcov: joined.csv: line {line} is a second header, with other columns\n",
+    }
+  })
+}
+
 test "joined logs that were added before are skipped, but can't be recounted" with scenarios {
   with_tool(() => {
     write_file("d.txt", "x = c\n")

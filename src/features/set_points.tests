@@ -151,6 +151,34 @@ test "a set point is left out if it would run another case than its line's" with
   })
 }
 
+test "a margin wider than the gap between two limits gives no set point there" with scenarios {
+  with_tool(() => {
+    write_file("d.txt", "trip = n2 > 104 or n2 > 95 and hot\nidle = a or a and b\n")
+    expect run_command("add d.txt --margin n2=10") == CommandResult {
+      stdout: """
+        Not covered:
+          trip: n2>104
+            run n2<=104 n2>95 hot=0 -> 0
+            run n2>104 n2>95 hot=0 -> 1  set n2=114
+          trip: n2>95
+            run n2<=104 n2<=95 hot=1 -> 0  set n2=85
+            run n2<=104 n2>95 hot=1 -> 1
+          trip: hot
+            run n2<=104 n2>95 hot=0 -> 0
+            run n2<=104 n2>95 hot=1 -> 1
+          idle: a
+            run a=0 b=0 -> 0
+            run a=1 b=0 -> 1
+          idle: b
+            no test can cover it, since it never changes the expression's outcome
+
+        Covered 0 of 5 conditions.
+
+        """,
+    }
+  })
+}
+
 test "a margin that's refused saves nothing" with scenarios {
   with_tool(() => {
     write_file("d.txt", "ignite = n2 >= 12 and n2 < 55 and start\n")
