@@ -8,6 +8,9 @@ pub data Source { session: Size, line: RowLine }
 // Lines are numbered from 1, and the header comes before every row.
 pub type RowLine = Size where it >= 2
 
+// A rig repeats a row for as long as nothing moves, so lines are kept as ranges.
+pub data LineRange { first: Size, last: Size } where first <= last
+
 pub data Record {
   values: List<Bool>,  // one for each of the expression's inputs
   outcome: Bool,

@@ -3,8 +3,9 @@
 import codec
 import csv
 import sha256 { Sha256 }
+import ./evidence { LineRange }
 import ./ledger { Cell, Fingerprint, Session }
-import ./recording { LineRange, bare }
+import ./log_cells { bare }
 
 // UTF-8 has neither of these bytes, so no cell can pass for two.
 const between_cells: u8 = 0xfe

@@ -1,12 +1,12 @@
 // What one run does to the ledger, and what it has to tell the tester.
 import codec
 import sha256
+import ./counting { Scope, Summary }
 import ./decisions { Decisions }
 import ./evidence { Pair, Record, contradicts }
 import ./fingerprint { FinishedRow, OldRows, Recognized, recognize }
 import ./ledger { Discarded, Ledger, Session, reads_cut_cell }
 import ./recorded { has_taken_in, is_in_rows, rows_of }
-import ./recording { Scope, Summary }
 import ./second_header
 
 pub type Event =
@@ -159,7 +159,7 @@ pub fn Intake.add_session(edit self, name: Str, contents: [u8], recount: [Text])
   }
 
   // No row is read, even in a recount, until the whole file is known to keep its columns.
-  claim before recording.add_records(text: log) { second_header.check(text: log) returned _ }
+  claim before counting.add_records(text: log) { second_header.check(text: log) returned _ }
 
   digest = digest_of(contents)
 
@@ -171,10 +171,10 @@ pub fn Intake.add_session(edit self, name: Str, contents: [u8], recount: [Text])
 
     // It may have been added before the check existed, or when there were other decisions.
     second_header.check(text, @decisions)
-    return @events.push(:recounted(known, recording.add_records(edit @ledger, chosen, known, text)))
+    return @events.push(:recounted(known, counting.add_records(edit @ledger, chosen, known, text)))
   }
 
-  if not recording.has_outcome_column(text, @decisions) { fail NoOutcomeColumn {} }
+  if not counting.has_outcome_column(text, @decisions) { fail NoOutcomeColumn {} }
   second_header.check(text, @decisions)
 
   Recognized { fingerprint, open_cell, cut_cells, old_rows, finished } =
@@ -182,7 +182,7 @@ pub fn Intake.add_session(edit self, name: Str, contents: [u8], recount: [Text])
   withdrawn = withdraw_all(edit @ledger, finished)
   session = @ledger.add_session(Session { name, sha256: digest, fingerprint, open_cell, cut_cells })
   scope = Scope { last_old_line: old_rows?.lines.last else 0, recount }
-  summary = recording.add_records(edit @ledger, @decisions, session, text, scope)
+  summary = counting.add_records(edit @ledger, @decisions, session, text, scope)
   @events.push(:added(session, old_rows, withdrawn, summary))
 }
 

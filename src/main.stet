@@ -3,12 +3,12 @@ import cli
 import csv
 import io
 import system
+import ./counting
 import ./decisions { Decisions }
 import ./evidence_file
 import ./intake { Intake }
 import ./ledger { Ledger, is_changed }
 import ./margins { Margins }
-import ./recording
 import ./report
 import ./second_header
 
@@ -79,7 +79,7 @@ fn add_session(edit intake: Intake, file: cli.File, recount: [Text]) {
   intake.add_session(file.text(), contents, recount) catch e {
     problem = match e {
       csv.ParseError(invalid) => "{invalid}"
-      recording.RepeatedColumn(column) => "two columns are named {column.name}"
+      counting.RepeatedColumn(column) => "two columns are named {column.name}"
       intake.NoOutcomeColumn(_) => "no column is named after a decision"
       second_header.OtherColumns(row) => "line {row.line} is a second header, with other columns"
     }

@@ -1,6 +1,7 @@
 // The text that the commands print.
 import printf
-import ./evidence { Pair, Record, Source }
+import ./counting { Rejection, Summary }
+import ./evidence { LineRange, Pair, Record, Source }
 import ./expression { Input, compared_signals }
 import ./fingerprint { FinishedRow, OldRows }
 import ./intake { Event, Intake }
@@ -8,7 +9,6 @@ import ./ledger { Ledger }
 import ./margins { Margins, set_point }
 import ./nearest { Budget }
 import ./number { plain_text }
-import ./recording { LineRange, Rejection, Summary }
 import ./suggestions { Case }
 
 pub fn after_adding(intake: Intake, margins: Margins = Map()) -> Text {

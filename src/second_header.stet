@@ -1,8 +1,8 @@
 // Finds where another log was joined on to a session, with its columns in other places.
 import csv
 import ./decisions { Decisions }
+import ./log_cells { bare, parse_value, read_header }
 import ./number { parse_number }
-import ./recording { bare, parse_value, read_header }
 
 pub data OtherColumns { line: Size }
 

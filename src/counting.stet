@@ -1,9 +1,11 @@
-// Reads a session's CSV, which has a column for each input and for each decision's outcome.
+// Counts the records in a session's CSV, which has a column for each input and for each decision's
+// outcome.
 import csv
 import ./decisions { Decisions }
-import ./evidence { Record, Source, contradicts }
+import ./evidence { LineRange, Record, Source, contradicts }
 import ./expression { Expression, Input, compared_in, compared_signals }
 import ./ledger { Ledger, Session, reads_cut_cell }
+import ./log_cells { parse_value, read_header }
 import ./number { parse_number }
 import ./recorded {
   Row, has_taken_in, has_taken_in_row, column_of, is_in_cells, is_in_rows, logged_follows_readings,
@@ -17,9 +19,6 @@ pub type Rejection =
   | bad_value(decision: Text, column: Text)
   | bad_number(decision: Text, column: Text)
   | contradiction(decision: Text, values: List<Bool>, outcome: Bool)
-
-// A rig repeats a row for as long as nothing moves, so lines are kept as ranges.
-pub data LineRange { first: Size, last: Size } where first <= last
 
 // The rows down to `last_old_line` were added before, and are only read for those in `recount`.
 pub data Scope { last_old_line: Size = 0, recount: List<Text> = [] }
@@ -197,34 +196,6 @@ fn lacking_only_outcome(decisions: Decisions, header: [Text]) -> List<Text> {
   })
 }
 
-// A cell without the spaces around it, or the byte-order mark of a log that was joined on there.
-pub inline fn bare(cell: Str) -> Str {
-  // Nearly every cell of a long session is one digit.
-  if cell.size == 1 and cell[0].is_digit() { return cell }
-  cell.trim().trim_prefix("\u{feff}").trim_start()
-}
-
-pub inline fn parse_value(cell: Str) -> Bool? {
-  claim result == value_of(cell)
-
-  // Nearly every yes-or-no cell of a long session is one of these.
-  if cell == "1" { return true }
-  if cell == "0" { return false }
-  parse_spelled_value(cell)
-}
-
-fn parse_spelled_value(cell: Str) -> Bool? {
-  word = cell.trim()
-  if word == "1" { return true }
-  if word == "0" { return false }
-  if word.equals_no_case_ascii("true") or word.equals_no_case_ascii("t") { return true }
-  if word.equals_no_case_ascii("false") or word.equals_no_case_ascii("f") { return false }
-  if cell.is_blank() { return none }
-
-  whole = try parse_number(word)?.int()
-  if whole is 0 | 1 { whole == 1 } else { none }
-}
-
 fn Layout.value(self, row: [Text], column: Size, name: Str) -> Bool {
   parse_value(row[column]) else fail Rejection.bad_value(@decision, name)
 }
@@ -274,10 +245,6 @@ fn Layout.record(self, row: [Text], source: Source) -> Record? {
   })
 
   Record { values, outcome: @value(row, @outcome, @decision), source, readings }
-}
-
-pub fn read_header(edit reader: csv.Reader) -> List<Text> {
-  if reader.next() { reader.row } else { [] }
 }
 
 pub fn has_outcome_column(text: Str, decisions: Decisions) -> Bool {
