@@ -4,13 +4,14 @@ import csv
 import ./decisions { Decisions }
 import ./evidence { LineRange, Record, Source, contradicts }
 import ./expression { Expression, Input, compared_in, compared_signals }
-import ./ledger { Ledger, Session, reads_cut_cell }
+import ./ledger { Ledger, reads_cut_cell }
 import ./log_cells { parse_value, read_header }
 import ./number { parse_number }
 import ./recorded {
   Row, has_taken_in, has_taken_in_row, column_of, is_in_cells, is_in_rows, logged_follows_readings,
   rows_after, rows_of, truth_of, value_of,
 }
+import ./scope { Scope }
 
 // Why a record, or a whole row, wasn't counted.
 pub type Rejection =
@@ -19,22 +20,6 @@ pub type Rejection =
   | bad_value(decision: Text, column: Text)
   | bad_number(decision: Text, column: Text)
   | contradiction(decision: Text, values: List<Bool>, outcome: Bool)
-
-// The rows down to `last_old_line` were added before, and are only read for those in `recount`.
-pub data Scope { last_old_line: Size = 0, recount: List<Text> = [] }
-
-// A decision is read on the lines after this one.
-pub spec fn Scope.after_line(self, decision: Text) -> Int {
-  if @recount.has(decision) { 0 } else { @last_old_line }
-}
-
-fn Scope.includes(self, decision: Text, line: Size) -> Bool {
-  line > @last_old_line or @recount.has(decision)
-}
-
-fn Scope.includes_line(self, line: Size) -> Bool {
-  line > @last_old_line or not @recount.is_empty()
-}
 
 pub data Summary {
   counted: Int = 0,
@@ -67,16 +52,12 @@ spec fn Summary.extends(self, before: Summary) -> Bool {
 pub spec fn Summary.reports_contradictions(
   self,
   decisions: Decisions,
-  session: Size,
   rows: [Row],
   scope: Scope,
-  sessions: [Session],
 ) -> Bool {
   every name, expression in decisions {
     every record: Record {
-      if record.source.session == session
-          and record.source.line > scope.after_line(name)
-          and not reads_cut_cell(sessions, name, expression.inputs, record.source)
+      if scope.has(name, expression.inputs, record.source)
           and is_in_rows(rows, name, expression.inputs, record)
           and contradicts(record, expression) {
         @reports(name, record)
@@ -85,7 +66,7 @@ pub spec fn Summary.reports_contradictions(
   }
 }
 
-// The same, for one decision in one row.
+// The same, for one decision in one row that's in the scope.
 spec fn Summary.reports_row(
   self,
   decision: Text,
@@ -93,9 +74,8 @@ spec fn Summary.reports_row(
   header: [Text],
   row: [Text],
   source: Source,
-  sessions: [Session],
 ) -> Bool {
-  reads_cut_cell(sessions, decision, expression.inputs, source) or every record: Record {
+  every record: Record {
     if record.source == source
         and is_in_cells(header, row, decision, expression.inputs, record)
         and contradicts(record, expression) {
@@ -122,16 +102,19 @@ fn Summary.reject(edit self, rejection: Rejection, line: Size) {
 
 pub data RepeatedColumn { name: Text }
 
-// Where one decision's values are in a row.
-type Layout { decision: Text, outcome: Size, inputs: List<Place>, readings: List<Size?> }
-type Place { input: Input, column: Size? }
+// The columns that one decision's records are read from.
+type Layout {
+  decision: Text,
+  inputs: List<Input>,
+  outcome: Size,
+  values: List<Size?>,    // one for each input
+  readings: List<Size?>,  // one for each compared signal
+} where values.size == inputs.size
 
 spec fn Layout.fits(self, header: [Text], inputs: [Input]) -> Bool {
   column_of(header, @decision) == @outcome
-    and @inputs.size == inputs.size
-    and every at, input in inputs {
-      @inputs[at].input == input and column_of(header, input.signal) == @inputs[at].column
-    }
+    and @inputs == inputs
+    and every at, input in inputs { column_of(header, input.signal) == @values[at] }
     and @readings.size == compared_in(inputs).size
     and every at, signal in compared_in(inputs) { column_of(header, signal) == @readings[at] }
 }
@@ -179,10 +162,10 @@ fn layouts_for(decisions: Decisions, header: [Text]) -> List<Layout> {
   var layouts = List<Layout>()
   for decision, expression in decisions {
     outcome = find_column(columns, decision) else continue
-    inputs =
-      expression.inputs.map(input => Place { input, column: find_column(columns, input.signal) })
-    readings = compared_signals(expression.inputs).map(signal => find_column(columns, signal))
-    layouts.push(Layout { decision, outcome, inputs, readings })
+    inputs = expression.inputs
+    values = inputs.map(input => find_column(columns, input.signal))
+    readings = compared_signals(inputs).map(signal => find_column(columns, signal))
+    layouts.push(Layout { decision, inputs, outcome, values, readings })
   }
 
   layouts
@@ -200,17 +183,19 @@ fn Layout.value(self, row: [Text], column: Size, name: Str) -> Bool {
   parse_value(row[column]) else fail Rejection.bad_value(@decision, name)
 }
 
-spec fn Place.truth_in(self, row: [Text]) -> Bool? { truth_of(@input, try row.get(try @column)) }
+spec fn truth_in(row: [Text], column: Size?, input: Input) -> Bool? {
+  truth_of(input, try row.get(try column))
+}
 
 spec fn reading_in(row: [Text], column: Size?) -> Str? { (try row.get(try column)).trim() }
 
-fn Layout.truth(self, row: [Text], place: Place) -> Bool {
-  claim if succeeds { place.truth_in(row) == result } else { place.truth_in(row) is none }
+fn Layout.truth(self, row: [Text], column: Size?, input: Input) -> Bool {
+  spec logged = truth_in(row, column, input)
+  claim if succeeds { logged == result } else { logged is none }
 
-  signal = place.input.signal
-  column = place.column else fail Rejection.missing_column(@decision, signal)
-  comparison = place.input.comparison else return @value(row, column, signal)
-  reading = parse_number(row[column].trim()) else fail Rejection.bad_number(@decision, signal)
+  at = column else fail Rejection.missing_column(@decision, input.signal)
+  comparison = input.comparison else return @value(row, at, input.signal)
+  reading = parse_number(row[at].trim()) else fail Rejection.bad_number(@decision, input.signal)
   comparison.holds_for(reading)
 }
 
@@ -218,7 +203,7 @@ spec fn Layout.finds(self, row: [Text], record: Record) -> Bool {
   row.get(@outcome) is some(outcome)
     and value_of(outcome) == record.outcome
     and record.values.size == @inputs.size
-    and every at, place in @inputs { place.truth_in(row) == record.values[at] }
+    and every at, input in @inputs { truth_in(row, @values[at], input) == record.values[at] }
     and record.readings.size == @readings.size
     and every at, column in @readings { reading_in(row, column) == record.readings[at] }
 }
@@ -239,7 +224,7 @@ fn Layout.record(self, row: [Text], source: Source) -> Record? {
 
   if row[@outcome].is_blank() { return none }
 
-  values = @inputs.map(place => @truth(row, place))
+  values = List.filled_by(@inputs.size, at => @truth(row, @values[at], @inputs[at]))
   readings = @readings.map(column => {
     copy row[column else panic("each input has been read from its column")].trim()
   })
@@ -252,16 +237,15 @@ pub fn has_outcome_column(text: Str, decisions: Decisions) -> Bool {
   not layouts_for(decisions, read_header(edit reader)).is_empty()
 }
 
-// Adds the records that session number `session` has for `decisions`. If this fails, the ledger has
-// only some of them, and mustn't be saved.
-pub fn add_records(
-  edit ledger: Ledger,
-  decisions: Decisions,
-  session: Size,
-  text: Str,
-  scope: Scope = Scope {},
-) -> Summary {
-  proved require ledger.defines(decisions)
+// Whether the scope leaves out just the cells that the ledger knows to be cut in its session.
+spec fn has_same_cut_cells(scope: Scope, ledger: Ledger) -> Bool {
+  ledger.sessions.get(scope.session - 1) is some(session) and session.cut_cells == scope.cut_cells
+}
+
+// Adds the records in the scope that a session's text has for `decisions`. If this fails, the
+// ledger has only some of them, and mustn't be saved.
+pub fn add_records(edit ledger: Ledger, decisions: Decisions, text: Str, scope: Scope) -> Summary {
+  proved require ledger.defines(decisions) and has_same_cut_cells(scope, ledger)
   claim ledger.extends(old ledger) and ledger.sessions == old ledger.sessions
   claim every name, held in old ledger.evidence {
     decisions.has(name) or identical(ledger.evidence[name], held)
@@ -269,20 +253,12 @@ pub fn add_records(
 
   claim if succeeds {
     every name, _ in decisions {
-      has_taken_in(
-        ledger.evidence[name],
-        (old ledger.evidence)[name],
-        name,
-        session,
-        rows_of(text),
-        scope.after_line(name),
-        ledger.sessions,
-      )
+      has_taken_in(ledger.evidence[name], (old ledger.evidence)[name], name, rows_of(text), scope)
     }
   }
 
   claim if succeeds {
-    result.reports_contradictions(decisions, session, rows_of(text), scope, ledger.sessions)
+    result.reports_contradictions(decisions, rows_of(text), scope)
   }
 
   var reader = csv.reader(text, ',')
@@ -298,47 +274,31 @@ pub fn add_records(
     invariant ledger.extends(old ledger) and ledger.sessions == old ledger.sessions
     invariant every name, held in old ledger.evidence {
       if decisions.has(name) {
-        has_taken_in(
-          ledger.evidence[name],
-          held,
-          name,
-          session,
-          done,
-          scope.after_line(name),
-          ledger.sessions,
-        )
+        has_taken_in(ledger.evidence[name], held, name, done, scope)
       } else {
         identical(ledger.evidence[name], held)
       }
     }
 
-    invariant summary.reports_contradictions(decisions, session, done, scope, ledger.sessions)
+    invariant summary.reports_contradictions(decisions, done, scope)
 
     spec done = done + [Row { line: reader.line, cells: reader.row }]
-    source = Source { session, line: reader.line }
     spec before = ledger
+    source = Source { session: scope.session, line: reader.line }
     add_row(edit ledger, edit summary, layouts, header, reader.row, source, scope)
 
     // A decision with no layout has no record in any row, so it has taken this one in too.
     prove every name, held in before.evidence {
-      if decisions.has(name) and source.line > scope.after_line(name) {
-        has_taken_in_row(
-          ledger.evidence[name],
-          held,
-          name,
-          header,
-          reader.row,
-          source,
-          ledger.sessions,
-        )
+      if decisions.has(name) and scope.has(name, held.expression.inputs, source) {
+        has_taken_in_row(ledger.evidence[name], held, name, header, reader.row, source)
       } else {
         identical(ledger.evidence[name], held)
       }
     }
 
     prove every name, expression in decisions {
-      if source.line > scope.after_line(name) {
-        summary.reports_row(name, expression, header, reader.row, source, ledger.sessions)
+      if scope.has(name, expression.inputs, source) {
+        summary.reports_row(name, expression, header, reader.row, source)
       }
     } by {
       prove before.evidence.get(name) is some(held)
@@ -351,7 +311,14 @@ pub fn add_records(
   summary
 }
 
-// The same, for one row.
+// Whether `decision` has a layout, and its record from `source` is in the scope.
+spec fn is_read(layouts: [Layout], scope: Scope, decision: Text, source: Source) -> Bool {
+  any layout in layouts {
+    layout.decision == decision and scope.has(decision, layout.inputs, source)
+  }
+}
+
+// Adds the records in the scope that one row has.
 fn add_row(
   edit ledger: Ledger,
   edit summary: Summary,
@@ -361,6 +328,7 @@ fn add_row(
   source: Source,
   scope: Scope,
 ) {
+  proved require source.session == scope.session and has_same_cut_cells(scope, ledger)
   proved require every layout in layouts {
     ledger.evidence.get(layout.decision) is some(held)
       and layout.fits(header, held.expression.inputs)
@@ -368,8 +336,8 @@ fn add_row(
 
   claim ledger.extends(old ledger) and ledger.sessions == old ledger.sessions
   claim every name, held in old ledger.evidence {
-    if layouts.any(layout => layout.decision == name) and scope.includes(name, source.line) {
-      has_taken_in_row(ledger.evidence[name], held, name, header, row, source, ledger.sessions)
+    if is_read(layouts, scope, name, source) {
+      has_taken_in_row(ledger.evidence[name], held, name, header, row, source)
     } else {
       identical(ledger.evidence[name], held)
     }
@@ -377,18 +345,18 @@ fn add_row(
 
   claim summary.extends(old summary)
   claim every name, held in old ledger.evidence {
-    if layouts.any(layout => layout.decision == name) and scope.includes(name, source.line) {
-      summary.reports_row(name, held.expression, header, row, source, ledger.sessions)
+    if is_read(layouts, scope, name, source) {
+      summary.reports_row(name, held.expression, header, row, source)
     }
   }
 
-  if not scope.includes_line(source.line) { return }
+  if scope.skips_row(source.line) { return }
   if row.size != header.size { return summary.reject(:wrong_cell_count, source.line) }
   for at, layout in layouts {
     invariant ledger.extends(old ledger) and ledger.sessions == old ledger.sessions
     invariant every name, held in old ledger.evidence {
-      if layouts[..at].any(each => each.decision == name) and scope.includes(name, source.line) {
-        has_taken_in_row(ledger.evidence[name], held, name, header, row, source, ledger.sessions)
+      if is_read(layouts[..at], scope, name, source) {
+        has_taken_in_row(ledger.evidence[name], held, name, header, row, source)
       } else {
         identical(ledger.evidence[name], held)
       }
@@ -396,17 +364,17 @@ fn add_row(
 
     // Each contradiction that the row has for those decisions has been listed.
     invariant every name, held in old ledger.evidence {
-      if layouts[..at].any(each => each.decision == name) and scope.includes(name, source.line) {
-        summary.reports_row(name, held.expression, header, row, source, ledger.sessions)
+      if is_read(layouts[..at], scope, name, source) {
+        summary.reports_row(name, held.expression, header, row, source)
       }
     }
 
-    if not scope.includes(layout.decision, source.line) { continue }
+    if not scope.includes(layout.decision, layout.inputs, source) { continue }
     add_record(edit ledger, edit summary, layout, header, row, source)
   }
 }
 
-// The same, for one decision in one row.
+// Adds the record that one row has for one decision, or lists why it isn't counted.
 fn add_record(
   edit ledger: Ledger,
   edit summary: Summary,
@@ -419,38 +387,21 @@ fn add_record(
   proved require row.size == header.size
   proved require ledger.evidence.get(name) is some(held)
     and layout.fits(header, held.expression.inputs)
+  proved require not reads_cut_cell(ledger.sessions, name, layout.inputs, source)
+  spec before = (old ledger.evidence)[name]
   claim ledger.differs_only_in(old ledger, name)
-  claim has_taken_in_row(
-    ledger.evidence[name],
-    (old ledger.evidence)[name],
-    name,
-    header,
-    row,
-    source,
-    ledger.sessions,
-  )
-
+  claim has_taken_in_row(ledger.evidence[name], before, name, header, row, source)
   claim summary.extends(old summary)
-  claim summary.reports_row(
-    name,
-    (old ledger.evidence)[name].expression,
-    header,
-    row,
-    source,
-    ledger.sessions,
-  )
+  claim summary.reports_row(name, before.expression, header, row, source)
 
-  if ledger.is_cut_short(layout.decision, source) { return }
-
-  proof finding_is_having(layout, header, row, ledger.evidence[name].expression.inputs)
+  proof finding_is_having(layout, header, row, layout.inputs)
   found = layout.record(row, source) catch rejection {
     return summary.reject(rejection, source.line)
   }
 
   record = found else return
-  spec inputs = ledger.evidence[name].expression.inputs
-  prove is_in_cells(header, row, name, inputs, record)
-  proof logged_follows_readings(header, row, name, inputs, record)
+  prove is_in_cells(header, row, name, layout.inputs, record)
+  proof logged_follows_readings(header, row, name, layout.inputs, record)
   match ledger.add_record(layout.decision, record) {
     :new_case => {
       summary.counted += 1

@@ -12,7 +12,7 @@ fn added(text: Str, written: Str = two_decisions) -> (Ledger, Summary) {
     _ = ledger.add_session(Session { name: "log", sha256: "{number}" })
   }
 
-  summary = add_records(edit ledger, defined, 7, text)
+  summary = add_records(edit ledger, defined, text, Scope { session: 7 })
   (ledger, summary)
 }
 

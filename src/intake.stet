@@ -1,12 +1,13 @@
 // What one run does to the ledger, and what it has to tell the tester.
 import codec
 import sha256
-import ./counting { Scope, Summary }
+import ./counting { Summary }
 import ./decisions { Decisions }
 import ./evidence { Pair, Record, contradicts }
 import ./fingerprint { FinishedRow, OldRows, Recognized, recognize }
 import ./ledger { Discarded, Ledger, Session, reads_cut_cell }
 import ./recorded { has_taken_in, is_in_rows, rows_of }
+import ./scope { Scope }
 import ./second_header
 
 pub type Event =
@@ -60,7 +61,7 @@ pub data NoOutcomeColumn {}
 fn digest_of(contents: [u8]) -> Text { codec.hex(sha256.sha256(contents)) }
 
 // This is 0 if a log has no old rows.
-spec fn last_old_line(text: Str, sessions: [Session]) -> Int {
+spec fn last_old_line(text: Str, sessions: [Session]) -> Size {
   if recognize(text, sessions) returns found and found.old_rows is some(rows) {
     rows.lines.last
   } else {
@@ -126,16 +127,10 @@ pub fn Intake.add_session(edit self, name: Str, contents: [u8], recount: [Text])
   claim every decision, held in old @ledger.evidence {
     if @decisions.has(decision) and (earlier is none or recount.has(decision)) {
       if succeeds {
-        after_line = if recount.has(decision) { 0 } else { old_line }
-        has_taken_in(
-          @ledger.evidence[decision],
-          held,
-          decision,
-          number,
-          rows,
-          after_line,
-          @ledger.sessions,
-        )
+        cut_cells = @ledger.sessions[number - 1].cut_cells
+        scope = Scope { session: number, last_old_line: old_line, recount, cut_cells }
+        @ledger.keeps(decision, held)
+          and has_taken_in(@ledger.evidence[decision], held, decision, rows, scope)
       }
     } else {
       @ledger.keeps_only(decision, held)
@@ -171,7 +166,8 @@ pub fn Intake.add_session(edit self, name: Str, contents: [u8], recount: [Text])
 
     // It may have been added before the check existed, or when there were other decisions.
     second_header.check(text, @decisions)
-    return @events.push(:recounted(known, counting.add_records(edit @ledger, chosen, known, text)))
+    scope = Scope { session: known, recount, cut_cells: @ledger.session(known).cut_cells }
+    return @events.push(:recounted(known, counting.add_records(edit @ledger, chosen, text, scope)))
   }
 
   if not counting.has_outcome_column(text, @decisions) { fail NoOutcomeColumn {} }
@@ -181,8 +177,8 @@ pub fn Intake.add_session(edit self, name: Str, contents: [u8], recount: [Text])
     recognize(text, @ledger.sessions)
   withdrawn = withdraw_all(edit @ledger, finished)
   session = @ledger.add_session(Session { name, sha256: digest, fingerprint, open_cell, cut_cells })
-  scope = Scope { last_old_line: old_rows?.lines.last else 0, recount }
-  summary = counting.add_records(edit @ledger, @decisions, session, text, scope)
+  scope = Scope { session, last_old_line: old_rows?.lines.last else 0, recount, cut_cells }
+  summary = counting.add_records(edit @ledger, @decisions, text, scope)
   @events.push(:added(session, old_rows, withdrawn, summary))
 }
 

@@ -16,8 +16,16 @@ pub data Session {
 // `column` is the cell's heading.
 pub data Cell { line: RowLine, column: Text }
 
-fn Cell.is_read_by(self, decision: Text, inputs: [Input]) -> Bool {
+pub fn Cell.is_read_by(self, decision: Text, inputs: [Input]) -> Bool {
   @column == decision or inputs.any(input => input.signal == @column)
+}
+
+// Whether a decision's record on `line` would read one of these cells.
+pub spec fn reads_any_of(cells: [Cell], decision: Text, inputs: [Input], line: Size) -> Bool {
+  any cell in cells {
+    cell.line == line
+      and (cell.column == decision or any input in inputs { input.signal == cell.column })
+  }
 }
 
 // Whether a decision's record from `source` would read a cell that was cut short.
@@ -27,10 +35,8 @@ pub spec fn reads_cut_cell(
   inputs: [Input],
   source: Source,
 ) -> Bool {
-  sessions.get(source.session - 1) is some(session) and any cell in session.cut_cells {
-    cell.line == source.line
-      and (cell.column == decision or any input in inputs { input.signal == cell.column })
-  }
+  sessions.get(source.session - 1) is some(session)
+    and reads_any_of(session.cut_cells, decision, inputs, source.line)
 }
 
 // Whether this is `before`, whose open cell may since have been found to be cut short.

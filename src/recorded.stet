@@ -3,8 +3,8 @@
 import csv
 import ./evidence { Evidence, Record, Source }
 import ./expression { Input, compared_in }
-import ./ledger { Session, reads_cut_cell }
 import ./number { parse_number }
+import ./scope { Scope }
 
 pub data Row { line: Size, cells: List<Text> }
 
@@ -133,30 +133,26 @@ proof fn one_more_row(rows: [Row], row: Row, decision: Text, inputs: [Input], re
   }
 }
 
-// Whether `now` is `before` with just the records that these rows have for `decision`, on the
-// lines after `after_line`. That leaves aside those that read a cut cell, which no ledger holds.
+// Whether `now` knows each record in the scope that these rows have for `decision`, and has gained
+// no other since `before`. That it has lost none is claimed beside each use of this.
 pub spec fn has_taken_in(
   now: Evidence,
   before: Evidence,
   decision: Text,
-  session: Int,
   rows: [Row],
-  after_line: Int,
-  sessions: [Session],
+  scope: Scope,
 ) -> Bool {
+  inputs = before.expression.inputs
   every record: Record {
-    reads_cut_cell(sessions, decision, before.expression.inputs, record.source)
-      or if record.source.session == session
-          and record.source.line > after_line
-          and is_in_rows(rows, decision, before.expression.inputs, record) {
-            now.knows(record)
-          } else {
-            now.holds(record) == before.holds(record)
-          }
+    if scope.has(decision, inputs, record.source) and is_in_rows(rows, decision, inputs, record) {
+      now.knows(record)
+    } else {
+      before.holds(record) or not now.holds(record)
+    }
   }
 }
 
-// The same, for one row.
+// The same, for one row that's in the scope.
 pub spec fn has_taken_in_row(
   now: Evidence,
   before: Evidence,
@@ -164,15 +160,13 @@ pub spec fn has_taken_in_row(
   header: [Text],
   cells: [Text],
   source: Source,
-  sessions: [Session],
 ) -> Bool {
+  inputs = before.expression.inputs
   every record: Record {
-    reads_cut_cell(sessions, decision, before.expression.inputs, record.source)
-      or if record.source == source
-          and is_in_cells(header, cells, decision, before.expression.inputs, record) {
-            now.knows(record)
-          } else {
-            now.holds(record) == before.holds(record)
-          }
+    if record.source == source and is_in_cells(header, cells, decision, inputs, record) {
+      now.knows(record)
+    } else {
+      before.holds(record) or not now.holds(record)
+    }
   }
 }
