@@ -1,4 +1,5 @@
-// Finds where another log was joined on to a session, with its columns in other places.
+// Finds where another log was joined on to a session, with its columns in other places. The rule
+// that README.md gives comes first, and then the three exceptions in NOTES.md, which refuse more.
 import csv
 import ./decisions { Decisions }
 import ./log_cells { bare, parse_value, read_header }
@@ -6,82 +7,100 @@ import ./number { parse_number }
 
 pub data OtherColumns { line: Size }
 
-// `columns` are those that are headed by a decision or an input.
-type Header { headings: List<Text>, columns: List<Size>, names: Set<Text> }
+pub fn check(text: Str, decisions: Decisions) {
+  var reader = csv.reader(text, ',')
+  header = Header.new(read_header(edit reader), decisions)
+  while reader.next() {
+    if header.refuses(reader.row) or header.refuses_on_own_line(reader.row) {
+      fail OtherColumns { line: reader.line }
+    }
+  }
+}
+
+// Neither set has a blank or a yes-or-no value, since any row may hold those.
+type Header {
+  headings: List<Text>,
+  needed: List<Size>,  // the columns that are headed by a decision or an input
+  names: Set<Text>,    // the decisions, their inputs, and the headings that aren't numbers
+  numbers: Set<Text>,  // the headings that are numbers
+}
 
 fn Header.new(row: [Text], decisions: Decisions) -> Header {
   var signals = Set.of(decisions.keys())
   for _, expression in decisions { signals.extend(expression.inputs.map(input => input.signal)) }
 
   headings = row.map(cell => copy bare(cell))
-  var columns = List<Size>()
+  var needed = List<Size>()
   for at, heading in headings {
-    if signals.has(heading) { columns.push(at) }
+    if signals.has(heading) { needed.push(at) }
   }
 
-  Header { headings, columns, names: signals.union(Set.of(headings)) }
+  words = signals.union(Set.of(headings))
+    .filter(word => parse_value(word) is none and not word.is_blank())
+  numbers = words.filter(word => parse_number(word) is not none)
+  Header { headings, needed, names: words.difference(numbers), numbers }
 }
 
-// Whether this is a name, or a number that's a heading.
-fn Header.knows(self, cell: Str) -> Bool {
-  word = bare(cell)
-  parse_value(word) is none and not word.is_blank() and @names.has(word)
+fn Header.refuses(self, row: [Text]) -> Bool {
+  if not @is_second_header(row) { return @hides_behind_numbers(row) }
+  not @has_headings_in_place(row) or @mimics_first_heading(row)
 }
 
-fn Header.is_name(self, cell: Str) -> Bool { @knows(cell) and parse_number(bare(cell)) is none }
+// A wider row may be a header with more columns, or part of a row with a header after it. So it's
+// lined up both by its first cells and by its last.
+fn Header.is_second_header(self, row: [Text]) -> Bool {
+  width = @headings.size
+  (row.size >= width and @finds_any_of(@names, row.first_items(width)))
+    or (row.size > width and @finds_any_of(@names, row.last_items(width)))
+}
 
-fn Header.has_name_in(self, cells: [Text]) -> Bool { @columns.any(at => @is_name(cells[at])) }
+// Whether one of `words` is in a needed column.
+fn Header.finds_any_of(self, words: Set<Text>, cells: [Text]) -> Bool {
+  // Most cells of a long log are 0 or 1, which needn't be looked up.
+  @needed.any(at => cells[at] is not "0" | "1" and words.has(bare(cells[at])))
+}
 
-// Whether each needed column has its own heading. The first may run on from a row, unless it's
-// further along too, as `a` is in `raw_a,a`.
-fn Header.is_kept_by(self, cells: [Text]) -> Bool {
-  words = cells.map(cell => copy bare(cell))
-  @columns.all(at => {
-    heading = @headings[at]
-    words[at] == heading or (at == 0 and words[at].ends_with(heading) and not words.has(heading))
+// Whether the row's last cells give each needed column its own heading. If the first log stops
+// partway through a row, that row's text runs on before the first heading.
+fn Header.has_headings_in_place(self, row: [Text]) -> Bool {
+  cells = row.last_items(@headings.size)
+  @needed.all(at => {
+    word = bare(cells[at])
+    if at == 0 { word.ends_with(@headings[at]) } else { word == @headings[at] }
   })
 }
 
-fn Header.is_changed_by(self, row: [Text]) -> Bool {
-  if row.size > @headings.size { return @is_changed_by_wider(row) }
-  if row.size < @headings.size or not @columns.any(at => @knows(row[at])) { return false }
-
-  // A number may be a reading, so it takes all of the needed headings to tell such a header from a
-  // row.
-  if not @has_name_in(row) {
-    words = Set.of(row.map(cell => copy bare(cell)))
-    return @columns.all(at => words.has(@headings[at]))
-  }
-
-  // Another name isn't taken for the first heading, even if it ends with it.
-  not @is_kept_by(row) or @columns.any(at => @is_name(row[at]) and bare(row[at]) != @headings[at])
+// Exception 1. A cell that merely ends with a needed first heading may be another signal's, as
+// `raw_a` ends with `a`. It's taken for one if that heading comes further along, or if the cell is
+// a name in a row of the header's width.
+fn Header.mimics_first_heading(self, row: [Text]) -> Bool {
+  words = row.last_items(@headings.size).map(cell => bare(cell))
+  if not @needed.has(0) or words[0] == @headings[0] { return false }
+  words.has(@headings[0]) or (row.size == @headings.size and @names.has(words[0]))
 }
 
-// A wider row may be a header with more columns, or part of a row with a header after it.
-fn Header.is_changed_by_wider(self, row: [Text]) -> Bool {
-  (first, last) = (row.first_items(@headings.size), row.last_items(@headings.size))
-  if (@has_name_in(first) or @has_name_in(last)) and not @is_kept_by(last) { return true }
-  @running_on_from(row) is some(header) and @is_changed_by(header)
+// Exception 2. `5,6,a,x` under `a,x,5,6` has no name in a needed column. A number may be a
+// reading, so it takes all of the needed headings to tell such a header from a row.
+fn Header.hides_behind_numbers(self, row: [Text]) -> Bool {
+  if @numbers.is_empty() or row.size != @headings.size { return false }
+  if not @finds_any_of(@numbers, row) { return false }
+
+  words = Set.of(row.map(cell => copy bare(cell)))
+  @needed.all(at => words.has(@headings[at]))
 }
 
-// If a log's last line has no ending, the next log's header runs on from that line's last cell.
-// Returns such a header, if it has just the same headings in some order.
-fn Header.running_on_from(self, row: [Text]) -> List<Text>? {
+// Exception 3. If a log's last line has no ending, the next log's first heading is lost in that
+// line's last cell, as `x` is in `0,0,0x,t,a`. If the header has just the same headings in some
+// order, the lost one is the one that's left over, so it can be judged as if it had its own line.
+fn Header.refuses_on_own_line(self, row: [Text]) -> Bool {
   width = @headings.size
-  if row.size != 2 * width - 1 { return none }
+  if row.size <= width or row.size != 2 * width - 1 { return false }
 
-  var unused = @headings
+  var left_over = @headings
   for cell in row[width..] {
-    _ = unused.swap_remove(try unused.find_where(heading => heading == bare(cell)))
+    at = left_over.find_where(heading => heading == bare(cell)) else return false
+    _ = left_over.swap_remove(at)
   }
 
-  if bare(row[width - 1]).ends_with(unused[0]) { unused + row[width..] } else { none }
-}
-
-pub fn check(text: Str, decisions: Decisions) {
-  var reader = csv.reader(text, ',')
-  header = Header.new(read_header(edit reader), decisions)
-  while reader.next() {
-    if header.is_changed_by(reader.row) { fail OtherColumns { line: reader.line } }
-  }
+  bare(row[width - 1]).ends_with(left_over[0]) and @refuses(left_over + row[width..])
 }
