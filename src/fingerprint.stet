@@ -1,18 +1,62 @@
 // Knows a session by its cells, so that its rows are found again in a log that has grown or been
 // saved in another way.
+//
+// A fingerprint is the hash of a log's plain form, in which each row is its bare cells and then an
+// end marker. A last row that may still grow is hashed without its marker. That way `0,10` is the
+// start of `0,104` if its line hadn't ended, and isn't if it had.
 import codec
 import csv
 import sha256 { Sha256 }
 import ./evidence { LineRange }
-import ./ledger { Cell, Fingerprint, Session }
+import ./ledger { Cell, Fingerprint }
 import ./log_cells { bare }
 
 // UTF-8 has neither of these bytes, so no cell can pass for two.
 const between_cells: u8 = 0xfe
-const after_row: u8 = 0xff
+const end_marker: u8 = 0xff
 
 // What the first bytes of a character are read as, if the log stops before the rest.
 const part_of_character = "\u{fffd}"
+
+// A log in plain form, as far as it has been read.
+pub type PlainLog {
+  above: Sha256,       // the hash of the rows above the latest
+  row: List<u8> = [],  // the latest row, with its end marker
+  header: List<Text> = [],
+  pub readonly lines: LineRange? = none,        // those of the rows below the header
+  pub readonly lines_above: LineRange? = none,  // the same, without the latest row
+  pub readonly full_row_line: Size? = none,     // the latest row's, if it has the header's width
+  pub readonly ends_in_blank_line: Bool = false,
+}
+
+pub fn PlainLog.new() -> PlainLog { PlainLog { above: Sha256.new() } }
+
+// Reads on to the next row, and says whether there was one. A line that's empty but for its spaces
+// and quotes isn't a row.
+pub fn PlainLog.read_row(edit self, edit reader: csv.Reader) -> Bool {
+  while reader.next() {
+    @ends_in_blank_line = reader.row is [only] and bare(only).is_empty()
+    if @ends_in_blank_line { continue }
+
+    @add_row(reader.row, reader.line)
+    return true
+  }
+
+  false
+}
+
+fn PlainLog.add_row(edit self, cells: [Text], line: Size) {
+  @above.add(@row)
+  @row.clear()
+  write_plain_row(edit @row, cells)
+  if @header.is_empty() {
+    @header = cells
+  } else {
+    @lines_above = @lines
+    @lines = LineRange { first: @lines?.first else line, last: line }
+    @full_row_line = if cells.size == @header.size { line } else { none }
+  }
+}
 
 // Fingerprints are saved, so if these bytes change, the sessions in them won't be recognized.
 fn write_plain_row(edit plain: List<u8>, row: [Text]) {
@@ -26,128 +70,55 @@ fn write_plain_row(edit plain: List<u8>, row: [Text]) {
     }
   }
 
-  plain.push(after_row)
+  plain.push(end_marker)
 }
 
-fn fingerprint_of(start: Sha256, rest: [u8]) -> Fingerprint {
-  Fingerprint { size: start.size() + rest.size, sha256: codec.hex(start.digest_with(rest)) }
+pub fn PlainLog.last_cell_on(self, line: Size) -> Cell {
+  Cell { line, column: @header[@header.size - 1].trim() }
 }
 
-// How many bytes of a plain row an earlier session has, if it has all above and ends in this row.
-fn shared_size(above: Sha256, row: [u8], earlier: Fingerprint) -> Size? {
-  end = earlier.size - above.size()
-  if end <= row.size and fingerprint_of(above, row[..end]) == earlier { return end }
+pub fn PlainLog.size(self) -> Int { @above.size() + @row.size }
+
+fn PlainLog.unended_row(self) -> [u8] { @row.strip_suffix([end_marker]) else @row[..] }
+
+pub fn PlainLog.fingerprint(self) -> Fingerprint { @fingerprint_with(@row) }
+
+// The fingerprint of a log whose latest row may still grow.
+pub fn PlainLog.unended_fingerprint(self) -> Fingerprint { @fingerprint_with(@unended_row()) }
+
+// The fingerprint that the log would have, with `row` in place of its latest.
+fn PlainLog.fingerprint_with(self, row: [u8]) -> Fingerprint {
+  Fingerprint { size: @above.size() + row.size, sha256: codec.hex(@above.digest_with(row)) }
+}
+
+// A session that was added while the rig was writing may stop inside one of the log's rows.
+pub type Stop = inside_row | after_row
+
+// Where an earlier session stops in the latest row, if the log begins with it and it gets no
+// further. One that lacks only the end marker has the whole row.
+pub fn PlainLog.stop_of(self, earlier: Fingerprint) -> Stop? {
+  shared = try @shared_size(earlier)
+  if shared < @unended_row().size { :inside_row } else { :after_row }
+}
+
+// A session that stops inside a character is a little longer than what it shares with the log.
+pub fn PlainLog.is_too_short_for(self, earlier: Fingerprint) -> Bool {
+  @size() + part_of_character.size < earlier.size
+}
+
+// How many bytes of the latest row an earlier session has, if it has all above and stops there.
+fn PlainLog.shared_size(self, earlier: Fingerprint) -> Size? {
+  end = earlier.size - @above.size()
+  if end <= @row.size and @fingerprint_with(@row[..end]) == earlier { return end }
 
   start = end - part_of_character.size
-  is_cut_character = 0 < start <= row.size
-    and may_start_long_character(row, start)
-    and fingerprint_of(above, concat([row[..start], part_of_character])) == earlier
+  is_cut_character = 0 < start <= @row.size
+    and may_start_long_character(@row, start)
+    and @fingerprint_with(concat([@row[..start], part_of_character])) == earlier
   if is_cut_character { start } else { none }
 }
 
 // Any cell may have begun with a byte-order mark, which a plain row leaves out.
 fn may_start_long_character(row: [u8], at: Size) -> Bool {
-  row[at - 1] == between_cells or row[at - 1] == after_row or row[at] is 0xc2..=0xf4
-}
-
-// The lines of a log that hold the rows of an earlier session.
-pub data OldRows { session: Size, lines: LineRange }
-
-// A session that was added while the rig was writing may stop partway through one of the log's
-// rows. That row is new, and the ones above it are old.
-type Match { rows: OldRows, stops_in_row: Bool }
-
-// Each session's number and fingerprint, if it has one.
-fn longest_first(sessions: [Session]) -> List<(Size, Fingerprint)> {
-  var known = List<(Size, Fingerprint)>()
-  for at, session in sessions {
-    if session.fingerprint is some(fingerprint) { known.push((at + 1, fingerprint)) }
-  }
-
-  known.sorted_by(((_, fingerprint)) => -fingerprint.size)
-}
-
-// The line of a log that has more of an earlier session's open cell.
-pub data FinishedRow { session: Size, line: Size }
-
-pub data Recognized {
-  fingerprint: Fingerprint,
-  open_cell: Cell?,
-  cut_cells: List<Cell>,  // those that it has from an earlier session, and are known to be cut
-  old_rows: OldRows?,
-  finished: List<FinishedRow>,  // in the order of their sessions
-}
-
-// Returns what a log will be known by, and what it has in common with `sessions`.
-pub fn recognize(text: Str, sessions: [Session]) -> Recognized {
-  var reader = csv.reader(text, ','), waiting = longest_first(sessions), matches = List<Match>()
-  var above = Sha256.new(), row = List<u8>(), lines: LineRange? = none
-  var header = List<Text>(), finished = List<FinishedRow>(), cut_cells = List<Cell>()
-
-  // Whether the latest row is below the header and has its width, and whether no line follows it.
-  var is_full_row = false, is_last_line = false
-  while reader.next() {
-    // But for its spaces and quotes, this line is empty.
-    if reader.row is [only] and bare(only).is_empty() {
-      is_last_line = false
-      continue
-    }
-
-    lines_above = lines
-    if header.is_empty() {
-      header = reader.row
-    } else {
-      lines = LineRange { first: lines?.first else reader.line, last: reader.line }
-      (is_full_row, is_last_line) = (reader.row.size == header.size, true)
-    }
-
-    above.add(row)
-    row.clear()
-    write_plain_row(edit row, reader.row)
-    end = above.size() + row.size
-    for (session, earlier) in reverse waiting {
-      if earlier.size > end + part_of_character.size { break }
-
-      shared = shared_size(above, row, earlier) else continue
-      stops_in_row = shared < row.size - 1
-      old_lines = if stops_in_row { lines_above } else { lines }
-      if old_lines is some(range) {
-        matches.push(Match { rows: OldRows { session, lines: range }, stops_in_row })
-      }
-
-      if not is_full_row { continue }
-      open_cell = sessions[session - 1].open_cell else continue
-      if stops_in_row {
-        finished.push(FinishedRow { session, line: reader.line })
-      } else if sessions[session - 1].cut_cells.has(open_cell) {
-        cut_cells.push_unique(last_cell(header, reader.line))
-      }
-    }
-
-    while waiting.last() is some((_, earlier)) and earlier.size <= end { _ = waiting.pop() }
-  }
-
-  // Until its line has ended, the last row may still grow. An editor may end it, so a copy of an
-  // open session is open too.
-  is_unended = not text[text.trim_end().size..].has('\n')
-  is_copy = is_full_row and is_open_session(sessions, fingerprint_of(above, row[..row.size - 1]))
-  if is_unended or is_copy { _ = row.pop() }
-
-  is_open = is_copy or (is_unended and is_last_line and is_full_row)
-  best = matches.min_by(each => (-each.rows.lines.last, each.stops_in_row, each.rows.session))
-  Recognized {
-    fingerprint: fingerprint_of(above, row),
-    open_cell: if is_open and lines is some(range) { last_cell(header, range.last) } else { none },
-    cut_cells,
-    old_rows: best?.rows,
-    finished: finished.sorted_by(each => each.session),
-  }
-}
-
-fn is_open_session(sessions: [Session], fingerprint: Fingerprint) -> Bool {
-  sessions.any(each => each.open_cell is not none and each.fingerprint == fingerprint)
-}
-
-fn last_cell(header: [Text], line: Size) -> Cell {
-  Cell { line, column: header[header.size - 1].trim() }
+  row[at - 1] == between_cells or row[at - 1] == end_marker or row[at] is 0xc2..=0xf4
 }

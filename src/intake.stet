@@ -4,8 +4,8 @@ import sha256
 import ./counting { Summary }
 import ./decisions { Decisions }
 import ./evidence { Pair, Record, contradicts }
-import ./fingerprint { FinishedRow, OldRows, Recognized, recognize }
 import ./ledger { Discarded, Ledger, Session, reads_cut_cell }
+import ./overlap { FinishedRow, OldRows, Recognized, recognize }
 import ./recorded { has_taken_in, is_in_rows, rows_of }
 import ./scope { Scope }
 import ./second_header

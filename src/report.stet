@@ -3,12 +3,12 @@ import printf
 import ./counting { Rejection, Summary }
 import ./evidence { LineRange, Pair, Record, Source }
 import ./expression { Input, compared_signals }
-import ./fingerprint { FinishedRow, OldRows }
 import ./intake { Event, Intake }
 import ./ledger { Ledger }
 import ./margins { Margins, set_point }
 import ./nearest { Budget }
 import ./number { plain_text }
+import ./overlap { FinishedRow, OldRows }
 import ./suggestions { Case }
 
 pub fn after_adding(intake: Intake, margins: Margins = Map()) -> Text {
