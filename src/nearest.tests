@@ -33,10 +33,10 @@ test "the record is the first of the nearest, as if each were measured by itself
   })
 }
 
-test "searches share their steps, and give up when those run out, unless they're small" {
+test "searches share a budget, and give up when it runs out, unless they're small" {
   (held, deciding) = after_running([List.filled(23, false)])
-  var budget = Budget { steps: deciding.size() }
+  var budget = Budget.new(visits: deciding.size())
   expect nearest_record(held, deciding, edit budget) == held.cases.value_at(0)
-  expect nearest_record(held, deciding, edit budget) fails TooComplex {}
+  expect nearest_record(held, deciding, edit budget) fails diagram.TooComplex {}
   expect suggest(held, 3, edit budget) is :two_cases(_, _, _)
 }

@@ -1,12 +1,12 @@
 // The text that the commands print.
 import printf
+import ./budget { Budget }
 import ./counting { Rejection, Summary }
 import ./evidence { LineRange, Pair, Record, Source }
 import ./expression { Input, compared_signals }
 import ./intake { Event, Intake }
 import ./ledger { Ledger }
 import ./margins { Margins, set_point }
-import ./nearest { Budget }
 import ./number { plain_text }
 import ./overlap { FinishedRow, OldRows }
 import ./suggestions { Case }
@@ -24,7 +24,7 @@ pub fn after_adding(intake: Intake, margins: Margins = Map()) -> Text {
 
   paragraphs([
     changes,
-    section("Newly covered:", condition_lines(intake.ledger, newly_covered, margins)),
+    section("Newly covered:", covered_lines(intake.ledger, newly_covered)),
     missing_section(intake.ledger, conditions, margins),
     [total_line(conditions)],
   ])
@@ -43,10 +43,7 @@ pub fn in_full(intake: Intake, margins: Margins = Map()) -> Text {
     },
     section("Decisions:", intake.decisions.map((name, expression) => "{name} = {expression.text}")),
     section("Kept, but not in the decisions file:", absent),
-    section(
-      "Covered:",
-      condition_lines(ledger, conditions.filter(each => each.pair is not none), margins),
-    ),
+    section("Covered:", covered_lines(ledger, conditions)),
     section("Contradictions, which aren't counted:", contradiction_lines(intake)),
     missing_section(ledger, conditions, margins),
     [total_line(conditions)],
@@ -219,22 +216,34 @@ fn conditions_of(intake: Intake) -> List<Condition> {
   conditions
 }
 
-fn condition_lines(ledger: Ledger, conditions: [Condition], margins: Margins) -> List<Text> {
-  var lines = List<Text>(), budget = Budget.new()
-  for condition in conditions {
-    inputs = ledger.evidence[condition.decision].expression.inputs
-    details: List<Text> = match condition.pair {
-      some(pair) => [
-        record_line(ledger, inputs, pair.earlier),
-        record_line(ledger, inputs, pair.later),
-      ]
-      none => suggestion_lines(ledger, condition, margins, edit budget)
-    }
+fn Condition.title(self, ledger: Ledger) -> Text {
+  "{@decision}: {input_name(ledger.evidence[@decision].expression.inputs[@input])}"
+}
 
-    lines.append(headed("{condition.decision}: {input_name(inputs[condition.input])}", details))
+// Cites the pair of each of `conditions` that has one.
+fn covered_lines(ledger: Ledger, conditions: [Condition]) -> List<Text> {
+  var lines = List<Text>()
+  for condition in conditions {
+    pair = condition.pair else continue
+    inputs = ledger.evidence[condition.decision].expression.inputs
+    records = [record_line(ledger, inputs, pair.earlier), record_line(ledger, inputs, pair.later)]
+    lines.append(headed(condition.title(ledger), records))
   }
 
   lines
+}
+
+// Says what to run for each of `conditions` that has no pair. A run prints this section once, and
+// makes all of its searches here, so this is where they get their budget.
+fn missing_section(ledger: Ledger, conditions: [Condition], margins: Margins) -> List<Text> {
+  var lines = List<Text>(), budget = Budget.new()
+  for condition in conditions {
+    if condition.pair is not none { continue }
+    suggested = suggestion_lines(ledger, condition, margins, edit budget)
+    lines.append(headed(condition.title(ledger), suggested))
+  }
+
+  section("Not covered:", lines)
 }
 
 fn suggestion_lines(
@@ -276,13 +285,6 @@ fn run_line(
   }
 
   line
-}
-
-fn missing_section(ledger: Ledger, conditions: [Condition], margins: Margins) -> List<Text> {
-  section(
-    "Not covered:",
-    condition_lines(ledger, conditions.filter(each => each.pair is none), margins),
-  )
 }
 
 fn total_line(conditions: [Condition]) -> Text {

@@ -1,8 +1,9 @@
 // What to run next for a condition that isn't covered.
+import ./budget { Budget }
 import ./diagram { TooComplex, decides, obeys }
 import ./evidence { Evidence, Record, differ_only_in, flipped }
 import ./expression { Expression, Input, Term, meaning }
-import ./nearest { Budget, nearest_record }
+import ./nearest { nearest_record }
 import ./possible { Signal, flip_is_possible, is_possible, logged_is_possible, signals_of }
 
 // Values to run, and the outcome that the expression gives for them.
