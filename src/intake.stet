@@ -10,10 +10,25 @@ import ./recorded { has_taken_in, is_in_rows, rows_of }
 import ./scope { Scope }
 import ./second_header
 
+// What came of one session file.
 pub type Event =
-  | added(session: Size, OldRows?, withdrawn: List<FinishedRow>, Summary)
+  | added(NewSession, Summary)
   | recounted(session: Size, Summary)
   | already_added(name: Text, session: Size)
+
+// A session that was added, and what it had in common with earlier ones.
+pub data NewSession {
+  number: Size,
+  old_rows: OldRows?,
+  withdrawn: List<FinishedRow>,  // the rows that had a record to withdraw
+}
+
+fn Event.summary(self) -> read Summary? {
+  match self {
+    :added(_, summary) | :recounted(_, summary) => summary
+    :already_added(_, _) => none
+  }
+}
 
 pub type Intake {
   pub readonly decisions: Decisions,
@@ -146,7 +161,7 @@ pub fn Intake.add_session(edit self, name: Str, contents: [u8], recount: [Text])
           and not reads_cut_cell(@ledger.sessions, decision, expression.inputs, record.source)
           and record.source.session == number
           and contradicts(record, expression) {
-        @events.last() is some(:added(_, _, _, summary) | :recounted(_, summary))
+        @events.last()?.summary() is some(summary)
           and summary.reports(decision, record)
           and @has_rejections()
       }
@@ -179,14 +194,11 @@ pub fn Intake.add_session(edit self, name: Str, contents: [u8], recount: [Text])
   session = @ledger.add_session(Session { name, sha256: digest, fingerprint, open_cell, cut_cells })
   scope = Scope { session, last_old_line: old_rows?.lines.last else 0, recount, cut_cells }
   summary = counting.add_records(edit @ledger, @decisions, text, scope)
-  @events.push(:added(session, old_rows, withdrawn, summary))
+  @events.push(:added(NewSession { number: session, old_rows, withdrawn }, summary))
 }
 
 pub fn Intake.has_rejections(self) -> Bool {
-  @events.any(event => match event {
-    :added(_, _, _, summary) | :recounted(_, summary) => not summary.rejected.is_empty()
-    :already_added(_, _) => false
-  })
+  @events.any(event => event.summary() is some(summary) and not summary.rejected.is_empty())
 }
 
 pub fn Intake.is_fully_covered(self) -> Bool {

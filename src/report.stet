@@ -4,11 +4,10 @@ import ./budget { Budget }
 import ./counting { Rejection, Summary }
 import ./evidence { LineRange, Pair, Record, Source }
 import ./expression { Input, compared_signals }
-import ./intake { Event, Intake }
+import ./intake { Event, Intake, NewSession }
 import ./ledger { Ledger }
 import ./margins { Margins, set_point }
 import ./number { plain_text }
-import ./overlap { FinishedRow, OldRows }
 import ./suggestions { Case }
 
 pub fn after_adding(intake: Intake, margins: Margins = Map()) -> Text {
@@ -106,34 +105,40 @@ fn change_lines(intake: Intake, consequence: Str) -> List<Text> {
 
 fn event_lines(ledger: Ledger, event: Event) -> List<Text> {
   match event {
-    :added(session, old_rows, withdrawn, summary) =>
-      summary_lines(ledger, session, "", old_rows, withdrawn, summary)
-    :recounted(session, summary) => summary_lines(ledger, session, " again", none, [], summary)
+    :added(added, summary) => headed(
+      "Session {added.number}, {counts_text(ledger, added.number, summary)}",
+      overlap_notes(added) + summary_notes(ledger, summary),
+    )
+    :recounted(session, summary) => headed(
+      "Session {session} again, {counts_text(ledger, session, summary)}",
+      summary_notes(ledger, summary),
+    )
     :already_added(name, session) => [
       "{name} is skipped, since it's the same as session {session}.",
     ]
   }
 }
 
-fn summary_lines(
-  ledger: Ledger,
-  session: Size,
-  suffix: Str,
-  old_rows: OldRows?,
-  withdrawn: [FinishedRow],
-  summary: Summary,
-) -> List<Text> {
+fn counts_text(ledger: Ledger, session: Size, summary: Summary) -> Text {
   (records, cases) = (summary.counted.with_noun("record"), summary.new_cases.with_noun("new case"))
-  heading = "Session {session}{suffix}, {ledger.session(session).name}: {records} counted, {cases}."
+  "{ledger.session(session).name}: {records} counted, {cases}."
+}
+
+fn overlap_notes(added: NewSession) -> List<Text> {
   var notes = List<Text>()
-  if old_rows is some(rows) {
+  if added.old_rows is some(rows) {
     notes.push("Added before, {ranges_text([rows.lines])}: the rows of session {rows.session}")
   }
 
-  for row in withdrawn {
+  for row in added.withdrawn {
     notes.push("Withdrawn, line {row.line}: session {row.session} had this row cut short")
   }
 
+  notes
+}
+
+fn summary_notes(ledger: Ledger, summary: Summary) -> List<Text> {
+  var notes = List<Text>()
   for decision in summary.lacking_outcome {
     notes.push("Not read: {decision} has a column for each input, but none for its outcome")
   }
@@ -142,7 +147,7 @@ fn summary_lines(
     notes.push("Not counted, {ranges_text(ranges)}: {rejection_text(ledger, rejection)}")
   }
 
-  headed(heading, notes)
+  notes
 }
 
 fn ranges_text(ranges: [LineRange]) -> Text {

@@ -57,8 +57,8 @@ fn Note.bytes(self) -> List<u8> {
 fn last_line_known(earlier: Ledger, log: [u8]) -> Size? {
   var intake = Intake.new(earlier, decisions.parse("x = a"))
   intake.add_session("log", log, []) catch csv.ParseError(_) { return none }
-  [:added(_, old_rows, _, _)] = intake.events else panic("a longer log is a new session")
-  old_rows?.lines.last else 1
+  [:added(added, _)] = intake.events else panic("a longer log is a new session")
+  added.old_rows?.lines.last else 1
 }
 
 test "at whatever byte a log was cut, its ended rows stay old and the rows to come are new" (
