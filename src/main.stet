@@ -43,6 +43,17 @@ Options is cli.Cli {
   evidence as "-e --evidence FILE", margin as "--margin SIGNAL=NUMBER", command as "COMMAND"
 }
 
+// What the tester has asked `add` to do.
+type AddRequest {
+  decisions_file: cli.File,
+  sessions: List<cli.File>,
+  recount: List<Text>,
+  margin_arguments: List<Text>,
+}
+
+// What `add` worked out in its turn, for printing once the evidence is saved.
+type Turn { intake: Intake, margins: Margins }
+
 // `needs_attention` makes the exit code 1.
 type Output { text: Text, needs_attention: Bool }
 
@@ -58,6 +69,12 @@ fn read_margins(arguments: [Text], defined: Decisions) -> Margins {
   margins.parse(arguments, defined) catch e { fail Failure { message: "--margin: {e.reason}" } }
 }
 
+fn check_recount(names: [Text], defined: Decisions, decisions_file: cli.File) {
+  if names.first_where(name => not defined.has(name)) is some(unknown) {
+    fail Failure { message: "--recount: {decisions_file.text()} has no decision named {unknown}" }
+  }
+}
+
 // Only a missing file means that there's no evidence yet. A damaged one is left as it is.
 fn decode_ledger(contents: [u8]?) -> Ledger {
   claim if succeeds and contents is some(bytes) {
@@ -66,6 +83,12 @@ fn decode_ledger(contents: [u8]?) -> Ledger {
 
   evidence_file.decode(contents else return Ledger.new()) catch e {
     fail Failure { message: "the evidence file can't be used: {e.reason}" }
+  }
+}
+
+fn encode_ledger(ledger: Ledger) -> Text {
+  evidence_file.encode(ledger) catch e {
+    fail Failure { message: "the evidence file disagrees with a session: {e.reason}" }
   }
 }
 
@@ -127,14 +150,17 @@ fn take_in(
   intake
 }
 
+// Works out what to save, from the evidence file's `contents` and the decisions as they are now.
+fn take_turn(request: AddRequest, contents: [u8]?) -> Turn {
+  defined = read_decisions(request.decisions_file)
+  check_recount(request.recount, defined, request.decisions_file)
+  margins = read_margins(request.margin_arguments, defined)
+  intake = take_in(decode_ledger(contents), defined, request.sessions, request.recount)
+  Turn { intake, margins }
+}
+
 // Saves all of the sessions or none of them, while other runs wait.
-fn add(
-  evidence_path: Path,
-  decisions_file: cli.File,
-  sessions: [cli.File],
-  recount: [Text],
-  margin_arguments: [Text],
-) -> Output {
+fn add(evidence_path: Path, request: AddRequest) -> Output {
   claim io.update.calls.size <= 1
 
   // The exit code comes from `take_in`, which never sees a margin.
@@ -143,19 +169,22 @@ fn add(
   }
 
   // An old session is recounted for just the decisions that the tester named.
-  claim before Intake.add_session(recount: names) { names == recount }
+  claim before Intake.add_session(recount: names) { names == request.recount }
 
   // A recount never succeeds without having read a session.
-  claim if succeeds and not recount.is_empty() { Intake.add_session returned _ }
+  claim if succeeds and not request.recount.is_empty() { Intake.add_session returned _ }
 
-  if sessions.is_empty() and not recount.is_empty() {
+  if request.sessions.is_empty() and not request.recount.is_empty() {
     fail Failure { message: "--recount needs the session files" }
   }
 
-  var finished: (Intake, Margins)? = none
+  // The closure can only return the bytes to save, so it leaves its turn here.
+  var saved: Turn? = none
   io.update(evidence_path, contents => {
     // A margin that's refused saves nothing.
-    claim if succeeds { margins.parse(arguments: margin_arguments) returned _ }
+    claim if succeeds {
+      margins.parse(arguments: request.margin_arguments) returned _
+    }
 
     // The next run won't refuse the file.
     claim if succeeds {
@@ -171,24 +200,15 @@ fn add(
       } and any take_in returned taken { identical(after, taken.ledger) }
     }
 
-    defined = read_decisions(decisions_file)
-    if recount.first_where(name => not defined.has(name)) is some(unknown) {
-      fail Failure { message: "--recount: {decisions_file.text()} has no decision named {unknown}" }
-    }
-
-    accepted = read_margins(margin_arguments, defined)
-    intake = take_in(decode_ledger(contents), defined, sessions, recount)
-    proof evidence_file.reads_back(intake.ledger)
-    encoded = evidence_file.encode(intake.ledger) catch e {
-      fail Failure { message: "the evidence file disagrees with a session: {e.reason}" }
-    }
-
-    finished = (intake, accepted)
+    turn = take_turn(request, contents)
+    proof evidence_file.reads_back(turn.intake.ledger)
+    encoded = encode_ledger(turn.intake.ledger)
+    saved = turn
     encoded.into_bytes()
   })
 
-  (saved, margins) = finished else panic("an update that succeeds has called its closure")
-  Output { text: report.after_adding(saved, margins), needs_attention: saved.has_rejections() }
+  Turn { intake, margins } = saved else panic("an update that succeeds has called its closure")
+  Output { text: report.after_adding(intake, margins), needs_attention: intake.has_rejections() }
 }
 
 fn show_report(evidence_path: Path, decisions_file: cli.File, margin_arguments: [Text]) -> Output {
@@ -203,8 +223,10 @@ fn show_report(evidence_path: Path, decisions_file: cli.File, margin_arguments: 
 fn run(options: Options) -> Output {
   evidence_path: Path = if options.evidence is some(file) { file.path() } else { "evidence.json" }
   match options.command {
-    :add(file, sessions, add_options) =>
-      add(evidence_path, file, sessions, add_options.recount, options.margin)
+    :add(decisions_file, sessions, AddOptions { recount }) => {
+      request = AddRequest { decisions_file, sessions, recount, margin_arguments: options.margin }
+      add(evidence_path, request)
+    }
     :report(file) => show_report(evidence_path, file, options.margin)
   }
 }
