@@ -47,6 +47,17 @@ fn RigLog.text(self) -> Text {
   mark + lines.join(gap) + if @style.ends_last_line { gap } else { "" }
 }
 
+// How many rows are old, if `earlier` was added. If that stops at a blank cell which this has
+// filled in, it was cut short, and the rows above that one are old (rule 8 in NOTES.md).
+fn RigLog.old_rows_from(self, earlier: RigLog) -> Int {
+  last = earlier.rows.size - 1
+  if @rows.size <= last or @rows[..last] != earlier.rows[..last] { return 0 }
+  if @rows[last] == earlier.rows[last] { return last }
+
+  is_continued = @rows[last].join(",").starts_with(earlier.rows[last].join(","))
+  if is_continued and not earlier.style.ends_last_line { last - 1 } else { 0 }
+}
+
 // `counted` has each record that agreed with its formula since that formula was last changed, and
 // `refused` has the others.
 type Model {
@@ -129,13 +140,14 @@ fn Model.add_log(edit self, log: RigLog, recount: Decision?) -> (List<Written>, 
     return (same.records.filter(each => each.decision == recount), "")
   }
 
-  var old_count = 0, notice = ""
+  var old_count = 0, has_all = true, notice = ""
   for at, earlier in @logs {
-    count = earlier.rows.size - 1
-    if count <= old_count or log.rows.first_items(count + 1) != earlier.rows { continue }
+    count = log.old_rows_from(earlier)
+    is_all = count == earlier.rows.size - 1
+    if (count, is_all) <= (old_count, has_all) { continue }
     (first, last) = (log.style.line_of(1), log.style.line_of(count))
     lines = if count == 1 { "line {first}" } else { "lines {first}-{last}" }
-    old_count = count
+    (old_count, has_all) = (count, is_all)
     notice = "  Added before, {lines}: the rows of session {at + 1}"
   }
 
@@ -229,6 +241,20 @@ test "what's cited, new, contradicted and discarded matches a search of all the 
   second: Formula,
   steps: List<Step>,
 ) {
+  check_history(first, second, steps)
+}
+
+test "a log that fills in a blank last cell keeps the rows above old, if that line hadn't ended" {
+  row = Row { values: [false; 5], x: :right, y: :right }
+  style = Style { ends_last_line: each(false, true) }
+  check_history(:name(:b), :name(:c), [
+    :session([]),
+    :save_again(0, [row, Row { ..row, x: :idle, y: :idle }], style, none),
+    :save_again(0, [row, Row { ..row, x: :idle, y: :wrong }], style, none),
+  ])
+}
+
+fn check_history(first: Formula, second: Formula, steps: [Step]) {
   var model = Model { formulas: [first, second] }, saved = evidence_file.encode(Ledger.new())
   for run, step in steps {
     discarded: List<Discarded> = if step is :rewrite(decision, formula) {
