@@ -17,7 +17,6 @@ pub fn check(text: Str, decisions: Decisions) {
   }
 }
 
-// Neither set has a blank or a yes-or-no value, since any row may hold those.
 type Header {
   headings: List<Text>,
   needed: List<Size>,  // the columns that are headed by a decision or an input
@@ -35,10 +34,12 @@ fn Header.new(row: [Text], decisions: Decisions) -> Header {
     if signals.has(heading) { needed.push(at) }
   }
 
-  words = signals.union(Set.of(headings))
-    .filter(word => parse_value(word) is none and not word.is_blank())
-  numbers = words.filter(word => parse_number(word) is not none)
-  Header { headings, needed, names: words.difference(numbers), numbers }
+  var names = signals, numbers = Set<Text>()
+  for heading in headings {
+    if parse_number(heading) is none { names.add(heading) } else { numbers.add(heading) }
+  }
+
+  Header { headings, needed, names, numbers }
 }
 
 fn Header.refuses(self, row: [Text]) -> Bool {
@@ -55,9 +56,14 @@ fn Header.is_second_header(self, row: [Text]) -> Bool {
 }
 
 // Whether one of `words` is in a needed column.
-fn Header.finds_any_of(self, words: Set<Text>, cells: [Text]) -> Bool {
+inline fn Header.finds_any_of(self, words: Set<Text>, cells: [Text]) -> Bool {
+  @needed.any(at => is_one_of(words, bare(cells[at])))
+}
+
+// A blank or a yes-or-no value never counts, since any row may hold those.
+inline fn is_one_of(words: Set<Text>, word: Str) -> Bool {
   // Most cells of a long log are 0 or 1, which needn't be looked up.
-  @needed.any(at => cells[at] is not "0" | "1" and words.has(bare(cells[at])))
+  word is not "0" | "1" and words.has(word) and parse_value(word) is none and not word.is_blank()
 }
 
 // Whether the row's last cells give each needed column its own heading. If the first log stops
@@ -76,7 +82,7 @@ fn Header.has_headings_in_place(self, row: [Text]) -> Bool {
 fn Header.mimics_first_heading(self, row: [Text]) -> Bool {
   words = row.last_items(@headings.size).map(cell => bare(cell))
   if not @needed.has(0) or words[0] == @headings[0] { return false }
-  words.has(@headings[0]) or (row.size == @headings.size and @names.has(words[0]))
+  words.has(@headings[0]) or (row.size == @headings.size and is_one_of(@names, words[0]))
 }
 
 // Exception 2. `5,6,a,x` under `a,x,5,6` has no name in a needed column. A number may be a

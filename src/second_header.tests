@@ -58,6 +58,10 @@ test "a name that ends with the first heading doesn't hide that it has moved or 
   expect check("a,raw_a,x\n{row}\n", decisions.parse("x = a")) fails OtherColumns { line: 2 }
 }
 
+test "a value isn't such a name, even if it's a heading" {
+  expect check("e,true,x\ntrue,0,x\n", decisions.parse("x = e")) succeeds
+}
+
 test "the same headings after a whole row are refused even if no needed column gets a whole name" {
   log = each("a,x,t\n0,0,0x,t,a\n", "a,x,5,6\n0,0,0,05,6,a,x\n")
   expect check(log, decisions.parse("x = a")) fails OtherColumns { line: 2 }
