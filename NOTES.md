@@ -24,7 +24,7 @@ These are the ones that neither SPEC.md nor README.md gives.
 - Names are case-sensitive, and have ASCII letters, digits, `_` and `.`, beginning with a letter or `_`. Operators and values may be in any case.
 - A line of the decisions file, and so a comment, ends at LF, CR, CR LF or any other of Unicode's line breaks.
 - A decision may use another's recorded outcome as an input, but not its own. A file with no decisions is refused, and so is an expression that's over a million bytes long or nested over about 1,000 deep.
-- A comparison binds tighter than `not`, and its limit can't run on into a word, as in `n2 > 55and start`. An expression can't use one signal both bare and compared, but two decisions may use it in different ways.
+- A comparison binds tighter than `not`, and its limit can't run on into a word, as in `n2 > 55and start`. Other forms, such as `55 < n2` or `n1 > n2`, are refused. An expression can't use one signal both bare and compared, but two decisions may use it in different ways.
 - An input that an expression names twice is one condition. So are repeated or opposite comparisons, such as `n2 > 55` and `n2 <= 55.0`, which are named as first written.
 - An expression has changed if its names or its structure have, even if it means the same, as `b and a` does for `a and b`, or `a and (b and c)` for `a and b and c`. So has one in which a comparison's signal, operator or limit has, even if it's the same condition, as when a second `n2 <= 55` is rewritten as `not n2 > 55`. Spacing, comments, the spelling of operators, and parentheses that don't change the grouping don't count.
 - Discarded evidence doesn't come back when the expression is changed back, unless it's recounted.
@@ -36,6 +36,7 @@ These are the ones that neither SPEC.md nor README.md gives.
 - The same bytes under another name are skipped, and other bytes under the same name are a new session. One that an earlier version added has no `fingerprint` in the evidence file, and is known by its bytes alone.
 - A row that's added for the first time counts for today's expressions, since nothing in it says which software it was recorded on.
 - When rows are compared, a line with only spaces or `""` is an empty line, and one with only commas is a row. If a log begins with several sessions, its old rows are those of the one with the most rows, and then the earliest.
+- If a session's last line had no ending, and a log continues it, even from inside a character, that log has only grown. The row that was finished since is new.
 - A copy of a cut log is cut too, even if it was saved with a last newline. A log that has the short row and more rows below is taken at its word, unless the cell was already known to be cut when that log was added.
 
 ### Exceptions to the rule for joined logs

@@ -152,12 +152,12 @@ The proofs start from parsed expressions and CSV rows, and stop before anything 
 - **Real records.** Each record that's added cites a row that has its values, readings and outcome, going by the log's first header. Its readings give its comparisons their values. Every readable record is kept, unless one with the same values and outcome already is, its row is old and isn't recounted, or it reads a cut cell.
 - **Contradictions.** A record is counted if and only if it agrees with today's expression, and each contradiction that's read is listed with its line.
 - **Changed decisions.** A changed decision loses its evidence and is listed as discarded, a new one starts with none, and all other evidence stays as it was.
-- **Recounts.** An old session or row counts only for the decisions that `--recount` names, and a recount never succeeds without reading a session file.
+- **Recounts.** A session that was added before, or a row that's found to be old, counts only for the decisions that `--recount` names, and a recount never succeeds without reading a session file.
 - **Cut cells.** No record rests on a cell that has been found to be cut, and no other record is withdrawn.
 - **Saving.** Saved evidence always loads, exactly as it was. `add` keeps every session's number, and every record of an unchanged decision that didn't read a cut cell. It goes by decisions that it read in its turn, saves nothing if a margin is refused, and updates one file at most. `report` writes none.
 - **Suggestions.** Every suggested case is possible, and running a condition's cases covers it, if they give the outcomes shown. If one case is enough, one is suggested. "No test can cover it" is only said if no records ever could. Working out the cases can't panic, unless it runs out of stack.
 
-## What's checked on every run
+## What's checked at run time
 - Each saved record is judged again as it's loaded. Loading doesn't open the logs, so it can't tell if someone has edited in a plausible record.
 - A session is checked for a second header before any of its rows is counted, even in a recount.
 - Each set point is checked against all of its line's comparisons of that signal.
